@@ -1,0 +1,14 @@
+# Notes
+
+## Open questions about the spec
+- **Is a half-sent report "unsent"?** The spec says both that half-sent messages resume and that a newer report replaces an unsent one. Here a report is replaced only while the base holds none of it. Otherwise it's finished first, and is marked as superseded when it's shown. If half-sent reports were replaced too, a strip that writes more often than trails come would never be heard.
+- **What if the base loses bytes that it confirmed?** That happens if it restarts, or if a finished report fails its checksum. The strip then sends the report from the start, since it could never be shown otherwise. This is the only exception to rule 3.
+
+## Rules that must always hold
+1. I'm shown a report only when all of it has arrived, exactly as it was written, and only once.
+2. The age that I'm shown is the report's true age, whatever the strip's clock says. It never looks fresher than it is.
+3. Bytes that the base has confirmed are never sent again, however long the wait and whatever size the pieces are.
+4. A newer report from a strip replaces its unsent older one, and an older one never arrives after a newer one.
+5. An expired report never uses an opening.
+6. A piece is sized to end before the trail is expected to be too weak for its bit rate.
+7. The handshake takes very few bytes.
