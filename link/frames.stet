@@ -1,0 +1,167 @@
+// The four frames, as bytes. A frame's first byte has its kind in the top two bits. Numbers are
+// LEB128, so one below 128 takes a byte, and checks are big-endian.
+//
+//   probe    00 101101                                            base:  "Can anyone hear me?"
+//   hello    01 000000  strip  CRC-16                             strip: "I have a report."
+//   receipt  10 0ttttt  count  CRC-16                             base:  "I hold this much of it."
+//   piece    11 sttttt  strip  offset  [heading]  bytes  CRC-32C  strip: "Here's some more."
+//
+// t is the report's tag, and s says that it's superseded. Only the piece at offset 0 has a
+// heading, which is the report's size, its age in milliseconds and the CRC-32 of its whole body.
+//
+// A receipt doesn't spend bytes on naming its strip. Its CRC is taken as if the strip's two-byte
+// number came first, so that it looks damaged to every other strip.
+
+import crc
+import cursor
+import leb128
+
+pub type StripId = u16
+
+// Tells a report from the one that the base held before it. No report is given the tag 0.
+pub type Tag = Int where 0 <= it <= 31
+
+// What the base holds for a strip: the first `count` bytes of the report with this tag.
+pub data Receipt { tag: Tag, count: Size }
+
+// `age_ms` is the report's age as this frame begins to be sent.
+pub data Heading { size: Size, age_ms: Size, checksum: u32 }
+
+pub type Position = first(Heading) | later(Offset)
+pub type Offset = Size where it > 0
+
+pub data Piece { tag: Tag, position: Position, is_superseded: Bool, bytes: [u8] }
+
+pub type FromStrip = hello(StripId) | piece(StripId, Piece)
+pub type FromBase = probe | receipt(Receipt)
+
+const probe_byte: u8 = 0b00_101101
+const hello_kind: u8 = 0b01_000000
+const receipt_kind: u8 = 0b10_000000
+const piece_kind: u8 = 0b11_000000
+const superseded_bit: u8 = 0b00_100000
+const tag_bits: u8 = 0b00_011111
+
+const ccitt = crc.HighCrc.of(0x1021, 16)
+
+pub const max_hello_size = 6
+
+pub fn Position.offset(self) -> Size {
+  match self {
+    :first(_) => 0
+    :later(offset) => offset
+  }
+}
+
+// A probe has no check, since mistaking noise for one only costs a hello.
+pub fn probe() -> List<u8> { [probe_byte] }
+
+pub fn hello(strip: StripId) -> List<u8> {
+  var frame: List<u8> = [hello_kind]
+  leb128.put(edit frame, strip)
+  frame.put_be16(hello_check(frame))
+  frame
+}
+
+pub fn receipt(strip: StripId, held: Receipt) -> List<u8> {
+  var frame: List<u8> = [receipt_kind | u8(held.tag)]
+  leb128.put(edit frame, u64(held.count))
+  frame.put_be16(receipt_check(strip, frame))
+  frame
+}
+
+pub fn piece(strip: StripId, part: Piece) -> List<u8> {
+  var frame = List<u8>()
+  frame.reserve(piece_overhead(strip, part.position) + part.bytes.size)
+  frame.push(piece_kind | u8(part.tag) | if part.is_superseded { superseded_bit } else { 0 })
+  leb128.put(edit frame, strip)
+  leb128.put(edit frame, u64(part.position.offset()))
+  if part.position is :first(heading) {
+    leb128.put(edit frame, u64(heading.size))
+    leb128.put(edit frame, u64(heading.age_ms))
+    frame.put_be32(heading.checksum)
+  }
+
+  frame.extend(part.bytes)
+  frame.put_be32(crc.crc32c(0, frame))
+  frame
+}
+
+// How many bytes a piece's frame has besides the report's own.
+pub fn piece_overhead(strip: StripId, position: Position) -> Size {
+  heading_size = match position {
+    :first(heading) => number_size(heading.size) + number_size(heading.age_ms) + 4
+    :later(_) => 0
+  }
+
+  1 + number_size(strip) + number_size(position.offset()) + heading_size + 4
+}
+
+// Returns none if the frame is damaged, or isn't a base's, or is a receipt for another strip.
+pub fn read_from_base(frame: [u8], strip: StripId) -> FromBase? {
+  if frame == [probe_byte] { return :probe }
+
+  var input = cursor.new(frame)
+  {
+    first = input.u8()
+    count = input.varint_size()
+    is_intact = input.be16() == receipt_check(strip, try frame.slice(0, frame.size - 2))
+    if first & ~tag_bits != receipt_kind or not is_intact or not input.is_at_end() { return none }
+    FromBase.receipt(Receipt { tag: first & tag_bits, count })
+  } catch _ {
+    none
+  }
+}
+
+// Returns none if the frame is damaged, or isn't a strip's.
+pub fn read_from_strip(frame: [u8]) -> FromStrip? {
+  first = try frame.first()
+  {
+    if first == hello_kind { return read_hello(frame) }
+    if first & piece_kind == piece_kind { read_piece(frame) } else { none }
+  } catch _ {
+    none
+  }
+}
+
+fn read_hello(frame: [u8]) -> FromStrip? {
+  var input = cursor.new(frame)
+  _ = input.u8()
+  strip = try StripId.of(input.varint())
+  is_intact = input.be16() == hello_check(try frame.slice(0, frame.size - 2))
+  if is_intact and input.is_at_end() { :hello(strip) } else { none }
+}
+
+fn read_piece(frame: [u8]) -> FromStrip? {
+  checked = try frame.slice(0, frame.size - 4)
+  if frame.be32(checked.size) != crc.crc32c(0, checked) { return none }
+
+  var input = cursor.new(checked)
+  first = input.u8()
+  strip = try StripId.of(input.varint())
+  offset = input.varint_size()
+  position: Position = if offset > 0 {
+    :later(offset)
+  } else {
+    :first(Heading {
+      size: input.varint_size(),
+      age_ms: input.varint_size(),
+      checksum: input.be32(),
+    })
+  }
+
+  is_superseded = first & superseded_bit != 0
+  :piece(strip, Piece { tag: first & tag_bits, position, is_superseded, bytes: input.rest })
+}
+
+fn hello_check(bytes: [u8]) -> u16 { u16.wrap(ccitt.update_raw(0xffff, bytes)) }
+
+fn receipt_check(strip: StripId, bytes: [u8]) -> u16 {
+  u16.wrap(ccitt.update_raw(ccitt.update_raw(0xffff, strip.be_bytes()), bytes))
+}
+
+fn number_size(number: Size) -> Int {
+  claim 1 <= result <= 10
+
+  max(u64(number).bit_width(), 1).ceil_div(7)
+}

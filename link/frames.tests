@@ -1,0 +1,71 @@
+const heading = Heading { size: 300, age_ms: 5, checksum: 0x0102_0304 }
+
+fn first_piece() -> List<u8> {
+  piece(7, Piece { tag: 3, position: :first(heading), is_superseded: true, bytes: "ice" })
+}
+
+fn flipped(frame: [u8], bits: [Int]) -> List<u8> {
+  var damaged = copy frame
+  for bit in bits { damaged[bit / 8] ^= u8(1) << (bit % 8) }
+  damaged
+}
+
+test "the format, with checks worked out by another program" {
+  expect probe() == [0x2d]
+  expect hello(7) == [0x40, 7, 0x60, 0x24]
+  expect receipt(7, Receipt { tag: 3, count: 300 }) == [0x83, 0xac, 2, 0x5a, 0x7a]
+  expect first_piece()
+    == [0xe3, 7, 0, 0xac, 2, 5, 1, 2, 3, 4, 'i', 'c', 'e', 0x36, 0xce, 0xbe, 0x9d]
+}
+
+test "a whole handshake takes 9 bytes, or 13 for the last strip and a long report" {
+  expect probe().size + hello(127).size + receipt(127, Receipt { tag: 31, count: 127 }).size == 9
+  long = Receipt { tag: 31, count: 2_000_000 }
+  expect probe().size + hello(65_535).size + receipt(65_535, long).size == 13
+  expect hello(65_535).size == max_hello_size
+}
+
+test "handshake frames read back" (strip: StripId, held: Receipt) {
+  expect read_from_base(probe(), strip) == :probe
+  expect read_from_strip(hello(strip)) == :hello(strip)
+  expect read_from_base(receipt(strip, held), strip) == :receipt(held)
+}
+
+test "a piece reads back, and has the size that was planned for" (
+  strip: StripId,
+  tag: Tag,
+  position: Position,
+  is_superseded: Bool,
+  bytes: List<u8>,
+) {
+  part = Piece { tag, position, is_superseded, bytes }
+  frame = piece(strip, part)
+  expect read_from_strip(frame) == :piece(strip, part)
+  expect frame.size == piece_overhead(strip, position) + bytes.size
+}
+
+test "no other strip accepts a receipt" {
+  frame = receipt(7, Receipt { tag: 3, count: 40 })
+  expect every strip in 0..65_536 { (read_from_base(frame, u16(strip)) is none) == (strip != 7) }
+}
+
+test "a station ignores the frames of its own side" {
+  expect read_from_base(hello(7), 7) is none and read_from_base(first_piece(), 7) is none
+  expect read_from_strip(probe()) is none
+  expect read_from_strip(receipt(7, Receipt { tag: 0, count: 7 })) is none
+}
+
+test "a frame with one or two wrong bits, or the wrong length, is refused" {
+  held = Receipt { tag: 3, count: 300 }
+  frame = each(hello(7), receipt(7, held), receipt(6, held), first_piece())
+  var damaged: List<List<u8>> = [frame + [0]]
+  for size in 0..frame.size { damaged.push(copy frame[..size]) }
+  for a in 0..frame.size * 8 {
+    damaged.push(flipped(frame, [a]))
+    for b in 0..a { damaged.push(flipped(frame, [a, b])) }
+  }
+
+  for bytes in damaged {
+    expect read_from_strip(bytes) is none and read_from_base(bytes, 7) is none
+  }
+}
