@@ -3,6 +3,7 @@
 pub module
 
 import ./link/frames
+import ./link/inbox
 import ./link/modem
 
 pub type StripId = frames.StripId
@@ -10,3 +11,4 @@ pub type Level = modem.Level
 pub type Rate = modem.Rate
 pub type Transmission = modem.Transmission
 pub type Reception = modem.Reception
+pub type Report = inbox.Report

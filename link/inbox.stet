@@ -1,0 +1,74 @@
+// Puts one strip's pieces together at the base.
+
+import crc
+import ./frames { Piece, Receipt, StripId, Tag }
+
+// A complete report. `is_superseded` means that its strip has written a newer one since.
+pub type Report {
+  pub readonly strip: StripId,
+  pub readonly body: List<u8>,
+  pub readonly is_superseded: Bool,
+  internal readonly sighting: Sighting,
+}
+
+// How old a report was at one time on the base's clock.
+pub data Sighting { age: Duration, at: MonotonicTime }
+
+// Returns how long ago the report was posted, where `now` is on the base's clock.
+pub fn Report.age(self, now: MonotonicTime) -> Duration { @sighting.age + (now - @sighting.at) }
+
+pub type Inbox { pub readonly assembly: Assembly? = none }
+
+// The strip's latest report, as far as it has come. It's kept once it's complete, since the strip
+// may have missed the last receipt and ask again.
+pub data Assembly { tag: Tag, size: Size, checksum: u32, sighting: Sighting, bytes: List<u8> }
+
+pub fn Inbox.new() -> Inbox { Inbox {} }
+
+pub fn Inbox.receipt(self) -> Receipt {
+  held = @assembly else return Receipt { tag: 0, count: 0 }
+  Receipt { tag: held.tag, count: held.bytes.size }
+}
+
+// Adds a piece that left its strip at `sent_at`, and returns the report if this completes it. A
+// piece that doesn't fit is ignored, and the next receipt tells the strip what's needed.
+pub fn Inbox.add(edit self, strip: StripId, piece: Piece, sent_at: MonotonicTime) -> Report? {
+  if not @fits(piece) { return none }
+  if piece.position is :first(heading) {
+    sighting = Sighting { age: Duration.from_ms(heading.age_ms), at: sent_at }
+
+    // Nothing is reserved for the announced size, which may be a lie.
+    @assembly = Assembly {
+      tag: piece.tag,
+      size: heading.size,
+      checksum: heading.checksum,
+      sighting,
+      bytes: [],
+    }
+  }
+
+  edit held = @assembly else panic("a later piece only fits a report that has begun")
+  held.bytes.extend(piece.bytes)
+  if held.bytes.size < held.size { return none }
+
+  // Each piece passed its own check, so they must come from different reports. That can happen if
+  // two strips were given one number.
+  if crc.crc32(0, held.bytes) != held.checksum {
+    @assembly = none
+    return none
+  }
+
+  Report { strip, body: held.bytes, is_superseded: piece.is_superseded, sighting: held.sighting }
+}
+
+// Whether the piece begins a new report, or goes on from the end of an unfinished one.
+fn Inbox.fits(self, piece: Piece) -> Bool {
+  match piece.position {
+    :first(heading) => piece.tag != @receipt().tag and piece.bytes.size <= heading.size
+    :later(offset) => {
+      held = @assembly else return false
+      is_next = piece.tag == held.tag and offset == held.bytes.size
+      is_next and 0 < piece.bytes.size <= held.size - offset
+    }
+  }
+}
