@@ -1,0 +1,80 @@
+// Decides which of a strip's reports goes next, and from which byte.
+//
+// The base's receipt is the only source of progress, and every piece answers one. So a lost receipt
+// costs nothing, and a piece can be any size, since receipts count bytes and not pieces.
+
+import crc
+import ./frames { Heading, Piece, Position, Receipt, Tag }
+
+pub data Entry { body: List<u8>, posted_at: MonotonicTime, expires_at: MonotonicTime }
+
+// A report that the base may hold part of.
+pub data Transfer { entry: Entry, tag: Tag, confirmed: Size, is_superseded: Bool }
+  where confirmed <= entry.body.size
+
+// `waiting` is newer than `current`, and none of it has been sent.
+pub type Outbox { pub readonly current: Transfer? = none, pub readonly waiting: Entry? = none }
+
+pub fn Outbox.new() -> Outbox { Outbox {} }
+
+pub fn Outbox.is_empty(self) -> Bool { @current is none and @waiting is none }
+
+pub fn Outbox.post(edit self, take entry: Entry) {
+  @waiting = entry
+  if edit @current is some(transfer) { transfer.is_superseded = true }
+}
+
+// Forgets each report that will have expired by `time`.
+pub fn Outbox.drop_expired(edit self, time: MonotonicTime) {
+  if @current is some(transfer) and transfer.entry.expires_at <= time { @current = none }
+  if @waiting is some(entry) and entry.expires_at <= time { @waiting = none }
+}
+
+// Takes in what the base holds. Afterward `current` is what to send, if there's anything.
+pub fn Outbox.acknowledge(edit self, receipt: Receipt) {
+  if @current.take() is some(transfer) {
+    if transfer.is_half_sent(receipt) {
+      @current = Transfer { ..transfer, confirmed: receipt.count }
+      return
+    }
+
+    // If the base holds none of it, then it's unsent after all, and a newer one replaces it.
+    if not transfer.is_delivered(receipt) and not transfer.is_superseded {
+      @waiting = transfer.entry
+    }
+  }
+
+  // The tag follows the base's and not our last, so that a strip that has restarted can't reuse
+  // the tag of a report that the base still holds.
+  entry = @waiting.take() else return
+  @current = Transfer { entry, tag: receipt.tag % 31 + 1, confirmed: 0, is_superseded: false }
+}
+
+fn Transfer.is_half_sent(self, receipt: Receipt) -> Bool {
+  receipt.tag == @tag and 0 < receipt.count < @entry.body.size
+}
+
+fn Transfer.is_delivered(self, receipt: Receipt) -> Bool {
+  receipt.tag == @tag and receipt.count == @entry.body.size
+}
+
+pub fn Transfer.bytes_left(self) -> Size { @entry.body.size - @confirmed }
+
+// Where the next piece goes, if it's sent at `time`.
+pub fn Transfer.position(self, time: MonotonicTime) -> Position {
+  require @entry.posted_at <= time
+
+  if @confirmed > 0 { return :later(@confirmed) }
+
+  // The age is rounded up, so that a report never looks fresher than it is.
+  age_ms = (time - @entry.posted_at).micros().ceil_div(1_000)
+  :first(Heading { size: @entry.body.size, age_ms, checksum: crc.crc32(0, @entry.body) })
+}
+
+// Returns the next `size` bytes as a piece to be sent at `time`.
+pub fn Transfer.piece(self, time: MonotonicTime, size: Size) -> Piece {
+  require @entry.posted_at <= time, size <= @bytes_left()
+
+  bytes = @entry.body[@confirmed..@confirmed + size]
+  Piece { tag: @tag, position: @position(time), is_superseded: @is_superseded, bytes }
+}

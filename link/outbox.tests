@@ -1,0 +1,93 @@
+import ./helpers { at }
+
+const nothing = Receipt { tag: 0, count: 0 }
+
+fn Outbox.write(edit self, text: Str, lifetime: Duration = 1h) {
+  @post(Entry { body: copy text.bytes, posted_at: at(0s), expires_at: at(lifetime) })
+}
+
+// Returns what's left to send after a receipt.
+fn Outbox.answer(edit self, receipt: Receipt) -> Text? {
+  @acknowledge(receipt)
+  transfer = try @current
+  transfer.piece(at(1s), transfer.bytes_left()).bytes.utf8_lossy()
+}
+
+test "a report goes on from the byte that the base confirms" {
+  var outbox = Outbox.new()
+  outbox.write("soft snow")
+  expect outbox.answer(nothing) == "soft snow"
+  expect outbox.answer(Receipt { tag: 1, count: 2 }) == "ft snow"
+  expect outbox.answer(Receipt { tag: 1, count: 2 }) == "ft snow"
+  expect outbox.answer(Receipt { tag: 1, count: 8 }) == "w"
+  expect outbox.answer(Receipt { tag: 1, count: 9 }) is none and outbox.is_empty()
+}
+
+test "a newer report replaces one that was never sent, or that never arrived" {
+  var outbox = Outbox.new()
+  outbox.write("dry")
+  if each(false, true) { expect outbox.answer(nothing) == "dry" }
+  outbox.write("wet")
+  expect outbox.answer(nothing) == "wet"
+  expect outbox.answer(Receipt { tag: 1, count: 3 }) is none
+}
+
+test "a replaced report doesn't come back when the newer one expires" {
+  var outbox = Outbox.new()
+  outbox.write("dry")
+  _ = outbox.answer(nothing)
+  outbox.write("wet", 1m)
+  outbox.drop_expired(at(2m))
+  expect outbox.answer(nothing) is none
+}
+
+test "a half-sent report is finished as superseded, and then the newest follows" {
+  var outbox = Outbox.new()
+  outbox.write("dry")
+  _ = outbox.answer(nothing)
+  outbox.write("wet")
+  outbox.write("ice")
+  expect outbox.answer(Receipt { tag: 1, count: 1 }) == "ry"
+  expect outbox.current?.is_superseded == true
+  expect outbox.answer(Receipt { tag: 1, count: 3 }) == "ice"
+  expect outbox.current?.is_superseded == false and outbox.current?.tag == 2
+}
+
+test "a report is dropped at the moment that it expires, even if it's half sent" {
+  var outbox = Outbox.new()
+  outbox.write("dry", 1m)
+  if each(false, true) {
+    _ = outbox.answer(nothing)
+    _ = outbox.answer(Receipt { tag: 1, count: 1 })
+  }
+
+  outbox.drop_expired(at(1m - 1us))
+  expect not outbox.is_empty()
+  outbox.drop_expired(at(1m))
+  expect outbox.is_empty()
+}
+
+test "a strip that has restarted doesn't take an old receipt for its new report's" {
+  tag = each(0..=31)
+  var outbox = Outbox.new()
+  outbox.write("wet")
+  expect outbox.answer(Receipt { tag, count: each(1, 3) }) == "wet"
+  expect outbox.current?.tag != tag and outbox.current?.tag != 0
+}
+
+test "a report starts again if the base has lost it" {
+  var outbox = Outbox.new()
+  outbox.write("soft snow")
+  _ = outbox.answer(nothing)
+  _ = outbox.answer(Receipt { tag: 1, count: 5 })
+  expect outbox.answer(each(nothing, Receipt { tag: 1, count: 10 })) == "soft snow"
+}
+
+test "the first piece has the age as it's sent, rounded up" {
+  var outbox = Outbox.new()
+  outbox.write("dry")
+  outbox.acknowledge(nothing)
+  transfer = outbox.current else panic("nothing to send")
+  expect transfer.position(at(90s)) is :first(Heading { size: 3, age_ms: 90_000, .. })
+  expect transfer.position(at(90s + 1us)) is :first(Heading { age_ms: 90_001, .. })
+}
