@@ -1,0 +1,73 @@
+// Estimates how fast a trail is fading, from the strength of the frames that it has carried.
+//
+// Most trails lose power exponentially, which is a straight line in decibels. So this fits a line
+// to the last few readings by least squares. The handshake gives only two, some 20 ms apart, so the
+// slope is pulled toward a typical trail's, by less and less as the readings spread out.
+
+import ./modem { Level }
+
+// In tenths of a decibel a second.
+pub type FadeRate = u16
+
+// A trail's strength at some time, and how fast it should be assumed to fall from there.
+pub data Forecast { level: Level, fade: FadeRate }
+
+// Only a few are kept, so that the line follows a large trail that holds steady and then drops.
+const max_readings = 5
+
+// After this much silence, what's heard is taken to be a new trail.
+const max_silence = 300ms
+
+// These are standard deviations and a mean, in the units of Level and FadeRate.
+const reading_noise = 5.0
+const typical_fade = 500.0
+const fade_spread = 400.0
+
+// How much the typical fade counts beside the readings, in seconds squared.
+const typical_weight = (reading_noise / fade_spread).powi(2)
+
+data Reading { level: Level, at: MonotonicTime }
+
+pub type Tracker { readings: List<Reading> = [] }
+
+pub fn Tracker.new() -> Tracker { Tracker {} }
+
+pub fn Tracker.is_same_trail(self, time: MonotonicTime) -> Bool {
+  @readings.last() is some(last) and time - last.at <= max_silence
+}
+
+pub fn Tracker.add(edit self, level: Level, time: MonotonicTime) {
+  if not @is_same_trail(time) { @readings.clear() }
+  if @readings.size == max_readings { _ = @readings.remove(0) }
+  @readings.push(Reading { level, at: time })
+}
+
+// Returns none if no trail is open at `time`.
+pub fn Tracker.forecast(self, time: MonotonicTime) -> Forecast? {
+  if not @is_same_trail(time) { return none }
+
+  var total_age = 0.0, total_level = 0.0
+  for reading in @readings {
+    total_age += (time - reading.at).float_seconds()
+    total_level += F64(reading.level)
+  }
+
+  mean_age = total_age / F64(@readings.size)
+  mean_level = total_level / F64(@readings.size)
+  var weight = typical_weight, weighted_fade = typical_weight * typical_fade
+  for reading in @readings {
+    age = (time - reading.at).float_seconds() - mean_age
+    weight += age * age
+    weighted_fade += age * (F64(reading.level) - mean_level)
+  }
+
+  // A piece that outlasts its trail is lost whole, while one that ends early only costs another
+  // receipt. So the fade is raised by its standard error, and a trail is never assumed to grow.
+  fade = weighted_fade / weight
+  cautious_fade = fade + reading_noise / weight.sqrt()
+  level = mean_level - fade * mean_age
+  Forecast {
+    level: Level(level.round().to_int_clamped(-32_768, 32_767)),
+    fade: FadeRate(cautious_fade.round().to_int_clamped(0, 65_535)),
+  }
+}
