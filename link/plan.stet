@@ -1,0 +1,55 @@
+// Chooses a bit rate and a piece size to suit a fade.
+
+import ./fade { Forecast }
+import ./modem { Level, Rate, preamble_time }
+
+// Even on a steady trail, a strip stops this often for a receipt, which brings a new reading. The
+// base relies on this to know how long to keep quiet.
+pub const max_piece_time = 120ms
+
+// How far above its rate's minimum the signal should still be as a piece ends.
+const piece_margin = 15
+
+// A hello or a receipt has one reading to go by, and has to outlast a round trip at any fade.
+const handshake_margin = 60
+
+// About how long it takes from the end of one piece to the start of the next.
+const pause_between_pieces = 20ms
+
+// `size` counts only the report's own bytes.
+pub data Plan { rate: Rate, size: Size }
+
+// Returns the piece that moves the report along fastest, or none if the trail can't carry any. As
+// the trail fades, that steps down through the rates, and uses each for as long as it lasts.
+pub fn best_piece(forecast: Forecast, overhead: Size, bytes_left: Size) -> Plan? {
+  var best: Plan? = none, best_speed = 0
+  for rate in Rate.all {
+    room = frame_room(forecast, rate) - overhead
+
+    // Only an empty report may go in an empty piece.
+    if room < min(bytes_left, 1) { continue }
+    size = min(room, bytes_left)
+    speed = 1s * size / (rate.airtime(overhead + size) + pause_between_pieces)
+    if speed >= best_speed {
+      best = Plan { rate, size }
+      best_speed = speed
+    }
+  }
+
+  best
+}
+
+// The size of the longest frame that ends while the signal is still strong enough for the rate. It
+// is negative if there's no time even for a preamble.
+fn frame_room(forecast: Forecast, rate: Rate) -> Int {
+  headroom = Int(forecast.level) - rate.min_level - piece_margin
+  if headroom < 0 { return -1 }
+  time_left = if forecast.fade == 0 { max_piece_time } else { 1s * headroom / forecast.fade }
+  if time_left < preamble_time { return -1 }
+  (min(time_left, max_piece_time) - preamble_time) / rate.byte_time()
+}
+
+// The rate for a hello or a receipt that answers a frame of this strength.
+pub fn handshake_rate(level: Level) -> Rate {
+  Rate.all.last_where(rate => level >= Int(rate.min_level) + handshake_margin) else :kbps4
+}
