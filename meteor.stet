@@ -2,9 +2,11 @@
 
 pub module
 
+import ./link/base
 import ./link/frames
 import ./link/inbox
 import ./link/modem
+import ./link/strip
 
 pub type StripId = frames.StripId
 pub type Level = modem.Level
@@ -12,3 +14,6 @@ pub type Rate = modem.Rate
 pub type Transmission = modem.Transmission
 pub type Reception = modem.Reception
 pub type Report = inbox.Report
+pub type Response = base.Response
+pub type Base = base.Base
+pub type Strip = strip.Strip

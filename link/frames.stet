@@ -45,6 +45,7 @@ const tag_bits: u8 = 0b00_011111
 const ccitt = crc.HighCrc.of(0x1021, 16)
 
 pub const max_hello_size = 6
+pub const max_receipt_size = 12
 
 pub fn Position.offset(self) -> Size {
   match self {

@@ -22,7 +22,11 @@ test "a whole handshake takes 9 bytes, or 13 for the last strip and a long repor
   expect probe().size + hello(127).size + receipt(127, Receipt { tag: 31, count: 127 }).size == 9
   long = Receipt { tag: 31, count: 2_000_000 }
   expect probe().size + hello(65_535).size + receipt(65_535, long).size == 13
+}
+
+test "the stations wait long enough for the longest hello and receipt" {
   expect hello(65_535).size == max_hello_size
+  expect receipt(65_535, Receipt { tag: 31, count: 1 << 56 }).size == max_receipt_size
 }
 
 test "handshake frames read back" (strip: StripId, held: Receipt) {

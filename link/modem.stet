@@ -34,3 +34,8 @@ pub fn Rate.byte_time(self) -> Duration { 8s / @bits_per_second }
 pub fn Rate.airtime(self, size: Size) -> Duration { preamble_time + @byte_time() * size }
 
 pub fn Transmission.ends_at(self) -> MonotonicTime { @starts_at + @rate.airtime(@bytes.size) }
+
+// The latest that an answer can have arrived, if it's on the air for at most `airtime`.
+pub fn Transmission.answer_due(self, airtime: Duration) -> MonotonicTime {
+  @ends_at() + max_path_delay * 2 + turnaround + airtime
+}

@@ -1,0 +1,52 @@
+// The station that the pilot reads. It probes for openings, and answers whichever strip it hears.
+
+import ./frames { StripId }
+import ./inbox { Inbox, Report }
+import ./modem { Rate, Reception, Transmission, max_path_delay, turnaround }
+import ./plan
+
+pub type Base {
+  inboxes: Map<StripId, Inbox> = Map(),
+
+  // Until this time an answer may be on its way, and a probe would drown it.
+  pub readonly next_probe_at: MonotonicTime = MonotonicTime.distant_past(),
+}
+
+// What to do about a frame: send `reply`, and show `report` if the frame completed one.
+pub data Response { reply: Transmission, report: Report? }
+
+pub fn Base.new() -> Base { Base {} }
+
+// Returns a probe to send now, or none if it's before `next_probe_at`.
+pub fn Base.probe(edit self, now: MonotonicTime) -> Transmission? {
+  if now < @next_probe_at { return none }
+  probe = Transmission { bytes: frames.probe(), rate: :kbps4, starts_at: now }
+  @next_probe_at = probe.answer_due(Rate.kbps4.airtime(frames.max_hello_size)) + turnaround
+  probe
+}
+
+// Takes a frame from the modem. Returns none if it's damaged or isn't from a strip.
+pub fn Base.receive(edit self, heard: Reception) -> Response? {
+  match try frames.read_from_strip(heard.bytes) {
+    :hello(strip) => Response { reply: @answer(strip, heard), report: none }
+    :piece(strip, piece) => {
+      // The path's length is unknown. Taking the longest errs toward a report that looks older.
+      sent_at = heard.ended_at - heard.rate.airtime(heard.bytes.size) - max_path_delay
+      report = @inboxes.get_or_insert(strip, Inbox.new()).add(strip, piece, sent_at)
+      Response { reply: @answer(strip, heard), report }
+    }
+  }
+}
+
+// Returns a strip's receipt, and leaves the air free for the piece that may follow it.
+fn Base.answer(edit self, strip: StripId, heard: Reception) -> Transmission {
+  held = if @inboxes.get(strip) is some(inbox) { inbox.receipt() } else { Inbox.new().receipt() }
+  reply = Transmission {
+    bytes: frames.receipt(strip, held),
+    rate: plan.handshake_rate(heard.level),
+    starts_at: heard.ended_at + turnaround,
+  }
+
+  @next_probe_at = reply.answer_due(plan.max_piece_time) + turnaround
+  reply
+}

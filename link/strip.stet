@@ -1,0 +1,67 @@
+// The station at a remote strip. It only ever speaks in answer to the base.
+
+import ./fade { Tracker }
+import ./frames { Receipt, StripId }
+import ./modem { Rate, Reception, Transmission, max_path_delay, turnaround }
+import ./outbox { Entry, Outbox }
+import ./plan
+
+pub type Strip {
+  pub readonly id: StripId,
+  outbox: Outbox,
+  tracker: Tracker,
+
+  // While the last frame is unanswered, the time by which its receipt has to come.
+  receipt_due: MonotonicTime? = none,
+}
+
+// Each strip that a base can hear needs a number of its own. Those below 128 save a byte a frame.
+pub fn Strip.new(id: StripId) -> Strip {
+  Strip { id, outbox: Outbox.new(), tracker: Tracker.new() }
+}
+
+// Queues a report, which is worth sending until `lifetime` has passed. It replaces an older one,
+// unless the base already holds part of that.
+pub fn Strip.post(edit self, body: [u8], lifetime: Duration, now: MonotonicTime) {
+  @outbox.post(Entry { body: copy body, posted_at: now, expires_at: now + lifetime })
+}
+
+// Whether there's a report that hasn't expired, and that isn't known to have arrived.
+pub fn Strip.has_report(self, now: MonotonicTime) -> Bool { @outbox.has_live_report(now) }
+
+// Takes a frame from the modem, and returns the answer to send, if there is one.
+pub fn Strip.receive(edit self, heard: Reception) -> Transmission? {
+  message = try frames.read_from_base(heard.bytes, @id)
+  @tracker.add(heard.level, heard.ended_at)
+
+  // A report that might expire on its way isn't worth the opening either.
+  starts_at = heard.ended_at + turnaround
+  @outbox.drop_expired(starts_at + plan.max_piece_time + max_path_delay)
+
+  is_answer = @receipt_due.take() is some(due) and heard.ended_at <= due
+  reply = try match message {
+    :probe => @hello(plan.handshake_rate(heard.level), starts_at)
+    :receipt(receipt) => if is_answer { @next_piece(receipt, starts_at) } else { none }
+  }
+
+  @receipt_due = reply.answer_due(Rate.kbps4.airtime(frames.max_receipt_size))
+  reply
+}
+
+fn Strip.hello(self, rate: Rate, starts_at: MonotonicTime) -> Transmission? {
+  if @outbox.is_empty() { return none }
+  Transmission { bytes: frames.hello(@id), rate, starts_at }
+}
+
+fn Strip.next_piece(edit self, receipt: Receipt, starts_at: MonotonicTime) -> Transmission? {
+  @outbox.acknowledge(receipt)
+  transfer = @outbox.current else return none
+
+  // If a report was posted while this receipt sat in the host's queue, the moment has passed.
+  if starts_at < transfer.entry.posted_at { return none }
+
+  overhead = frames.piece_overhead(@id, transfer.position(starts_at))
+  chosen = try plan.best_piece(try @tracker.forecast(starts_at), overhead, transfer.bytes_left())
+  bytes = frames.piece(@id, transfer.piece(starts_at, chosen.size))
+  Transmission { bytes, rate: chosen.rate, starts_at }
+}

@@ -1,0 +1,179 @@
+import ./link/helpers { at }
+
+const path_delay = 5ms
+
+// A base and a strip that are joined by hand. The strip's clock is 100 days ahead of the base's.
+type Pair {
+  base: Base = Base.new(),
+  strip: Strip = Strip.new(7),
+  time: Duration = 0s,
+  from_strip: List<Transmission> = [],
+  shown: List<Report> = [],
+}
+
+fn Pair.strip_clock(self) -> MonotonicTime { at(@time + 2_400h) }
+
+fn Pair.post(edit self, body: [u8], lifetime: Duration = 1h) {
+  @strip.post(body, lifetime, @strip_clock())
+}
+
+fn Pair.to_strip(edit self, sent: Transmission, level: Level) -> Transmission? {
+  @time = sent.ends_at() + path_delay - at(0s)
+  heard = Reception { bytes: sent.bytes, rate: sent.rate, level, ended_at: @strip_clock() }
+  reply = try @strip.receive(heard)
+  @from_strip.push(reply)
+  reply
+}
+
+fn Pair.to_base(edit self, sent: Transmission, level: Level) -> Transmission? {
+  @time = sent.ends_at() + path_delay - at(2_400h)
+  heard = Reception { bytes: sent.bytes, rate: sent.rate, level, ended_at: at(@time) }
+  response = try @base.receive(heard)
+  if response.report is some(report) { @shown.push(report) }
+  response.reply
+}
+
+fn Pair.probe(edit self) -> Transmission { @base.probe(at(@time)) else panic("it's too early") }
+
+// After a minute's wait, opens a steady trail that carries at most `count` frames. The first three
+// are the handshake.
+fn Pair.trail(edit self, count: Int, level: Level = 300) {
+  @time += 1m
+  var sent = @probe()
+  for i in 0..count {
+    answer = if i % 2 == 0 { @to_strip(sent, level) } else { @to_base(sent, level) }
+    sent = answer else return
+  }
+}
+
+fn Pair.texts(self) -> List<Text> { @shown.map(report => report.body.utf8_lossy()) }
+
+test "a short report crosses in one trail" {
+  text = each("", "Runway 27: 4 in of new snow, packed")
+  var pair = Pair {}
+  pair.post(text)
+  expect pair.strip.has_report(pair.strip_clock())
+  pair.trail(5)
+  expect pair.texts() == [text] and pair.shown[0].strip == 7
+  expect not pair.strip.has_report(pair.strip_clock())
+}
+
+test "a long report resumes over trails of different strengths, and no byte goes twice" {
+  var pair = Pair {}
+  body = List.filled_by(700, i => u8(i % 251))
+  pair.post(body)
+
+  // Each of these trails dies before its piece's receipt, which the next handshake makes up for.
+  for level in [130, 190, 160] { pair.trail(4, Level(level)) }
+  expect pair.shown.is_empty()
+  pair.trail(9)
+  expect pair.shown.map(report => report.body) == [body]
+
+  var carried = List<u8>(), sizes = Set<Size>()
+  for sent in pair.from_strip {
+    if frames.read_from_strip(sent.bytes) is some(:piece(_, piece)) {
+      carried.extend(piece.bytes)
+      sizes.add(piece.bytes.size)
+    }
+  }
+
+  expect carried == body and sizes.size == 4
+}
+
+test "the age is true to within a few milliseconds, and never too young" {
+  var pair = Pair {}
+  pair.time = 123_456us
+  pair.post("x".repeat(300))
+  pair.time += 20m
+  pair.trail(4, 130)
+  pair.time += 7m
+  pair.trail(5)
+  error = pair.shown[0].age(at(pair.time)) - (pair.time - 123_456us)
+  expect 2ms <= error < 3ms
+}
+
+test "a report whose last receipt was lost is neither sent nor shown again" {
+  var pair = Pair {}
+  pair.post("ice")
+  pair.trail(4)
+  pair.trail(9)
+  expect pair.texts() == ["ice"] and pair.from_strip.size == 3
+}
+
+test "the newest report follows a half-sent one in the same trail" {
+  var pair = Pair {}
+  pair.post("dry ".repeat(50))
+  pair.trail(4, 130)
+  pair.post("wet")
+  pair.post("ice")
+  pair.trail(9)
+  expect pair.texts() == ["dry ".repeat(50), "ice"]
+  expect pair.shown.map(report => report.is_superseded) == [true, false]
+}
+
+test "a strip with nothing live to say doesn't answer a probe" {
+  var pair = Pair {}
+  pair.post("ice", each(-1s, 0s, 59s, 1m + 100ms))
+  pair.trail(9)
+  expect pair.from_strip.is_empty()
+}
+
+test "a report that expires half sent is dropped" {
+  var pair = Pair {}
+  pair.post("dry ".repeat(50), 90s)
+  pair.trail(5, 130)
+  sent_before = pair.from_strip.size
+  pair.trail(9)
+  expect pair.from_strip.size == sent_before and pair.shown.is_empty()
+}
+
+test "a report survives a restart of the base, and a strip's next survives its own" {
+  var pair = Pair {}
+  pair.post("dry ".repeat(50))
+  pair.trail(5, 130)
+  pair.base = Base.new()
+  pair.trail(9)
+  pair.strip = Strip.new(7)
+  pair.post("wet ".repeat(50))
+  pair.trail(9)
+  expect pair.texts() == ["dry ".repeat(50), "wet ".repeat(50)]
+}
+
+test "a receipt that's late, or that wasn't asked for, isn't acted on" {
+  var pair = Pair {}
+  pair.post("ice")
+  hello = pair.to_strip(pair.probe(), 300) else panic("no hello")
+  receipt = pair.to_base(hello, 300) else panic("no receipt")
+  late = Transmission { ..receipt, starts_at: receipt.starts_at + 100ms }
+  expect pair.to_strip(late, 300) is none
+  expect pair.to_strip(receipt, 300) is none
+}
+
+test "a report that's posted after a receipt was heard waits for the next one" {
+  var pair = Pair {}
+  pair.post("dry")
+  hello = pair.to_strip(pair.probe(), 300) else panic("no hello")
+  receipt = pair.to_base(hello, 300) else panic("no receipt")
+  pair.time += 1s
+  pair.post("wet")
+  expect pair.to_strip(receipt, 300) is none
+  pair.trail(5)
+  expect pair.texts() == ["wet"]
+}
+
+test "the base doesn't probe over an answer" {
+  var pair = Pair {}
+  pair.post("x".repeat(5_000))
+  var sent = pair.probe()
+  for _ in 0..4 {
+    answer = pair.to_strip(sent, 130) else panic("no answer")
+    expect pair.base.probe(at(answer.ends_at() + 7ms - at(2_400h))) is none
+    sent = pair.to_base(answer, 130) else panic("no receipt")
+  }
+}
+
+test "noise gets no answer" (bytes: List<u8>, rate: Rate, level: Level) {
+  var pair = Pair {}
+  heard = Reception { bytes, rate, level, ended_at: at(0s) }
+  expect pair.base.receive(heard) is none and pair.strip.receive(heard) is none
+}
