@@ -118,6 +118,15 @@ test "a strip with nothing live to say doesn't answer a probe" {
   expect pair.from_strip.is_empty()
 }
 
+test "a trail that's too weak for a piece leaves a report unsent, so it's replaced outright" {
+  var pair = Pair {}
+  pair.post("dry")
+  pair.trail(9, 90)
+  pair.post("wet", 1s)
+  pair.trail(9)
+  expect pair.from_strip.size == 1
+}
+
 test "a report that expires half sent is dropped" {
   var pair = Pair {}
   pair.post("dry ".repeat(50), 90s)

@@ -4,13 +4,8 @@ pub module
 
 import math { pi, tau }
 import random
-import ./link/modem { Level, max_path_delay, preamble_time }
-
-pub type Reception = modem.Reception
-
-pub type Rate = modem.Rate
-
-pub type Transmission = modem.Transmission
+import ./link/modem { max_path_delay, preamble_time }
+import ./meteor { Level, Rate, Reception, Transmission }
 
 // Below this many decibels, no modem would notice a frame.
 const noise_floor = 4.0

@@ -55,6 +55,15 @@ pub fn Outbox.acknowledge(edit self, receipt: Receipt) {
   @current = Transfer { entry, tag: receipt.tag % 31 + 1, confirmed: 0, is_superseded: false }
 }
 
+// Call this if a receipt isn't answered with a piece. A report that hasn't begun goes back to
+// waiting, where a newer one can replace it without asking the base.
+pub fn Outbox.postpone(edit self) {
+  if @current is some(transfer) and transfer.confirmed == 0 and not transfer.is_superseded {
+    @waiting = transfer.entry
+    @current = none
+  }
+}
+
 fn Transfer.is_half_sent(self, receipt: Receipt) -> Bool {
   receipt.tag == @tag and 0 < receipt.count < @entry.body.size
 }

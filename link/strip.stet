@@ -55,6 +55,12 @@ fn Strip.hello(self, rate: Rate, starts_at: MonotonicTime) -> Transmission? {
 
 fn Strip.next_piece(edit self, receipt: Receipt, starts_at: MonotonicTime) -> Transmission? {
   @outbox.acknowledge(receipt)
+  piece = @fit_piece(starts_at)
+  if piece is none { @outbox.postpone() }
+  piece
+}
+
+fn Strip.fit_piece(self, starts_at: MonotonicTime) -> Transmission? {
   transfer = @outbox.current else return none
 
   // If a report was posted while this receipt sat in the host's queue, the moment has passed.

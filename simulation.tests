@@ -1,0 +1,120 @@
+// These watch the air and the pilot's screen, and judge what they see by the rules in NOTES.md.
+
+import ./link/frames as wire
+
+type Place = near | far | farthest
+type Step = post(Place, u8, Lifetime) | wait(u8) | restart(Place)
+type Lifetime = brief | long
+
+fn Place.id(self) -> StripId { [u16(1), 200, 65_535][Int(self)] }
+
+// What an observer knows of one report. `received` counts the bytes that reached the base, and
+// `was_unsent` says that none had when a newer one was posted.
+data Posted {
+  body: List<u8>,
+  at: MonotonicTime,
+  expires_at: MonotonicTime,
+  received: Int = 0,
+  was_unsent: Bool = false,
+  was_aired: Bool = false,
+  is_shown: Bool = false,
+}
+
+type Observer { simulation: Simulation, posts: Map<StripId, List<Posted>> = Map() }
+
+// Each byte of a report is its serial number, so that any piece says which report it's from.
+fn Observer.post(edit self, id: StripId, size: Size, lifetime: Duration) {
+  edit posts = @posts.get_or_insert(id, [])
+  for edit older in posts {
+    if older.received == 0 { older.was_unsent = true }
+  }
+
+  body = List.filled(size, u8(posts.size))
+  posts.push(Posted { body, at: @simulation.now, expires_at: @simulation.now + lifetime })
+  @simulation.post(id, body, lifetime)
+}
+
+fn Observer.watch(edit self, duration: Duration) {
+  for event in @simulation.run(duration) {
+    match event {
+      :frame(crossing) => if crossing.direction == :to_base { @check_frame(crossing) }
+      :report(report, time) => @check_report(report, time)
+    }
+  }
+}
+
+fn Observer.check_frame(edit self, crossing: Crossing) {
+  edit posts = @posts[crossing.strip]
+
+  // Once a piece has been aired, only a handshake can tell the strip that none of it arrived.
+  expect posts.any(
+    post => (post.was_aired or not post.was_unsent) and crossing.sent.ends_at() < post.expires_at
+  )
+
+  some(:piece(_, piece)) = wire.read_from_strip(crossing.sent.bytes) else return
+  edit post = posts[piece.bytes[0]]
+  expect not post.was_unsent and crossing.sent.ends_at() < post.expires_at
+  expect piece.position.offset() == post.received
+  post.was_aired = true
+  if crossing.is_intact() { post.received += piece.bytes.size }
+}
+
+fn Observer.check_report(edit self, report: Report, time: MonotonicTime) {
+  edit posts = @posts[report.strip]
+  serial = Int(report.body[0])
+  expect posts[serial..].all(post => not post.is_shown)
+  edit post = posts[serial]
+  expect report.body == post.body and post.received == post.body.size and time < post.expires_at
+  expect 0ms <= report.age(time) - (time - post.at) < 8ms
+  post.is_shown = true
+}
+
+type Steps = List<Step> where it.size <= 30
+
+test "the rules hold whatever three strips post, and however the sky behaves" (
+  seed: u16,
+  steps: Steps,
+) {
+  var observer = Observer { simulation: Simulation.new(seed) }
+  for place in Place.all {
+    observer.simulation.add_strip(place.id(), Sky.new(Int(seed) + Int(place), 3s))
+  }
+
+  for step in steps {
+    match step {
+      :post(place, size, lifetime) =>
+        observer.post(place.id(), 1 + Int(size) * 8, if lifetime == :brief { 4s } else { 1h })
+      :wait(tenths) => observer.watch(100ms * (tenths % 64))
+      :restart(place) =>
+        observer.simulation.add_strip(place.id(), Sky.new(Int(seed) - Int(place), 3s))
+    }
+  }
+
+  // Whatever went before, each strip's last word gets through.
+  for place in Place.all { observer.post(place.id(), 100, 1h) }
+  for _ in 0..60 {
+    observer.watch(10s)
+    if observer.posts.all((_, posts) => posts.last()?.is_shown == true) { break }
+  }
+
+  expect observer.posts.all((_, posts) => posts.last()?.is_shown == true)
+}
+
+test "the rules hold over a long day, in which tags come round several times" {
+  var observer = Observer { simulation: Simulation.new(1) }
+  observer.simulation.add_strip(9, Sky.new(1))
+  for serial in 0..240 {
+    observer.post(9, 20 + serial * 37 % 900, 10m)
+    observer.watch(6m)
+  }
+
+  expect observer.posts[9].count(post => post.is_shown) > 150
+}
+
+test "time passes with no strips, or with nothing to send" {
+  var simulation = Simulation.new(1)
+  start = simulation.now
+  if each(false, true) { simulation.add_strip(1, Sky.new(1)) }
+  expect simulation.run(1h).all(event => event is :frame(Crossing { direction: :to_strip, .. }))
+  expect 1h <= simulation.now - start < 1h + 1s
+}
