@@ -118,3 +118,14 @@ test "time passes with no strips, or with nothing to send" {
   expect simulation.run(1h).all(event => event is :frame(Crossing { direction: :to_strip, .. }))
   expect 1h <= simulation.now - start < 1h + 1s
 }
+
+test "strips that hear the same probes take turns" (seed: u16) {
+  var observer = Observer { simulation: Simulation.new(seed) }
+  for id in 1..=6 {
+    observer.simulation.add_strip(u16(id), Sky.new(seed, 10s))
+    observer.post(u16(id), 100, 1h)
+  }
+
+  observer.watch(30m)
+  expect observer.posts.all((_, posts) => posts[0].is_shown)
+}

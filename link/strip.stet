@@ -1,5 +1,6 @@
 // The station at a remote strip. It only ever speaks in answer to the base.
 
+import random
 import ./fade { Tracker }
 import ./frames { Receipt, StripId }
 import ./modem { Rate, Reception, Transmission, max_path_delay, turnaround }
@@ -13,11 +14,15 @@ pub type Strip {
 
   // While the last frame is unanswered, the time by which its receipt has to come.
   receipt_due: MonotonicTime? = none,
+
+  // How many hellos in a row the base has missed on this trail.
+  missed_hellos: Size = 0,
+  rng: random.Rng,
 }
 
 // Each strip that a base can hear needs a number of its own. Those below 128 save a byte a frame.
 pub fn Strip.new(id: StripId) -> Strip {
-  Strip { id, outbox: Outbox.new(), tracker: Tracker.new() }
+  Strip { id, outbox: Outbox.new(), tracker: Tracker.new(), rng: random.new(id) }
 }
 
 // Queues a report, which is worth sending until `lifetime` has passed. It replaces an older one,
@@ -32,6 +37,7 @@ pub fn Strip.has_report(self, now: MonotonicTime) -> Bool { @outbox.has_live_rep
 // Takes a frame from the modem, and returns the answer to send, if there is one.
 pub fn Strip.receive(edit self, heard: Reception) -> Transmission? {
   message = try frames.read_from_base(heard.bytes, @id)
+  if message is :receipt(_) or not @tracker.is_same_trail(heard.ended_at) { @missed_hellos = 0 }
   @tracker.add(heard.level, heard.ended_at)
 
   // A report that might expire on its way isn't worth the opening either.
@@ -48,8 +54,13 @@ pub fn Strip.receive(edit self, heard: Reception) -> Transmission? {
   reply
 }
 
-fn Strip.hello(self, rate: Rate, starts_at: MonotonicTime) -> Transmission? {
+fn Strip.hello(edit self, rate: Rate, starts_at: MonotonicTime) -> Transmission? {
   if @outbox.is_empty() { return none }
+
+  // A neighbor may be answering the same probes, so each miss makes this strip likelier to hold
+  // back.
+  if @rng.below(@missed_hellos + 1) > 0 { return none }
+  @missed_hellos += 1
   Transmission { bytes: frames.hello(@id), rate, starts_at }
 }
 
