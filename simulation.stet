@@ -3,12 +3,14 @@
 pub module
 
 import random
+import ./link/frames
 import ./meteor { Base, Reception, Report, Strip, StripId, Transmission }
 import ./sky { Sky, Trail }
 
 // A report comes with the time at which the base completed it.
 pub type Event = frame(Crossing) | report(Report, MonotonicTime)
 pub type Direction = to_strip | to_base
+pub type FrameKind = probe | hello | receipt | piece
 
 // A frame that was sent over a strip's path while a trail was open, with its time on the base's
 // clock. `strength` is the trail's as the frame began, in decibels.
@@ -18,6 +20,14 @@ pub data Crossing {
   sent: Transmission,
   strength: F64,
   heard: Reception?,
+}
+
+pub fn Crossing.kind(self) -> FrameKind {
+  if frames.read_from_strip(@sent.bytes) is some(message) {
+    return if message is :hello(_) { :hello } else { :piece }
+  }
+
+  if @sent.bytes == frames.probe() { :probe } else { :receipt }
 }
 
 pub fn Crossing.is_intact(self) -> Bool { @heard is some(heard) and heard.bytes == @sent.bytes }

@@ -1,7 +1,5 @@
 // These watch the air and the pilot's screen, and judge what they see by the rules in NOTES.md.
 
-import ./link/frames as wire
-
 type Place = near | far | farthest
 type Step = post(Place, u8, Lifetime) | wait(u8) | restart(Place)
 type Lifetime = brief | long
@@ -51,7 +49,7 @@ fn Observer.check_frame(edit self, crossing: Crossing) {
     post => (post.was_aired or not post.was_unsent) and crossing.sent.ends_at() < post.expires_at
   )
 
-  some(:piece(_, piece)) = wire.read_from_strip(crossing.sent.bytes) else return
+  some(:piece(_, piece)) = frames.read_from_strip(crossing.sent.bytes) else return
   edit post = posts[piece.bytes[0]]
   expect not post.was_unsent and crossing.sent.ends_at() < post.expires_at
   expect piece.position.offset() == post.received
