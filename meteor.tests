@@ -121,7 +121,7 @@ test "a strip with nothing live to say doesn't answer a probe" {
 test "a trail that's too weak for a piece leaves a report unsent, so it's replaced outright" {
   var pair = Pair {}
   pair.post("dry")
-  pair.trail(9, 90)
+  pair.trail(9, 80)
   pair.post("wet", 1s)
   pair.trail(9)
   expect pair.from_strip.size == 1

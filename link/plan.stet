@@ -7,11 +7,8 @@ import ./modem { Level, Rate, preamble_time }
 // base relies on this to know how long to keep quiet.
 pub const max_piece_time = 120ms
 
-// How far above its rate's minimum the signal should still be as a piece ends.
-const piece_margin = 15
-
-// A hello or a receipt has one reading to go by, and has to outlast a round trip at any fade.
-const handshake_margin = 60
+// A hello or a receipt has one reading to go by, and no forecast, so it keeps 3 dB in hand.
+const handshake_margin = 30
 
 // About how long it takes from the end of one piece to the start of the next.
 const pause_between_pieces = 20ms
@@ -42,7 +39,7 @@ pub fn best_piece(forecast: Forecast, overhead: Size, bytes_left: Size) -> Plan?
 // The size of the longest frame that ends while the signal is still strong enough for the rate. It
 // is negative if there's no time even for a preamble.
 fn frame_room(forecast: Forecast, rate: Rate) -> Int {
-  headroom = Int(forecast.level) - rate.min_level - piece_margin
+  headroom = Int(forecast.level) - rate.min_level
   if headroom < 0 { return -1 }
   time_left = if forecast.fade == 0 { max_piece_time } else { 1s * headroom / forecast.fade }
   if time_left < preamble_time { return -1 }
