@@ -2,6 +2,9 @@
 
 pub module
 
+// No frame, however damaged, may crash a station.
+must only panic explicitly
+
 import ./link/base
 import ./link/frames
 import ./link/inbox

@@ -22,6 +22,7 @@ pub type Inbox { pub readonly assembly: Assembly? = none }
 // The strip's latest report, as far as it has come. It's kept once it's complete, since the strip
 // may have missed the last receipt and ask again.
 pub data Assembly { tag: Tag, size: Size, checksum: u32, sighting: Sighting, bytes: List<u8> }
+  where bytes.size <= size
 
 pub fn Inbox.new() -> Inbox { Inbox {} }
 
@@ -33,6 +34,13 @@ pub fn Inbox.receipt(self) -> Receipt {
 // Adds a piece that left its strip at `sent_at`, and returns the report if this completes it. A
 // piece that doesn't fit is ignored, and the next receipt tells the strip what's needed.
 pub fn Inbox.add(edit self, strip: StripId, piece: Piece, sent_at: MonotonicTime) -> Report? {
+  // Whatever pieces come, a report has the size and the checksum that its first piece announced.
+  claim if result is some(report) {
+    @assembly is some(held)
+      and report.body.size == held.size
+      and crc.crc32(0, report.body) == held.checksum
+  }
+
   if not @fits(piece) { return none }
   if piece.position is :first(heading) {
     sighting = Sighting { age: Duration.from_ms(heading.age_ms), at: sent_at }

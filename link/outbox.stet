@@ -14,6 +14,8 @@ pub data Transfer { entry: Entry, tag: Tag, confirmed: Size, is_superseded: Bool
 
 // `waiting` is newer than `current`, and none of it has been sent.
 pub type Outbox { pub readonly current: Transfer? = none, pub readonly waiting: Entry? = none }
+  // So an older report that goes back to waiting never pushes out a newer one.
+  claim if @waiting is not none and @current is some(transfer) { transfer.is_superseded }
 
 pub fn Outbox.new() -> Outbox { Outbox {} }
 
@@ -25,12 +27,26 @@ pub fn Outbox.has_live_report(self, time: MonotonicTime) -> Bool {
 }
 
 pub fn Outbox.post(edit self, take entry: Entry) {
+  claim @waiting == entry
+  claim @current?.entry == (old @current)?.entry
+  claim if @current is some(transfer) { transfer.is_superseded }
+
   @waiting = entry
   if edit @current is some(transfer) { transfer.is_superseded = true }
 }
 
 // Forgets each report that will have expired by `time`.
 pub fn Outbox.drop_expired(edit self, time: MonotonicTime) {
+  claim @current
+    == if old @current is some(transfer) and time < transfer.entry.expires_at {
+      old @current
+    } else {
+      none
+    }
+
+  claim @waiting
+    == if old @waiting is some(entry) and time < entry.expires_at { old @waiting } else { none }
+
   if @current is some(transfer) and transfer.entry.expires_at <= time { @current = none }
   if @waiting is some(entry) and entry.expires_at <= time { @waiting = none }
 }
@@ -77,6 +93,10 @@ pub fn Transfer.bytes_left(self) -> Size { @entry.body.size - @confirmed }
 // Where the next piece goes, if it's sent at `time`.
 pub fn Transfer.position(self, time: MonotonicTime) -> Position {
   require @entry.posted_at <= time
+  claim result.offset() == @confirmed
+  claim if result is :first(heading) {
+    0 <= heading.age_ms * 1_000 - (time - @entry.posted_at).micros() < 1_000
+  }
 
   if @confirmed > 0 { return :later(@confirmed) }
 
@@ -88,6 +108,8 @@ pub fn Transfer.position(self, time: MonotonicTime) -> Position {
 // Returns the next `size` bytes as a piece to be sent at `time`.
 pub fn Transfer.piece(self, time: MonotonicTime, size: Size) -> Piece {
   require @entry.posted_at <= time, size <= @bytes_left()
+  claim result.position.offset() == @confirmed
+  claim result.bytes == @entry.body[@confirmed..@confirmed + size]
 
   bytes = @entry.body[@confirmed..@confirmed + size]
   Piece { tag: @tag, position: @position(time), is_superseded: @is_superseded, bytes }

@@ -19,6 +19,14 @@ pub data Plan { rate: Rate, size: Size }
 // Returns the piece that moves the report along fastest, or none if the trail can't carry any. As
 // the trail fades, that steps down through the rates, and uses each for as long as it lasts.
 pub fn best_piece(forecast: Forecast, overhead: Size, bytes_left: Size) -> Plan? {
+  // A piece is chosen exactly when the smallest one would be safe at some rate.
+  claim (result is not none)
+    == any rate: Rate { is_safe(forecast, rate, overhead + min(bytes_left, 1)) }
+  claim if result is some(plan) {
+    min(bytes_left, 1) <= plan.size <= bytes_left
+      and is_safe(forecast, plan.rate, overhead + plan.size)
+  }
+
   var best: Plan? = none, best_speed = 0
   for rate in Rate.all {
     room = frame_room(forecast, rate) - overhead
@@ -36,9 +44,19 @@ pub fn best_piece(forecast: Forecast, overhead: Size, bytes_left: Size) -> Plan?
   best
 }
 
+// Whether a frame ends within 120 ms, and before the forecast falls below what its rate needs.
+spec fn is_safe(forecast: Forecast, rate: Rate, frame_size: Int) -> Bool {
+  micros = 2_000 + frame_size * (8_000_000 / rate.bits_per_second)
+  micros <= 120_000 and forecast.fade * micros <= (forecast.level - rate.min_level) * 1_000_000
+}
+
 // The size of the longest frame that ends while the signal is still strong enough for the rate. It
 // is negative if there's no time even for a preamble.
 fn frame_room(forecast: Forecast, rate: Rate) -> Int {
+  claim every size: Int {
+    if size >= 0 { (size <= result) == is_safe(forecast, rate, size) }
+  }
+
   headroom = Int(forecast.level) - rate.min_level
   if headroom < 0 { return -1 }
   time_left = if forecast.fade == 0 { max_piece_time } else { 1s * headroom / forecast.fade }

@@ -36,6 +36,15 @@ pub fn Strip.has_report(self, now: MonotonicTime) -> Bool { @outbox.has_live_rep
 
 // Takes a frame from the modem, and returns the answer to send, if there is one.
 pub fn Strip.receive(edit self, heard: Reception) -> Transmission? {
+  // Nothing is sent unless there's a report that will outlive the frame, and every report that's
+  // still held will too.
+  claim if result is some(reply) {
+    horizon = reply.starts_at + 120ms + 7ms
+    not @outbox.is_empty()
+      and (if @outbox.current is some(transfer) { horizon < transfer.entry.expires_at })
+      and (if @outbox.waiting is some(entry) { horizon < entry.expires_at })
+  }
+
   message = try frames.read_from_base(heard.bytes, @id)
   if message is :receipt(_) or not @tracker.is_same_trail(heard.ended_at) { @missed_hellos = 0 }
   @tracker.add(heard.level, heard.ended_at)
