@@ -96,6 +96,7 @@ fn Simulation.exchange(edit self, sent: Transmission, edit events: List<Event>) 
   var answers = List<Crossing>()
   for id, edit site in @sites {
     trail = site.sky.trail_at(@now)
+    if trail.starts_at > @now { continue }
     outward = cross(id, :to_strip, sent, trail, edit @rng)
     heard = outward.heard else continue
     events.push(:frame(outward))
