@@ -12,3 +12,11 @@
 5. An expired report never uses an opening.
 6. A piece is sized to end before the trail is expected to be too weak for its bit rate.
 7. The handshake takes very few bytes.
+
+## Other rules
+- A report is given up 127 ms before it expires, since a piece of it might not land in time. That includes a half-sent one.
+- A report's lifetime isn't sent, so once it's shown, it's for the program to judge it by its age.
+- A report that was replaced doesn't come back if the newer one expires first.
+- If a piece of a report was aired but never confirmed, a strip spends a handshake on learning whether it arrived, even if there's a newer report.
+- Stations keep everything in memory. A strip that restarts loses its reports, and a base that restarts may be sent the last one again.
+- A report is any bytes, of any size, and may be empty.
