@@ -47,7 +47,7 @@ With a modem of your own, `import radio/meteor` and drive the two stations yours
 Send each `Transmission` at its `starts_at`, or not at all. Give a station a clock that keeps running while it sleeps. link/modem.stet has what the modem must do, and link/frames.stet has the format. Frames have checksums, which catch nearly all damage, but nothing stops a forged or replayed one.
 
 ## What's proved
-- No frame can make a station overflow or index out of range. The base has one deliberate panic, for a state that its own test has just ruled out.
+- No frame can make a station overflow or index out of range, short of 2^56 unanswered hellos on one trail. The base has one deliberate panic, for a state that its own test has just ruled out.
 - Between a strip's outbox and the base's inbox, after any posts, expiries, restarts, lost frames and piece sizes (proved.stet):
   - Each piece starts at the first byte that the base lacks, so nothing that it holds is sent again.
   - A report is shown exactly when its last byte arrives, as it was written, and isn't sent again unless the base restarts.
