@@ -55,9 +55,17 @@ pub fn Position.offset(self) -> Size {
 }
 
 // A probe has no check, since mistaking noise for one only costs a hello.
-pub fn probe() -> List<u8> { [probe_byte] }
+pub fn probe() -> List<u8> {
+  claim result.size == 1
+  claim every strip: StripId { read_from_base(result, strip) == :probe }
+
+  [probe_byte]
+}
 
 pub fn hello(strip: StripId) -> List<u8> {
+  claim result.size == if strip < 128 { 4 } else if strip < 16_384 { 5 } else { 6 }
+  claim read_from_strip(result) == :hello(strip)
+
   var frame: List<u8> = [hello_kind]
   leb128.put(edit frame, strip)
   frame.put_be16(hello_check(frame))
@@ -65,6 +73,9 @@ pub fn hello(strip: StripId) -> List<u8> {
 }
 
 pub fn receipt(strip: StripId, held: Receipt) -> List<u8> {
+  claim result.size <= if held.count < 128 { 4 } else if held.count < 1 << 21 { 6 } else { 12 }
+  claim read_from_base(result, strip) == :receipt(held)
+
   var frame: List<u8> = [receipt_kind | u8(held.tag)]
   leb128.put(edit frame, u64(held.count))
   frame.put_be16(receipt_check(strip, frame))
@@ -72,20 +83,29 @@ pub fn receipt(strip: StripId, held: Receipt) -> List<u8> {
 }
 
 pub fn piece(strip: StripId, part: Piece) -> List<u8> {
+  claim result.size == piece_overhead(strip, part.position) + part.bytes.size
+  claim read_from_strip(result) == :piece(strip, part)
+
   var frame = List<u8>()
   frame.reserve(piece_overhead(strip, part.position) + part.bytes.size)
   frame.push(piece_kind | u8(part.tag) | if part.is_superseded { superseded_bit } else { 0 })
   leb128.put(edit frame, strip)
-  leb128.put(edit frame, u64(part.position.offset()))
-  if part.position is :first(heading) {
+  put_position(edit frame, part.position)
+  frame.extend(part.bytes)
+  prove frame == unchecked_piece(strip, part)
+  frame.put_be32(crc.crc32c(0, frame))
+  frame
+}
+
+fn put_position(edit frame: List<u8>, position: Position) {
+  claim frame == old frame + position_bytes(position)
+
+  leb128.put(edit frame, u64(position.offset()))
+  if position is :first(heading) {
     leb128.put(edit frame, u64(heading.size))
     leb128.put(edit frame, u64(heading.age_ms))
     frame.put_be32(heading.checksum)
   }
-
-  frame.extend(part.bytes)
-  frame.put_be32(crc.crc32c(0, frame))
-  frame
 }
 
 // How many bytes a piece's frame has besides the report's own.
@@ -134,25 +154,33 @@ fn read_hello(frame: [u8]) -> FromStrip? {
 }
 
 fn read_piece(frame: [u8]) -> FromStrip? {
+  claim every strip: StripId {
+    every part: Piece {
+      if is_piece_frame(frame, strip, part) { succeeds and result == :piece(strip, part) }
+    }
+  }
+
   checked = try frame.slice(0, frame.size - 4)
   if frame.be32(checked.size) != crc.crc32c(0, checked) { return none }
 
   var input = cursor.new(checked)
   first = input.u8()
   strip = try StripId.of(input.varint())
-  offset = input.varint_size()
-  position: Position = if offset > 0 {
-    :later(offset)
-  } else {
-    :first(Heading {
-      size: input.varint_size(),
-      age_ms: input.varint_size(),
-      checksum: input.be32(),
-    })
-  }
-
+  position = read_position(edit input)
   is_superseded = first & superseded_bit != 0
   :piece(strip, Piece { tag: first & tag_bits, position, is_superseded, bytes: input.rest })
+}
+
+fn read_position(edit input: cursor.Cursor) -> Position {
+  claim every position: Position {
+    if (old input.rest).starts_with(position_bytes(position)) {
+      succeeds and result == position and old input.rest == position_bytes(position) + input.rest
+    }
+  }
+
+  offset = input.varint_size()
+  if offset > 0 { return :later(offset) }
+  :first(Heading { size: input.varint_size(), age_ms: input.varint_size(), checksum: input.be32() })
 }
 
 fn hello_check(bytes: [u8]) -> u16 { u16.wrap(ccitt.update_raw(0xffff, bytes)) }
@@ -163,6 +191,29 @@ fn receipt_check(strip: StripId, bytes: [u8]) -> u16 {
 
 fn number_size(number: Size) -> Int {
   claim 1 <= result <= 10
+  claim result == leb128.encoding(number).size
 
   max(u64(number).bit_width(), 1).ceil_div(7)
+}
+
+// What the writer and the reader of a piece agree on, for the proof that it reads back.
+spec fn is_piece_frame(frame: [u8], strip: StripId, part: Piece) -> Bool {
+  frame.size >= 4
+    and frame[..frame.size - 4] == unchecked_piece(strip, part)
+    and frame.be32(frame.size - 4) == crc.crc32c_of(0, frame[..frame.size - 4])
+}
+
+spec fn unchecked_piece(strip: StripId, part: Piece) -> List<u8> {
+  first = piece_kind | u8(part.tag) | if part.is_superseded { superseded_bit } else { 0 }
+  [first] + leb128.encoding(strip) + position_bytes(part.position) + part.bytes
+}
+
+spec fn position_bytes(position: Position) -> List<u8> {
+  match position {
+    :first(heading) => leb128.encoding(0)
+      + leb128.encoding(heading.size)
+      + leb128.encoding(heading.age_ms)
+      + big_endian_bytes(Int(heading.checksum), 4)
+    :later(offset) => leb128.encoding(offset)
+  }
 }
