@@ -118,6 +118,24 @@ test "a strip with nothing live to say doesn't answer a probe" {
   expect pair.from_strip.is_empty()
 }
 
+test "a strip has a report for exactly the lifetime that it was given, even if it's half sent" {
+  lifetime = each(2m, 1h + 1us, 24h * 36_500)
+  var pair = Pair {}
+  expires_at = pair.strip_clock() + lifetime
+  pair.post("dry ".repeat(50), lifetime)
+  if each(false, true) { pair.trail(5, 130) }
+  expect pair.strip.has_report(expires_at - 1us)
+  expect not pair.strip.has_report(expires_at)
+}
+
+test "a half-sent report is still counted after a newer one has expired" {
+  var pair = Pair {}
+  pair.post("dry ".repeat(50))
+  pair.trail(5, 130)
+  pair.post("wet", 1s)
+  expect pair.strip.has_report(pair.strip_clock() + 1m)
+}
+
 test "a trail that's too weak for a piece leaves a report unsent, so it's replaced outright" {
   var pair = Pair {}
   pair.post("dry")

@@ -28,11 +28,23 @@ pub fn Strip.new(id: StripId) -> Strip {
 // Queues a report, which is worth sending until `lifetime` has passed. It replaces an older one,
 // unless the base already holds part of that.
 pub fn Strip.post(edit self, body: [u8], lifetime: Duration, now: MonotonicTime) {
+  claim @outbox.waiting is some(entry)
+    and entry.body == body
+    and entry.posted_at == now
+    and entry.expires_at == now + lifetime
+
   @outbox.post(Entry { body: copy body, posted_at: now, expires_at: now + lifetime })
 }
 
 // Whether there's a report that hasn't expired, and that isn't known to have arrived.
-pub fn Strip.has_report(self, now: MonotonicTime) -> Bool { @outbox.has_live_report(now) }
+pub fn Strip.has_report(self, now: MonotonicTime) -> Bool {
+  spec is_waiting = @outbox.waiting is some(entry) and now < entry.expires_at
+  spec is_under_way = @outbox.current is some(transfer) and now < transfer.entry.expires_at
+
+  claim result == (is_waiting or is_under_way)
+
+  @outbox.has_live_report(now)
+}
 
 // Takes a frame from the modem, and returns the answer to send, if there is one.
 pub fn Strip.receive(edit self, heard: Reception) -> Transmission? {

@@ -1,0 +1,45 @@
+// These play the base's part by hand, so that each frame's time and strength are exact.
+
+import ./helpers { at }
+import ./modem { Level }
+
+const nothing = Receipt { tag: 0, count: 0 }
+
+fn posted(id: StripId, size: Size, lifetime: Duration = 1h) -> Strip {
+  var strip = Strip.new(id)
+  strip.post(List.filled(size, u8(0)), lifetime, at(0s))
+  strip
+}
+
+fn Strip.hear_probe(edit self, time: Duration, level: Level = 300) -> Transmission? {
+  @receive(Reception { bytes: frames.probe(), rate: :kbps4, level, ended_at: at(time) })
+}
+
+fn Strip.hear_receipt(
+  edit self,
+  held: Receipt,
+  time: Duration,
+  level: Level = 300,
+) -> Transmission? {
+  @receive(Reception { bytes: frames.receipt(@id, held), rate: :kbps4, level, ended_at: at(time) })
+}
+
+test "a report uses an opening until 127 ms before its lifetime is up, and no later" {
+  lifetime = each(2m, 1h)
+  (time_left, is_sent) = each((127ms + 1us, true), (127ms, false))
+  var strip = posted(7, 5_000, lifetime), held = nothing
+  if each(false, true) {
+    held = Receipt { tag: 1, count: 40 }
+    _ = strip.hear_probe(1s)
+    expect strip.hear_receipt(nothing, 1s + 20ms) is not none
+  }
+
+  // The last frame is either a hello or a piece, and starts 2 ms after the one that it answers.
+  heard_at = lifetime - time_left - 2ms
+  if each(false, true) {
+    expect (strip.hear_probe(heard_at) is not none) == is_sent
+  } else {
+    expect strip.hear_probe(heard_at - 20ms) is not none
+    expect (strip.hear_receipt(held, heard_at) is not none) == is_sent
+  }
+}
