@@ -58,6 +58,20 @@ test "a short report crosses in one trail" {
   expect not pair.strip.has_report(pair.strip_clock())
 }
 
+test "hellos and receipts go as fast as the trail allows" {
+  (level, rate) =
+    each((139, Rate.kbps4), (140, :kbps8), (170, :kbps16), (229, :kbps32), (230, :kbps64))
+  var pair = Pair {}
+  pair.post("ice")
+  probe = pair.probe()
+  hello = pair.to_strip(probe, Level(level)) else panic("no hello")
+  receipt = pair.to_base(hello, Level(level)) else panic("no receipt")
+  piece = pair.to_strip(receipt, Level(level)) else panic("no piece")
+  last_receipt = pair.to_base(piece, Level(level)) else panic("no last receipt")
+  expect [probe.rate, hello.rate, receipt.rate, last_receipt.rate] == [:kbps4, rate, rate, rate]
+  expect probe.bytes.size + hello.bytes.size + receipt.bytes.size == 9
+}
+
 test "a long report resumes over trails of different strengths, and no byte goes twice" {
   var pair = Pair {}
   body = List.filled_by(700, i => u8(i % 251))
@@ -201,6 +215,9 @@ test "the base doesn't probe over an answer" {
 
 test "noise gets no answer" (bytes: List<u8>, rate: Rate, level: Level) {
   var pair = Pair {}
+  has_report = each(false, true)
+  if has_report { pair.post("ice") }
   heard = Reception { bytes, rate, level, ended_at: at(0s) }
-  expect pair.base.receive(heard) is none and pair.strip.receive(heard) is none
+  expect pair.base.receive(heard) is none
+  expect (pair.strip.receive(heard) is not none) == (has_report and bytes == frames.probe())
 }

@@ -27,6 +27,14 @@ pub fn Base.probe(edit self, now: MonotonicTime) -> Transmission? {
 
 // Takes a frame from the modem. Returns none if it's damaged or isn't from a strip.
 pub fn Base.receive(edit self, heard: Reception) -> Response? {
+  // Every sound frame from a strip gets a short receipt at once, as fast as the trail allows.
+  claim (result is none) == (frames.read_from_strip(heard.bytes) is none)
+  claim if result?.reply is some(reply) {
+    reply.starts_at == heard.ended_at + 2ms
+      and reply.bytes.size <= 12
+      and plan.is_handshake_rate(heard.level, reply.rate)
+  }
+
   match try frames.read_from_strip(heard.bytes) {
     :hello(strip) => Response { reply: @answer(strip, heard), report: none }
     :piece(strip, piece) => {

@@ -32,11 +32,15 @@ pub type Tracker { readings: List<Reading> = [] }
 
 pub fn Tracker.new() -> Tracker { Tracker {} }
 
+pub spec fn Tracker.last_heard_at(self) -> MonotonicTime? { @readings.last()?.at }
+
 pub fn Tracker.is_same_trail(self, time: MonotonicTime) -> Bool {
   @readings.last() is some(last) and time - last.at <= max_silence
 }
 
 pub fn Tracker.add(edit self, level: Level, time: MonotonicTime) {
+  claim @last_heard_at() == time
+
   if not @is_same_trail(time) { @readings.clear() }
   if @readings.size == max_readings { _ = @readings.remove(0) }
   @readings.push(Reading { level, at: time })

@@ -21,6 +21,11 @@ pub fn Outbox.new() -> Outbox { Outbox {} }
 
 pub fn Outbox.is_empty(self) -> Bool { @current is none and @waiting is none }
 
+pub spec fn Outbox.outlives(self, time: MonotonicTime) -> Bool {
+  (@waiting is some(entry) and time < entry.expires_at)
+    or (@current is some(transfer) and time < transfer.entry.expires_at)
+}
+
 pub fn Outbox.has_live_report(self, time: MonotonicTime) -> Bool {
   if @waiting is some(entry) and time < entry.expires_at { return true }
   @current is some(transfer) and time < transfer.entry.expires_at

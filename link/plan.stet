@@ -66,5 +66,14 @@ fn frame_room(forecast: Forecast, rate: Rate) -> Int {
 
 // The rate for a hello or a receipt that answers a frame of this strength.
 pub fn handshake_rate(level: Level) -> Rate {
+  claim is_handshake_rate(level, result)
+
   Rate.all.last_where(rate => level >= Int(rate.min_level) + handshake_margin) else :kbps4
+}
+
+// Whether this is the fastest rate that leaves 3 dB in hand, or the slowest if none does.
+pub spec fn is_handshake_rate(level: Level, rate: Rate) -> Bool {
+  (rate == :kbps4 or level >= rate.min_level + 30) and every other: Rate {
+    if level >= other.min_level + 30 { other.bits_per_second <= rate.bits_per_second }
+  }
 }

@@ -38,10 +38,7 @@ pub fn Strip.post(edit self, body: [u8], lifetime: Duration, now: MonotonicTime)
 
 // Whether there's a report that hasn't expired, and that isn't known to have arrived.
 pub fn Strip.has_report(self, now: MonotonicTime) -> Bool {
-  spec is_waiting = @outbox.waiting is some(entry) and now < entry.expires_at
-  spec is_under_way = @outbox.current is some(transfer) and now < transfer.entry.expires_at
-
-  claim result == (is_waiting or is_under_way)
+  claim result == @outbox.outlives(now)
 
   @outbox.has_live_report(now)
 }
@@ -55,6 +52,20 @@ pub fn Strip.receive(edit self, heard: Reception) -> Transmission? {
     not @outbox.is_empty()
       and (if @outbox.current is some(transfer) { horizon < transfer.entry.expires_at })
       and (if @outbox.waiting is some(entry) { horizon < entry.expires_at })
+  }
+
+  // A probe gets nothing but a hello, as fast as the trail allows.
+  claim if result is some(reply) and frames.read_from_base(heard.bytes, @id) is some(:probe) {
+    frames.read_from_strip(reply.bytes) == :hello(@id)
+      and reply.bytes.size <= 6
+      and plan.is_handshake_rate(heard.level, reply.rate)
+  }
+
+  // A strip that has a report never holds back on a fresh opening, whatever happened on the last.
+  claim if frames.read_from_base(heard.bytes, @id) is some(:probe)
+      and (old @outbox).outlives(heard.ended_at + 2ms + 127ms)
+      and (if (old @tracker).last_heard_at() is some(time) { heard.ended_at - time > 300ms }) {
+    result is not none
   }
 
   message = try frames.read_from_base(heard.bytes, @id)

@@ -43,3 +43,42 @@ test "a report uses an opening until 127 ms before its lifetime is up, and no la
     expect (strip.hear_receipt(held, heard_at) is not none) == is_sent
   }
 }
+
+test "a strip holds back more as its hellos are missed, but never on a fresh opening" (
+  id: StripId,
+) {
+  var strip = posted(id, 10)
+  for trail in 0..20 {
+    // A trail's last probe comes just over 300 ms before the next one's first.
+    start = (300ms * 40 + 1us) * trail
+    expect strip.hear_probe(start) is not none
+
+    var hellos = 0
+    for probe in 1..40 {
+      if strip.hear_probe(start + 300ms * probe) is not none { hellos += 1 }
+    }
+
+    expect hellos < 20
+  }
+}
+
+test "a strip stops holding back once the base has heard it" (id: StripId) {
+  var strip = posted(id, 5_000)
+  for round in 0..20 {
+    expect strip.hear_probe(200ms * round) is not none
+    expect strip.hear_receipt(nothing, 200ms * round + 20ms) is not none
+  }
+}
+
+test "a strip waits for the slowest receipt over the longest path, and no longer" {
+  var strip = posted(7, 5_000)
+  var sent = strip.hear_probe(1s) else panic("no hello")
+  if each(false, true) {
+    sent = strip.hear_receipt(nothing, 1s + 20ms) else panic("no piece")
+  }
+
+  // That's 7 ms each way, 2 ms for the base to turn around, and 12 bytes at 4 kbit/s.
+  latest = sent.ends_at() - at(0s) + 7ms + 2ms + 26ms + 7ms
+  lateness = each(0us, 1us)
+  expect (strip.hear_receipt(nothing, latest + lateness) is not none) == (lateness == 0us)
+}
