@@ -19,6 +19,14 @@ pub fn Base.new() -> Base { Base {} }
 
 // Returns a probe to send now, or none if it's before `next_probe_at`.
 pub fn Base.probe(edit self, now: MonotonicTime) -> Transmission? {
+  claim (result is none) == (now < old @next_probe_at)
+  claim if result is some(probe) {
+    // The longest hello is 6 bytes, which take 14 ms at the slowest rate.
+    probe.starts_at == now and probe.rate == :kbps4 and @next_probe_at == free_at(probe, 14ms)
+  } else {
+    @next_probe_at == old @next_probe_at
+  }
+
   if now < @next_probe_at { return none }
   probe = Transmission { bytes: frames.probe(), rate: :kbps4, starts_at: now }
   @next_probe_at = probe.answer_due(Rate.kbps4.airtime(frames.max_hello_size)) + turnaround
@@ -34,6 +42,14 @@ pub fn Base.receive(edit self, heard: Reception) -> Response? {
       and reply.bytes.size <= 12
       and plan.is_handshake_rate(heard.level, reply.rate)
   }
+
+  // The air is left free for the longest piece, and no frame cuts short an earlier wait.
+  claim @next_probe_at
+    == if result?.reply is some(reply) {
+      max(old @next_probe_at, free_at(reply, 120ms))
+    } else {
+      old @next_probe_at
+    }
 
   match try frames.read_from_strip(heard.bytes) {
     :hello(strip) => Response { reply: @answer(strip, heard), report: none }
@@ -55,6 +71,13 @@ fn Base.answer(edit self, strip: StripId, heard: Reception) -> Transmission {
     starts_at: heard.ended_at + turnaround,
   }
 
-  @next_probe_at = reply.answer_due(plan.max_piece_time) + turnaround
+  // If the frame sat in the host's queue, then a later probe may already be awaiting its answer.
+  @next_probe_at = max(@next_probe_at, reply.answer_due(plan.max_piece_time) + turnaround)
   reply
+}
+
+// When the base may speak again, if the answer to `sent` can be on the air for `airtime`. A path
+// takes up to 7 ms each way, and each station takes 2 ms to turn around.
+spec fn free_at(sent: Transmission, airtime: Duration) -> MonotonicTime {
+  sent.ends_at() + 7ms + 2ms + airtime + 7ms + 2ms
 }

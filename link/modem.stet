@@ -31,7 +31,12 @@ pub data Reception { bytes: List<u8>, rate: Rate, level: Level, ended_at: Monoto
 pub fn Rate.byte_time(self) -> Duration { 8s / @bits_per_second }
 
 // How long a frame of `size` bytes is on the air.
-pub fn Rate.airtime(self, size: Size) -> Duration { preamble_time + @byte_time() * size }
+pub fn Rate.airtime(self, size: Size) -> Duration {
+  // A Duration stops at 2^60 microseconds.
+  claim result.micros() == min(2_000 + size * 8_000_000 / @bits_per_second, 1 << 60)
+
+  preamble_time + @byte_time() * size
+}
 
 pub fn Transmission.ends_at(self) -> MonotonicTime { @starts_at + @rate.airtime(@bytes.size) }
 
