@@ -94,6 +94,28 @@ test "a long report resumes over trails of different strengths, and no byte goes
   expect carried == body and sizes.size == 4
 }
 
+// This judges by the trail's strength as it reaches the strip, and not by the strip's forecast.
+test "no piece outlasts a trail that fades evenly, at up to 70 dB a second" {
+  peak = each(150, 220, 300, 450)
+  fade = each(150, 400, 700)
+  var pair = Pair { strip: Strip.new(each(u16(7), 65_535)) }
+  pair.post("x".repeat(20_000))
+  var sent = pair.probe(), pieces = 0
+  loop {
+    level = peak - fade * (sent.ends_at() + path_delay - at(0s)) / 1s
+    answer = pair.to_strip(sent, Level(level)) else break
+    level_at_end = peak - fade * (answer.ends_at() - at(2_400h)) / 1s
+    if frames.read_from_strip(answer.bytes) is some(:piece(_, _)) {
+      expect level_at_end >= answer.rate.min_level
+      pieces += 1
+    }
+
+    sent = pair.to_base(answer, Level(level_at_end)) else panic("no receipt")
+  }
+
+  expect pieces > 0
+}
+
 test "the age is true to within a few milliseconds, and never too young" {
   var pair = Pair {}
   pair.time = 123_456us

@@ -26,20 +26,20 @@ const fade_spread = 400.0
 // How much the typical fade counts beside the readings, in seconds squared.
 const typical_weight = (reading_noise / fade_spread).powi(2)
 
-data Reading { level: Level, at: MonotonicTime }
+pub data Reading { level: Level, at: MonotonicTime }
 
 pub type Tracker { readings: List<Reading> = [] }
 
 pub fn Tracker.new() -> Tracker { Tracker {} }
 
-pub spec fn Tracker.last_heard_at(self) -> MonotonicTime? { @readings.last()?.at }
+pub spec fn Tracker.latest(self) -> Reading? { @readings.last() }
 
 pub fn Tracker.is_same_trail(self, time: MonotonicTime) -> Bool {
   @readings.last() is some(last) and time - last.at <= max_silence
 }
 
 pub fn Tracker.add(edit self, level: Level, time: MonotonicTime) {
-  claim @last_heard_at() == time
+  claim @latest() == Reading { level, at: time }
 
   if not @is_same_trail(time) { @readings.clear() }
   if @readings.size == max_readings { _ = @readings.remove(0) }

@@ -45,7 +45,7 @@ pub fn best_piece(forecast: Forecast, overhead: Size, bytes_left: Size) -> Plan?
 }
 
 // Whether a frame ends within 120 ms, and before the forecast falls below what its rate needs.
-spec fn is_safe(forecast: Forecast, rate: Rate, frame_size: Int) -> Bool {
+pub spec fn is_safe(forecast: Forecast, rate: Rate, frame_size: Int) -> Bool {
   micros = 2_000 + frame_size * (8_000_000 / rate.bits_per_second)
   micros <= 120_000 and forecast.fade * micros <= (forecast.level - rate.min_level) * 1_000_000
 }

@@ -1,7 +1,7 @@
 // The station at a remote strip. It only ever speaks in answer to the base.
 
 import random
-import ./fade { Tracker }
+import ./fade { Reading, Tracker }
 import ./frames { Receipt, StripId }
 import ./modem { Rate, Reception, Transmission, max_path_delay, turnaround }
 import ./outbox { Entry, Outbox }
@@ -49,7 +49,8 @@ pub fn Strip.receive(edit self, heard: Reception) -> Transmission? {
   // still held will too.
   claim if result is some(reply) {
     horizon = reply.starts_at + 120ms + 7ms
-    not @outbox.is_empty()
+    reply.starts_at == heard.ended_at + 2ms
+      and not @outbox.is_empty()
       and (if @outbox.current is some(transfer) { horizon < transfer.entry.expires_at })
       and (if @outbox.waiting is some(entry) { horizon < entry.expires_at })
   }
@@ -64,8 +65,16 @@ pub fn Strip.receive(edit self, heard: Reception) -> Transmission? {
   // A strip that has a report never holds back on a fresh opening, whatever happened on the last.
   claim if frames.read_from_base(heard.bytes, @id) is some(:probe)
       and (old @outbox).outlives(heard.ended_at + 2ms + 127ms)
-      and (if (old @tracker).last_heard_at() is some(time) { heard.ended_at - time > 300ms }) {
+      and (if (old @tracker).latest() is some(reading) { heard.ended_at - reading.at > 300ms }) {
     result is not none
+  }
+
+  // A piece's whole frame fits the forecast for the moment that it starts, and that forecast takes
+  // in the receipt that it answers.
+  claim if result is some(reply) and frames.read_from_base(heard.bytes, @id) is some(:receipt(_)) {
+    @tracker.latest() == Reading { level: heard.level, at: heard.ended_at }
+      and @tracker.forecast(reply.starts_at) is some(forecast)
+      and plan.is_safe(forecast, reply.rate, reply.bytes.size)
   }
 
   message = try frames.read_from_base(heard.bytes, @id)

@@ -82,3 +82,22 @@ test "a strip waits for the slowest receipt over the longest path, and no longer
   lateness = each(0us, 1us)
   expect (strip.hear_receipt(nothing, latest + lateness) is not none) == (lateness == 0us)
 }
+
+test "a piece's frame fills the time that the forecast leaves, to the byte" {
+  id = each(u16(0), 127, 128, 65_535)
+  count = each(0, 1, 20_000)
+  level = Level(each(135, 195, 260))
+  drop = Level(each(0, 12))
+  var strip = posted(id, 100_000), tracker = Tracker.new()
+  _ = strip.hear_probe(1m)
+  expect strip.hear_receipt(nothing, 1m + 20ms) is not none
+
+  _ = strip.hear_probe(10m, level + drop)
+  held = if count == 0 { nothing } else { Receipt { tag: 1, count } }
+  sent = strip.hear_receipt(held, 10m + 20ms, level) else panic("no piece")
+  tracker.add(level + drop, at(10m))
+  tracker.add(level, at(10m + 20ms))
+  forecast = tracker.forecast(sent.starts_at) else panic("no trail")
+  time_left = min(1s * (forecast.level - sent.rate.min_level) / forecast.fade, 120ms)
+  expect sent.rate.airtime(sent.bytes.size) <= time_left < sent.rate.airtime(sent.bytes.size + 1)
+}
