@@ -1,7 +1,7 @@
 // The station that the pilot reads. It probes for openings, and answers whichever strip it hears.
 
 import ./frames { StripId }
-import ./inbox { Inbox, Report }
+import ./inbox { Assembly, Inbox, Report }
 import ./modem { Rate, Reception, Transmission, max_path_delay, turnaround }
 import ./plan
 
@@ -81,3 +81,6 @@ fn Base.answer(edit self, strip: StripId, heard: Reception) -> Transmission {
 spec fn free_at(sent: Transmission, airtime: Duration) -> MonotonicTime {
   sent.ends_at() + 7ms + 2ms + airtime + 7ms + 2ms
 }
+
+// What the base holds for a strip. As a method, this would be part of the package's interface.
+pub spec fn held_for(base: Base, strip: StripId) -> Assembly? { base.inboxes.get(strip)?.assembly }

@@ -110,6 +110,8 @@ fn put_position(edit frame: List<u8>, position: Position) {
 
 // How many bytes a piece's frame has besides the report's own.
 pub fn piece_overhead(strip: StripId, position: Position) -> Size {
+  claim result < 32
+
   heading_size = match position {
     :first(heading) => number_size(heading.size) + number_size(heading.age_ms) + 4
     :later(_) => 0

@@ -119,3 +119,19 @@ pub fn Transfer.piece(self, time: MonotonicTime, size: Size) -> Piece {
   bytes = @entry.body[@confirmed..@confirmed + size]
   Piece { tag: @tag, position: @position(time), is_superseded: @is_superseded, bytes }
 }
+
+// Whether this is a piece that the transfer may send at `time`.
+pub spec fn Transfer.is_next(self, piece: Piece, time: MonotonicTime) -> Bool {
+  end = @confirmed + piece.bytes.size
+  piece.tag == @tag
+    and piece.is_superseded == @is_superseded
+    and piece.position.offset() == @confirmed
+    and end <= @entry.body.size
+    and piece.bytes == @entry.body[@confirmed..end]
+    and (end > @confirmed or end == @entry.body.size)
+    and if piece.position is :first(heading) {
+      heading.size == @entry.body.size
+        and heading.checksum == crc.crc32(0, @entry.body)
+        and 0 <= heading.age_ms * 1_000 - (time - @entry.posted_at).micros() < 1_000
+    }
+}

@@ -113,6 +113,21 @@ fn Strip.next_piece(edit self, receipt: Receipt, starts_at: MonotonicTime) -> Tr
 }
 
 fn Strip.fit_piece(self, starts_at: MonotonicTime) -> Transmission? {
+  // No piece's smallest frame is over 32 bytes.
+  claim if @outbox.current is some(transfer)
+      and transfer.entry.posted_at <= starts_at
+      and @tracker.forecast(starts_at) is some(forecast)
+      and any rate: Rate { plan.is_safe(forecast, rate, 32) } {
+    result is not none
+  }
+
+  claim if result is some(sent) {
+    @outbox.current is some(transfer)
+      and frames.read_from_strip(sent.bytes) is some(:piece(id, piece))
+      and id == @id
+      and transfer.is_next(piece, starts_at)
+  }
+
   transfer = @outbox.current else return none
 
   // If a report was posted while this receipt sat in the host's queue, the moment has passed.
@@ -122,4 +137,12 @@ fn Strip.fit_piece(self, starts_at: MonotonicTime) -> Transmission? {
   chosen = try plan.best_piece(try @tracker.forecast(starts_at), overhead, transfer.bytes_left())
   bytes = frames.piece(@id, transfer.piece(starts_at, chosen.size))
   Transmission { bytes, rate: chosen.rate, starts_at }
+}
+
+// These show a strip's state to proved.stet. As methods, they'd be part of the package's interface.
+pub spec fn outbox_of(strip: Strip) -> Outbox { strip.outbox }
+pub spec fn tracker_of(strip: Strip) -> Tracker { strip.tracker }
+
+pub spec fn awaits_receipt(strip: Strip, time: MonotonicTime) -> Bool {
+  strip.receipt_due is some(due) and time <= due
 }

@@ -1,0 +1,20 @@
+import ./link/helpers { at }
+
+// The proofs would say little if Link's calls couldn't carry a report.
+test "a report crosses a Link in pieces, though one is lost" {
+  var link = Link.new(7), shown = List<Report>()
+  link.post("dry ".repeat(20), 1h, at(0s))
+  for trail in 1..=3 {
+    start = at(1m * trail)
+    probe = link.probe(start) else panic("no probe")
+    hello = link.strip_hears(Arrival { level: 130, ended_at: start + 9ms }.of(probe))
+      else panic("no hello")
+    link.base_hears(Arrival { level: 130, ended_at: start + 26ms }.of(hello))
+    at_base = if trail == 2 { none } else { some(Arrival { level: 130, ended_at: start + 170ms }) }
+    outcome =
+      link.exchange(Arrival { level: 130, ended_at: start + 43ms }, at_base) else panic("no piece")
+    if outcome.shown is some(report) { shown.push(report) }
+  }
+
+  expect shown.map(report => report.body.utf8_lossy()) == ["dry ".repeat(20)]
+}
