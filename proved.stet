@@ -3,27 +3,45 @@
 // restarts, lost frames and other stations' frames, however each trail fades.
 //
 // It takes for granted that no other strip has this one's number, and that a piece or a receipt
-// arrives once, intact and before the next, or else is lost or refused.
+// arrives once, intact and before any later frame or restart, or else is lost or refused. Posting
+// while a piece is on its way is the same as posting just after it lands, so it's left out.
 
 import crc
-import ./link/base { Base, held_for }
-import ./link/frames { Piece, Receipt, StripId }
-import ./link/inbox { Assembly, Report }
+import ./link/base { Base, confirms, held_for }
+import ./link/frames { Piece, StripId }
+import ./link/inbox { Assembly, Report, is_added, is_wanted }
 import ./link/modem { Level, Rate, Reception, Transmission }
-import ./link/outbox { Entry }
+import ./link/outbox { Entry, Transfer }
 import ./link/plan
 import ./link/strip { Strip, awaits_receipt, outbox_of, tracker_of }
 
-// `receipt` is the base's latest for this strip, while it's on its way.
-pub type Link { strip: Strip, base: Base, receipt: Transmission? = none }
+// What has happened so far, which neither station keeps.
+spec data History {
+  // Every report, as its caller gave it. A report's number is its place in this list.
+  posts: List<Entry> = [],
+
+  // The report that was under way when the newest was posted.
+  superseded: Int = -1,
+
+  // The last report that was shown, and whether the base has restarted since.
+  last_shown: Int = -1,
+  is_forgotten: Bool = false,
+}
+
+pub type Link {
+  strip: Strip,
+  base: Base,
+
+  // The frame that's on its way between them, if it's a receipt or a piece.
+  receipt: Transmission? = none,
+  piece: Transmission? = none,
+  history: ProofOnly<History>,
+}
   // What the base holds under the current report's tag is the start of that very report.
   claim if outbox_of(@strip).current is some(transfer) {
-    body = transfer.entry.body
     transfer.tag != 0
       and if held_for(@base, @strip.id) is some(held) and held.tag == transfer.tag {
-        held.size == body.size
-          and held.checksum == crc.crc32(0, body)
-          and held.bytes == body[..held.bytes.size]
+        is_start_of(held, transfer.entry)
       }
   }
 
@@ -33,22 +51,74 @@ pub type Link { strip: Strip, base: Base, receipt: Transmission? = none }
       and confirms(receipt, held_for(@base, @strip.id))
   }
 
-spec fn confirms(receipt: Receipt, assembly: Assembly?) -> Bool {
-  held = assembly else return receipt.tag == 0 and receipt.count == 0
-  receipt.tag == held.tag and receipt.count == held.bytes.size
+  // A piece has the next bytes of the current report, and is the only frame on its way.
+  claim if @piece is some(sent) {
+    @receipt is none
+      and outbox_of(@strip).current is some(transfer)
+      and frames.read_from_strip(sent.bytes) is some(:piece(id, piece))
+      and id == @strip.id
+      and transfer.is_next(piece, sent.starts_at)
+      and @held() == (if transfer.confirmed == 0 { none } else { some(transfer.confirmed) })
+      and @held() != transfer.entry.body.size
+  }
+
+  // The strip holds only reports that were posted, and the one that waits is the newest.
+  claim if outbox_of(@strip).waiting is some(entry) { @history.posts.last() == entry }
+  claim if outbox_of(@strip).current is some(transfer) {
+    @history.posts.get(@current_number()) == transfer.entry
+      and transfer.is_superseded == (@current_number() < @history.posts.size - 1)
+  }
+
+  // It holds none that may not be shown, unless it has yet to hear that the base has all of it.
+  claim @history.last_shown < @history.posts.size
+  claim if outbox_of(@strip).waiting is not none { @may_show(@history.posts.size - 1) }
+  claim if outbox_of(@strip).current is some(transfer) {
+    @may_show(@current_number())
+      or (@current_number() == @history.last_shown and @held() == transfer.entry.body.size)
+  }
+
+spec fn is_start_of(held: Assembly, entry: Entry) -> Bool {
+  held.size == entry.body.size
+    and held.checksum == crc.crc32(0, entry.body)
+    and held.bytes == entry.body[..held.bytes.size]
 }
 
-pub fn Link.new(id: StripId) -> Link { Link { strip: Strip.new(id), base: Base.new() } }
+spec fn Link.current_number(self) -> Int {
+  if outbox_of(@strip).current?.is_superseded == true {
+    @history.superseded
+  } else {
+    @history.posts.size - 1
+  }
+}
+
+// Reports are shown in order, and only a base that has restarted may show the last one again.
+spec fn Link.may_show(self, number: Int) -> Bool {
+  number > @history.last_shown or (number == @history.last_shown and @history.is_forgotten)
+}
+
+pub fn Link.new(id: StripId) -> Link {
+  Link { strip: Strip.new(id), base: Base.new(), history: proof_only(History {}) }
+}
 
 pub fn Link.post(edit self, body: [u8], lifetime: Duration, now: MonotonicTime) {
+  spec entry = Entry { body: copy body, posted_at: now, expires_at: now + lifetime }
+  @history = proof_only(
+    History { ..@history, posts: @history.posts + [entry], superseded: @current_number() }
+  )
+  @piece = none
   @strip.post(body, lifetime, now)
 }
 
-pub fn Link.restart_strip(edit self) { @strip = Strip.new(@strip.id) }
+pub fn Link.restart_strip(edit self) {
+  @strip = Strip.new(@strip.id)
+  @piece = none
+}
 
 pub fn Link.restart_base(edit self) {
   @base = Base.new()
   @receipt = none
+  @piece = none
+  @history = proof_only(History { ..@history, is_forgotten: true })
 }
 
 pub fn Link.probe(edit self, now: MonotonicTime) -> Transmission? { @base.probe(now) }
@@ -83,6 +153,7 @@ pub fn Link.strip_hears(edit self, heard: Reception) -> Transmission? {
   // No report is given up before its time.
   claim @due(horizon) == (old self).due(horizon)
 
+  @piece = none
   @strip.receive(heard)
 }
 
@@ -96,7 +167,10 @@ pub fn Link.base_hears(edit self, heard: Reception) {
   claim if is_hello { @receipt is not none }
 
   response = @base.receive(heard) else return
-  if frames.read_from_strip(heard.bytes) == :hello(@strip.id) { @receipt = response.reply }
+  if frames.read_from_strip(heard.bytes) == :hello(@strip.id) {
+    @receipt = response.reply
+    @piece = none
+  }
 }
 
 // How a frame reaches the far end.
@@ -106,51 +180,34 @@ fn Arrival.of(self, sent: Transmission) -> Reception {
   Reception { bytes: sent.bytes, rate: sent.rate, level: @level, ended_at: @ended_at }
 }
 
-// Whether the piece has the bytes that follow `from`, and at least one unless the report is empty.
-spec fn is_next_part(piece: Piece, body: [u8], from: Int) -> Bool {
-  to = from + piece.bytes.size
-  piece.position.offset() == from
-    and min(from + 1, body.size) <= to <= body.size
-    and piece.bytes == body[from..to]
-}
-
-pub data Outcome { sent: Transmission, shown: Report? }
-
-// The receipt reaches the strip, and any piece that answers it may reach the base. A receipt that's
-// lost changes nothing at either end, so it needs no function here.
-pub fn Link.exchange(edit self, at_strip: Arrival, at_base: Arrival?) -> Outcome? {
-  spec starts_at = at_strip.ended_at + 2ms
+// The receipt reaches the strip, which may answer with a piece. A frame that's lost changes nothing
+// at either end, so it needs no function here.
+pub fn Link.deliver_receipt(edit self, arrival: Arrival) -> Transmission? {
+  spec starts_at = arrival.ended_at + 2ms
   spec horizon = starts_at + 127ms
   spec due = (old self).due(horizon)
 
-  // Whatever the strip sends is a piece of the report that's due.
-  claim if result is some(outcome) {
+  // No report is lost, or given up before its time.
+  claim @due(horizon) == due
+
+  // Whatever the strip sends is a piece of the report that's due, from the first byte that the base
+  // lacks.
+  claim if result is some(sent) {
     due is some((entry, from))
-      and frames.read_from_strip(outcome.sent.bytes) is some(:piece(id, piece))
-      and id == @strip.id
-      and is_next_part(piece, entry.body, from)
+      and frames.read_from_strip(sent.bytes) is some(:piece(_, piece))
+      and piece.position.offset() == from
+      and @history.posts.get(@current_number()) == entry
+      and @piece == sent
   }
 
-  // The base keeps every byte that arrives, and shows the report, as it was written, exactly when
-  // the last one does.
-  claim if result is some(outcome)
-      and due is some((entry, from))
-      and frames.read_from_strip(outcome.sent.bytes) is some(:piece(_, piece)) {
-    to = from + piece.bytes.size
-    is_complete = at_base is not none and to == entry.body.size
-    (if at_base is not none { @held() == to })
-      and outcome.shown?.body == if is_complete { some(entry.body) } else { none }
+  // Only the newest report is ever begun, and a piece lands before its report's lifetime is up.
+  claim if result is some(sent) and due is some((entry, from)) {
+    (from > 0 or @history.posts.last() == entry) and sent.ends_at() + 7ms < entry.expires_at
   }
-
-  // Once it's been shown, it's no longer due.
-  claim if result?.shown is not none { @due(horizon)?.0 == outbox_of(@strip).waiting }
-
-  // If no piece arrives, then nothing is lost.
-  claim if result is none or at_base is none { @due(horizon) == due }
 
   // A report that's due does go, if the receipt is on time and there's room for a 32-byte frame.
   claim if old @receipt is not none
-      and awaits_receipt(old @strip, at_strip.ended_at)
+      and awaits_receipt(old @strip, arrival.ended_at)
       and due is some((entry, _))
       and entry.posted_at <= starts_at
       and tracker_of(@strip).forecast(starts_at) is some(forecast)
@@ -159,9 +216,81 @@ pub fn Link.exchange(edit self, at_strip: Arrival, at_base: Arrival?) -> Outcome
   }
 
   receipt = try @receipt.take()
-  sent = try @strip.receive(at_strip.of(receipt))
-  arrival = at_base else return Outcome { sent, shown: none }
-  response = @base.receive(arrival.of(sent))
-  @receipt = response?.reply
-  Outcome { sent, shown: response?.report }
+  @piece = @strip.receive(arrival.of(receipt))
+  @piece
+}
+
+// The piece reaches the base, which answers with a receipt, and may show a report.
+pub fn Link.deliver_piece(edit self, arrival: Arrival) -> Report? {
+  // The base keeps every byte that arrives, and shows the report exactly when the last one does.
+  claim if old @piece is some(sent) {
+    frames.read_from_strip(sent.bytes) is some(:piece(_, piece))
+      and @history.posts.get(@current_number()) is some(post)
+      and @held() == piece.position.offset() + piece.bytes.size
+      and (result is not none) == (@held() == post.body.size)
+      and @receipt is not none
+  }
+
+  // It's shown as this strip posted it, and is newer than the last that was shown.
+  claim if result is some(report) {
+    @history.posts.get(@history.last_shown)?.body == report.body
+      and report.strip == @strip.id
+      and report.is_superseded == (@history.last_shown < @history.posts.size - 1)
+      and (old self).may_show(@history.last_shown)
+  }
+
+  // Once it's been shown, it's no longer due.
+  claim if result is not none {
+    every time: MonotonicTime {
+      @due(time) is none or @due(time)?.0 == outbox_of(@strip).waiting
+    }
+  }
+
+  sent = try @piece.take()
+  spec number = @current_number()
+  response = try @base.receive(arrival.of(sent))
+  proof {
+    if outbox_of(@strip).current is some(transfer)
+        and frames.read_from_strip(sent.bytes) is some(:piece(_, piece)) {
+      next_piece_is_kept(
+        transfer,
+        piece,
+        sent.starts_at,
+        held_for(old @base, @strip.id),
+        held_for(@base, @strip.id),
+        response.report is not none,
+      )
+    }
+  }
+
+  @receipt = response.reply
+  report = try response.report
+  @history = proof_only(History { ..@history, last_shown: number, is_forgotten: false })
+  report
+}
+
+// The base wants a transfer's next piece, and keeps it. So the final checksum never fails.
+proof fn next_piece_is_kept(
+  transfer: Transfer,
+  piece: Piece,
+  time: MonotonicTime,
+  before: Assembly?,
+  after: Assembly?,
+  is_shown: Bool,
+) {
+  require transfer.tag != 0, transfer.is_next(piece, time)
+  require if before is some(held) and held.tag == transfer.tag {
+    is_start_of(held, transfer.entry)
+      and transfer.confirmed == held.bytes.size
+      and 0 < transfer.confirmed < held.size
+  } else {
+    transfer.confirmed == 0
+  }
+
+  require if is_wanted(piece, before) { is_added(piece, before, after, is_shown) }
+  claim after is some(kept)
+    and kept.tag == transfer.tag
+    and is_start_of(kept, transfer.entry)
+    and kept.bytes.size == transfer.confirmed + piece.bytes.size
+    and is_shown == (kept.bytes.size == kept.size)
 }

@@ -10,10 +10,11 @@ test "a report crosses a Link in pieces, though one is lost" {
     hello = link.strip_hears(Arrival { level: 130, ended_at: start + 9ms }.of(probe))
       else panic("no hello")
     link.base_hears(Arrival { level: 130, ended_at: start + 26ms }.of(hello))
-    at_base = if trail == 2 { none } else { some(Arrival { level: 130, ended_at: start + 170ms }) }
-    outcome =
-      link.exchange(Arrival { level: 130, ended_at: start + 43ms }, at_base) else panic("no piece")
-    if outcome.shown is some(report) { shown.push(report) }
+    expect link.deliver_receipt(Arrival { level: 130, ended_at: start + 43ms }) is not none
+    if trail == 2 { continue }
+    if link.deliver_piece(Arrival { level: 130, ended_at: start + 170ms }) is some(report) {
+      shown.push(report)
+    }
   }
 
   expect shown.map(report => report.body.utf8_lossy()) == ["dry ".repeat(20)]

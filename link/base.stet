@@ -1,7 +1,7 @@
 // The station that the pilot reads. It probes for openings, and answers whichever strip it hears.
 
-import ./frames { StripId }
-import ./inbox { Assembly, Inbox, Report }
+import ./frames { Receipt, StripId }
+import ./inbox { Assembly, Inbox, Report, is_added, is_wanted }
 import ./modem { Rate, Reception, Transmission, max_path_delay, turnaround }
 import ./plan
 
@@ -51,6 +51,30 @@ pub fn Base.receive(edit self, heard: Reception) -> Response? {
       old @next_probe_at
     }
 
+  // A receipt confirms just what the base holds, and a report is shown only if that's all of it.
+  claim if result is some(response)
+      and frames.read_from_strip(heard.bytes) is some(:hello(strip) | :piece(strip, _)) {
+    frames.read_from_base(response.reply.bytes, strip) is some(:receipt(receipt))
+      and confirms(receipt, held_for(self, strip))
+      and if response.report is some(report) {
+        held_for(self, strip) is some(held)
+          and report.body == held.bytes
+          and held.bytes.size == held.size
+      }
+  }
+
+  // A piece is added to its own strip's report, if it's the one that comes next.
+  claim if result is some(response)
+      and frames.read_from_strip(heard.bytes) is some(:piece(strip, piece)) {
+    before = held_for(old self, strip)
+    (if is_wanted(piece, before) {
+      is_added(piece, before, held_for(self, strip), response.report is not none)
+    })
+      and if response.report is some(report) {
+        report.strip == strip and report.is_superseded == piece.is_superseded
+      }
+  }
+
   match try frames.read_from_strip(heard.bytes) {
     :hello(strip) => Response { reply: @answer(strip, heard), report: none }
     :piece(strip, piece) => {
@@ -84,3 +108,8 @@ spec fn free_at(sent: Transmission, airtime: Duration) -> MonotonicTime {
 
 // What the base holds for a strip. As a method, this would be part of the package's interface.
 pub spec fn held_for(base: Base, strip: StripId) -> Assembly? { base.inboxes.get(strip)?.assembly }
+
+pub spec fn confirms(receipt: Receipt, assembly: Assembly?) -> Bool {
+  held = assembly else return receipt.tag == 0 and receipt.count == 0
+  receipt.tag == held.tag and receipt.count == held.bytes.size
+}

@@ -41,6 +41,16 @@ pub fn Inbox.add(edit self, strip: StripId, piece: Piece, sent_at: MonotonicTime
       and crc.crc32(0, report.body) == held.checksum
   }
 
+  claim if is_wanted(piece, old @assembly) {
+    is_added(piece, old @assembly, @assembly, result is not none)
+  } else {
+    result is none and @assembly == old @assembly
+  }
+
+  claim if result is some(report) {
+    report.strip == strip and report.is_superseded == piece.is_superseded
+  }
+
   if not @fits(piece) { return none }
   if piece.position is :first(heading) {
     sighting = Sighting { age: Duration.from_ms(heading.age_ms), at: sent_at }
@@ -79,4 +89,39 @@ fn Inbox.fits(self, piece: Piece) -> Bool {
       is_next and 0 < piece.bytes.size <= held.size - offset
     }
   }
+}
+
+// Whether the piece has the bytes that come next, of a new report or of the one that's held.
+pub spec fn is_wanted(piece: Piece, before: Assembly?) -> Bool {
+  if piece.position is :first(heading) {
+    return piece.tag != (before?.tag else 0) and piece.bytes.size <= heading.size
+  }
+
+  before is some(held)
+    and piece.tag == held.tag
+    and piece.position.offset() == held.bytes.size
+    and held.bytes.size < held.bytes.size + piece.bytes.size <= held.size
+}
+
+// Whether the piece's bytes were kept, and the report shown if they were its last. The exception is
+// a whole report that fails its checksum, which is dropped.
+pub spec fn is_added(piece: Piece, before: Assembly?, after: Assembly?, is_shown: Bool) -> Bool {
+  (size, checksum, bytes) = if piece.position is :first(heading) {
+    (heading.size, heading.checksum, piece.bytes)
+  } else if before is some(held) {
+    (held.size, held.checksum, held.bytes + piece.bytes)
+  } else {
+    (0, 0, [])
+  }
+
+  if bytes.size == size and crc.crc32_of(0, bytes) != checksum {
+    return after is none and not is_shown
+  }
+
+  after is some(kept)
+    and kept.tag == piece.tag
+    and kept.size == size
+    and kept.checksum == checksum
+    and kept.bytes == bytes
+    and is_shown == (bytes.size == size)
 }
