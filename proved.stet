@@ -23,6 +23,9 @@ spec data History {
   // The report that was under way when the newest was posted.
   superseded: Int = -1,
 
+  // When the report that the base holds was really posted, in microseconds on the base's clock.
+  posted_at: Int = 0,
+
   // The last report that was shown, and whether the base has restarted since.
   last_shown: Int = -1,
   is_forgotten: Bool = false,
@@ -37,11 +40,12 @@ pub type Link {
   piece: Transmission? = none,
   history: ProofOnly<History>,
 }
-  // What the base holds under the current report's tag is the start of that very report.
+  // What the base holds under the current report's tag is the start of that very report, with its
+  // age.
   claim if outbox_of(@strip).current is some(transfer) {
     transfer.tag != 0
       and if held_for(@base, @strip.id) is some(held) and held.tag == transfer.tag {
-        is_start_of(held, transfer.entry)
+        is_start_of(held, transfer.entry) and @is_true_age(held.sighting.age, held.sighting.at)
       }
   }
 
@@ -81,6 +85,13 @@ spec fn is_start_of(held: Assembly, entry: Entry) -> Bool {
   held.size == entry.body.size
     and held.checksum == crc.crc32(0, entry.body)
     and held.bytes == entry.body[..held.bytes.size]
+}
+
+spec fn micros(time: MonotonicTime) -> Int { (time - MonotonicTime.distant_past()).micros() }
+
+// Whether an age is never too young, and under 8 ms too old, at this time on the base's clock.
+spec fn Link.is_true_age(self, age: Duration, now: MonotonicTime) -> Bool {
+  0 <= age.micros() - (micros(now) - @history.posted_at) < 8_000
 }
 
 spec fn Link.current_number(self) -> Int {
@@ -220,8 +231,16 @@ pub fn Link.deliver_receipt(edit self, arrival: Arrival) -> Transmission? {
   @piece
 }
 
-// The piece reaches the base, which answers with a receipt, and may show a report.
-pub fn Link.deliver_piece(edit self, arrival: Arrival) -> Report? {
+// The piece reaches the base, which answers with a receipt, and may show a report. Nothing ties the
+// base's clock to the strip's, and neither station learns `path_delay`.
+pub fn Link.deliver_piece(edit self, arrival: Arrival, path_delay: Duration) -> Report? {
+  require 0ms <= path_delay <= 7ms
+
+  // The base's clock didn't begin during the piece's flight.
+  require if @piece is some(sent) {
+    arrival.ended_at - sent.rate.airtime(sent.bytes.size) - 7ms > MonotonicTime.distant_past()
+  }
+
   // The base keeps every byte that arrives, and shows the report exactly when the last one does.
   claim if old @piece is some(sent) {
     frames.read_from_strip(sent.bytes) is some(:piece(_, piece))
@@ -239,6 +258,13 @@ pub fn Link.deliver_piece(edit self, arrival: Arrival) -> Report? {
       and (old self).may_show(@history.last_shown)
   }
 
+  // Its age is true whenever it's read, for as long as a Duration can hold it.
+  claim if result is some(report) {
+    every now: MonotonicTime {
+      if 0 <= micros(now) - @history.posted_at < 1 << 59 { @is_true_age(report.age(now), now) }
+    }
+  }
+
   // Once it's been shown, it's no longer due.
   claim if result is not none {
     every time: MonotonicTime {
@@ -248,6 +274,20 @@ pub fn Link.deliver_piece(edit self, arrival: Arrival) -> Report? {
 
   sent = try @piece.take()
   spec number = @current_number()
+  spec is_first = @held() is none
+
+  // The report was posted this long before the piece reached the base.
+  spec wait = micros(sent.starts_at) - micros(@history.posts[number].posted_at)
+  spec flight =
+    2_000 + sent.bytes.size * 8_000_000 / sent.rate.bits_per_second + path_delay.micros()
+  spec posted_at = if is_first {
+    micros(arrival.ended_at) - flight - wait
+  } else {
+    @history.posted_at
+  }
+
+  @history = proof_only(History { ..@history, posted_at })
+
   response = try @base.receive(arrival.of(sent))
   proof {
     if outbox_of(@strip).current is some(transfer)

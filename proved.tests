@@ -12,7 +12,7 @@ test "a report crosses a Link in pieces, though one is lost" {
     link.base_hears(Arrival { level: 130, ended_at: start + 26ms }.of(hello))
     expect link.deliver_receipt(Arrival { level: 130, ended_at: start + 43ms }) is not none
     if trail == 2 { continue }
-    if link.deliver_piece(Arrival { level: 130, ended_at: start + 170ms }) is some(report) {
+    if link.deliver_piece(Arrival { level: 130, ended_at: start + 170ms }, 5ms) is some(report) {
       shown.push(report)
     }
   }
