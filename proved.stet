@@ -113,6 +113,16 @@ pub fn Link.new(id: StripId) -> Link {
 
 pub fn Link.post(edit self, body: [u8], lifetime: Duration, now: MonotonicTime) {
   spec entry = Entry { body: copy body, posted_at: now, expires_at: now + lifetime }
+
+  // A half-sent report goes on. Any other gives way to the new one.
+  claim every time: MonotonicTime {
+    if (old self).due(time) is some((_, from)) and from > 0 {
+      @due(time) == (old self).due(time)
+    } else {
+      @due(time) == if time < entry.expires_at { some((entry, 0)) } else { none }
+    }
+  }
+
   @history = proof_only(
     History { ..@history, posts: @history.posts + [entry], superseded: @current_number() }
   )

@@ -20,9 +20,13 @@ pub fn Base.new() -> Base { Base {} }
 // Returns a probe to send now, or none if it's before `next_probe_at`.
 pub fn Base.probe(edit self, now: MonotonicTime) -> Transmission? {
   claim (result is none) == (now < old @next_probe_at)
+
+  // The air is left free for the longest hello, whose 6 bytes take 14 ms at the slowest rate.
   claim if result is some(probe) {
-    // The longest hello is 6 bytes, which take 14 ms at the slowest rate.
-    probe.starts_at == now and probe.rate == :kbps4 and @next_probe_at == free_at(probe, 14ms)
+    probe.bytes == frames.probe()
+      and probe.starts_at == now
+      and probe.rate == :kbps4
+      and @next_probe_at == free_at(probe, 14ms)
   } else {
     @next_probe_at == old @next_probe_at
   }

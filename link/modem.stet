@@ -38,7 +38,12 @@ pub fn Rate.airtime(self, size: Size) -> Duration {
   preamble_time + @byte_time() * size
 }
 
-pub fn Transmission.ends_at(self) -> MonotonicTime { @starts_at + @rate.airtime(@bytes.size) }
+pub fn Transmission.ends_at(self) -> MonotonicTime {
+  // The stations' claims about time are in terms of this.
+  claim result == @starts_at + 1us * (2_000 + @bytes.size * (8_000_000 / @rate.bits_per_second))
+
+  @starts_at + @rate.airtime(@bytes.size)
+}
 
 // The latest that an answer can have arrived, if it's on the air for at most `airtime`.
 pub fn Transmission.answer_due(self, airtime: Duration) -> MonotonicTime {

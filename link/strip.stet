@@ -55,6 +55,15 @@ pub fn Strip.receive(edit self, heard: Reception) -> Transmission? {
       and (if @outbox.waiting is some(entry) { horizon < entry.expires_at })
   }
 
+  // A report that's waiting isn't given up any sooner, even behind a half-sent one.
+  claim if (old @outbox).waiting is some(entry)
+      and heard.ended_at + 2ms + 127ms < entry.expires_at {
+    @outbox.waiting == entry or @outbox.current?.entry == entry
+  }
+
+  // It waits for the longest receipt, which takes 26 ms at the slowest rate, over the longest path.
+  claim if result is some(reply) { @receipt_due == reply.ends_at() + 7ms + 2ms + 26ms + 7ms }
+
   // A probe gets nothing but a hello, as fast as the trail allows.
   claim if result is some(reply) and frames.read_from_base(heard.bytes, @id) is some(:probe) {
     frames.read_from_strip(reply.bytes) == :hello(@id)
