@@ -48,21 +48,31 @@ Send each `Transmission` at its `starts_at`, or not at all. Give a station a clo
 
 ## What's proved
 - No frame can make a station overflow or index out of range, short of 2^56 unanswered hellos on one trail. The base has one deliberate panic, for a state that its own test has just ruled out.
-- Between a strip's outbox and the base's inbox, after any posts, expiries, restarts, lost frames and piece sizes (proved.stet):
+- Between a real `Strip` and a real `Base`, with real frames, after any posts, restarts, lost frames, fades and frames from other stations (proved.stet):
+  - A report is shown exactly when its last byte arrives, as it was posted.
+  - Reports are shown in the order that they were posted, and each only once. A base that has restarted may show the last one again.
+  - The age that's shown is never too young, and is under 8 ms too old, however far apart the two clocks are set.
   - Each piece starts at the first byte that the base lacks, so nothing that it holds is sent again.
-  - A report is shown exactly when its last byte arrives, as it was written, and isn't sent again unless the base restarts.
-  - A report of which the base holds nothing gives way to a newer one.
-- A strip sends nothing unless it has a report, and all that it has will still be live 127 ms after the frame starts.
-- The planner's piece ends within 120 ms, and before the forecast drops below what its rate needs. It finds one whenever there is one.
-- The age that's put in a first piece is the time since the report was posted, rounded up to a millisecond.
+  - A report of which the base holds nothing gives way to a newer one, and a half-sent one goes on.
+  - A piece lands before the lifetime that its caller gave is up. A report that's due isn't given up until 127 ms before then.
+  - A receipt that's on time gets a piece, if a report was already due and the forecast has room for a 32-byte frame.
+- A strip sends nothing unless it has a report, and all that it has will still be live 127 ms after the frame starts. `has_report` says yes exactly when it holds one that hasn't expired.
+- A piece's whole frame ends within 120 ms, and before the strip's forecast drops below what its rate needs. The planner finds such a piece whenever there is one.
+- Each frame reads back as it was written. A probe is 1 byte, and a hello 4 to 6. A receipt is at most 4 bytes until the base holds 128, and at most 6 until it holds 2 MB.
+- A hello or a receipt goes at the fastest rate that leaves 3 dB in hand, or the slowest if none does.
+- A strip with a report that it may still send answers the first probe after more than 300 ms of silence. The base answers every sound hello or piece.
+- The base doesn't probe until the slowest answer has had time to arrive, and waits no longer than that.
 
-The proof about the outbox and the inbox takes for granted that a frame arrives intact and at once, or not at all. Apart from that, a report's size and checksum are checked before it's shown, every time.
+The proofs in proved.stet take these for granted:
+- No two strips have one number.
+- A piece or a receipt arrives once and intact, before any later frame or restart, or else it's lost or refused. Apart from that, a report's size and checksum are checked before it's shown, every time.
+- For the age, a frame starts on time, its path takes at most 7 ms, and the clocks run at the same speed. Any drift is added to the error.
 
 ## What's only tested
-- Writing and reading frames, their sizes, and refusing damaged ones.
-- The stations' code that joins those parts, and that reports do get through, even when strips' answers collide.
-- The age that's shown. It's never too young, and under 8 ms too old, plus whatever the clocks drift.
-- The estimate of the fade, and the choice of the fastest piece. Seven pieces in eight arrive, or more. No fixed rate and size carries as many bytes. The best of them for short reports does about as well on those, and far worse on long ones.
+- That damaged frames are refused, and that the bytes are those of the format in link/frames.stet.
+- That reports do get through, and how strips take turns when their answers collide.
+- That a strip ignores a receipt that's late or that it didn't ask for, and stops answering probes once it has heard that its report arrived.
+- The forecast of the fade, and the choice of the fastest piece. Seven pieces in eight arrive, or more. No fixed rate and size carries as many bytes. The best of them for short reports does about as well on those, and far worse on long ones.
 
 simulation.tests checks the first five rules in NOTES.md from outside, by watching the air. The sky is a simple model, and nothing here has been tried on a real radio.
 
