@@ -224,6 +224,41 @@ test "a report that's posted after a receipt was heard waits for the next one" {
   expect pair.texts() == ["wet"]
 }
 
+// After a minute's wait, shakes hands, and returns the receipt that's on its way to the strip.
+fn Pair.handshake(edit self) -> Transmission {
+  @time += 1m
+  hello = @to_strip(@probe(), 300) else panic("no hello")
+  @to_base(hello, 300) else panic("no receipt")
+}
+
+test "a newer report isn't lost if the strip is handed a receipt twice" {
+  newer = each("wet", "closed: moose")
+  var pair = Pair {}
+  pair.post("dry")
+  receipt = pair.handshake()
+  piece = pair.to_strip(receipt, 300) else panic("no piece")
+  pair.post(newer)
+
+  // The modem is busy with the first answer, so it couldn't send a second.
+  _ = pair.to_strip(receipt, 300)
+  _ = pair.to_base(piece, 300)
+  pair.trail(9)
+  expect pair.texts() == ["dry", newer]
+}
+
+test "an older report isn't shown after a newer one if the base is handed its piece out of order" {
+  var pair = Pair {}
+  pair.post("dry")
+  piece = pair.to_strip(pair.handshake(), 300) else panic("no piece")
+  for text in ["wet", "ice"] {
+    pair.post(text)
+    pair.trail(5)
+  }
+
+  _ = pair.to_base(piece, 300)
+  expect pair.texts() == ["wet", "ice"]
+}
+
 test "the base doesn't probe over an answer" {
   var pair = Pair {}
   pair.post("x".repeat(5_000))
