@@ -259,6 +259,55 @@ test "an older report isn't shown after a newer one if the base is handed its pi
   expect pair.texts() == ["wet", "ice"]
 }
 
+fn Pair.carry(edit self, sent: Transmission, is_to_strip: Bool) -> Transmission? {
+  if is_to_strip { @to_strip(sent, 130) } else { @to_base(sent, 130) }
+}
+
+// Like `trail`, but after each frame, that station is handed every frame that has been sent to it,
+// even the ones that were lost. Each is timed `lag` later, as a second receiver might time it.
+fn Pair.repeating_trail(edit self, count: Int, lag: Duration, edit aired: List<Aired>) {
+  @time += 1m
+  var sent = @probe()
+  for i in 0..=count {
+    is_to_strip = i % 2 == 0
+    aired.push(Aired { sent, is_to_strip })
+    if i == count { return }
+    answer = @carry(sent, is_to_strip)
+
+    time = @time
+    for past in aired.filter(past => past.is_to_strip == is_to_strip) {
+      again = Transmission { ..past.sent, starts_at: past.sent.starts_at + lag }
+      expect @carry(again, is_to_strip) is none
+    }
+
+    @time = time
+    sent = answer else return
+  }
+}
+
+data Aired { sent: Transmission, is_to_strip: Bool }
+type Step = post(u8) | trail(u8)
+type Steps = List<Step> where it.size <= 12
+
+test "a frame that's handed over again, or after a later one, changes nothing" (steps: Steps) {
+  lag = each(0ms, 1ms)
+  var plain = Pair {}, pair = Pair {}, aired = List<Aired>()
+  for serial, step in steps + [:post(100), :trail(9)] {
+    match step {
+      :post(size) => {
+        plain.post(List.filled(size, u8(serial)))
+        pair.post(List.filled(size, u8(serial)))
+      }
+      :trail(count) => {
+        plain.trail(count % 10, 130)
+        pair.repeating_trail(count % 10, lag, edit aired)
+      }
+    }
+  }
+
+  expect pair.from_strip == plain.from_strip and pair.shown == plain.shown
+}
+
 test "the base doesn't probe over an answer" {
   var pair = Pair {}
   pair.post("x".repeat(5_000))
