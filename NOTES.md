@@ -19,7 +19,7 @@
 - A report's lifetime isn't sent, so once it's shown, it's for the program to judge it by its age.
 - A report that was replaced doesn't come back if the newer one expires first.
 - If a piece of a report was aired but never confirmed, a strip spends a handshake on learning whether it arrived, even if there's a newer report.
-- The base doesn't probe while an answer may be on its way, even if it's handed an older frame late.
+- The base doesn't probe while an answer may be on its way, even if it's handed a frame late.
 - A strip whose hellos go unanswered holds back more and more. It starts afresh after a receipt, or after more than 300 ms of silence.
 - Stations keep everything in memory. A strip that restarts loses its reports, and a base that restarts may be sent the last one again.
 - A report is any bytes, of any size, and may be empty.

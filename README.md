@@ -44,7 +44,7 @@ With a modem of your own, `import radio/meteor` and drive the two stations yours
 | `base.receive(heard)` | May return a `Response`, with a `reply` to send, and a `report` if one is now complete. |
 | `report.age(now)` | Says how long ago the report was posted. If `report.is_superseded`, its strip has written a newer one since. |
 
-Send each `Transmission` at its `starts_at`, or not at all. Give a station a clock that keeps running while it sleeps. link/modem.stet has what the modem must do, and link/frames.stet has the format. Frames have checksums, which catch nearly all damage, but nothing stops a forged or replayed one.
+Send each `Transmission` at its `starts_at`, or not at all. Give each `Reception` the time at which it really ended. A station ignores a frame that began before the last one that it took had ended, so a repeat does no harm. Give a station a clock that keeps running while it sleeps. link/modem.stet has what the modem must do, and link/frames.stet has the format. Frames have checksums, which catch nearly all damage, but nothing stops a forged or replayed one.
 
 ## What's proved
 - No frame can make a station overflow or index out of range, short of 2^56 unanswered hellos on one trail. The base has one deliberate panic, for a state that its own test has just ruled out.
@@ -60,12 +60,13 @@ Send each `Transmission` at its `starts_at`, or not at all. Give a station a clo
 - A piece's whole frame ends within 120 ms, and before the strip's forecast drops below what its rate needs. The planner finds such a piece whenever there is one.
 - Each frame reads back as it was written. A probe is 1 byte, and a hello 4 to 6. A receipt is at most 4 bytes until the base holds 128, and at most 6 until it holds 2 MB.
 - A hello or a receipt goes at the fastest rate that leaves 3 dB in hand, or the slowest if none does.
-- A strip with a report that it may still send answers the first probe after more than 300 ms of silence. The base answers every sound hello or piece.
+- A strip with a report that it may still send answers the first probe after more than 300 ms of silence. The base answers every sound hello or piece that isn't a repeat or out of order.
+- A frame that a station is handed again, or after a later one, gets no answer and changes nothing, unless the station has restarted since.
 - The base doesn't probe until the slowest answer has had time to arrive, and waits no longer than that.
 
 The proofs in proved.stet take these for granted:
 - No two strips have one number.
-- A piece or a receipt arrives once and intact, before any later frame or restart, or else it's lost or refused. Apart from that, a report's size and checksum are checked before it's shown, every time.
+- A piece or a receipt arrives intact, before any later frame or restart, or else it's lost or refused. Apart from that, a report's size and checksum are checked before it's shown, every time.
 - For the age, a frame starts on time, its path takes at most 7 ms, and the clocks run at the same speed. Any drift is added to the error.
 
 ## What's only tested

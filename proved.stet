@@ -3,17 +3,18 @@
 // restarts, lost frames and other stations' frames, however each trail fades.
 //
 // It takes for granted that no other strip has this one's number, and that a piece or a receipt
-// arrives once, intact and before any later frame or restart, or else is lost or refused. Posting
-// while a piece is on its way is the same as posting just after it lands, so it's left out.
+// arrives intact and before any later frame or restart, or else is lost or refused. Posting while a
+// piece is on its way is the same as posting just after it lands, so it's left out. So are frames
+// that come again, since each station claims that a stale frame changes nothing.
 
 import crc
-import ./link/base { Base, confirms, held_for }
+import ./link/base { Base, confirms, held_for, is_fresh }
 import ./link/frames { Piece, StripId }
 import ./link/inbox { Assembly, Report, is_added, is_wanted }
 import ./link/modem { Level, Rate, Reception, Transmission }
 import ./link/outbox { Entry, Transfer }
 import ./link/plan
-import ./link/strip { Strip, awaits_receipt, outbox_of, tracker_of }
+import ./link/strip { Strip, is_on_time, outbox_of, tracker_of }
 
 // What has happened so far, which neither station keeps.
 spec data History {
@@ -185,7 +186,7 @@ pub fn Link.base_hears(edit self, heard: Reception) {
   spec is_hello = frames.read_from_strip(heard.bytes) == :hello((old @strip).id)
 
   claim held_for(@base, @strip.id) == held_for(old @base, @strip.id)
-  claim if is_hello { @receipt is not none }
+  claim if is_hello and is_fresh(old @base, heard) { @receipt is not none }
 
   response = @base.receive(heard) else return
   if frames.read_from_strip(heard.bytes) == :hello(@strip.id) {
@@ -227,8 +228,8 @@ pub fn Link.deliver_receipt(edit self, arrival: Arrival) -> Transmission? {
   }
 
   // A report that's due does go, if the receipt is on time and there's room for a 32-byte frame.
-  claim if old @receipt is not none
-      and awaits_receipt(old @strip, arrival.ended_at)
+  claim if old @receipt is some(sent)
+      and is_on_time(old @strip, arrival.of(sent))
       and due is some((entry, _))
       and entry.posted_at <= starts_at
       and tracker_of(@strip).forecast(starts_at) is some(forecast)
@@ -252,7 +253,7 @@ pub fn Link.deliver_piece(edit self, arrival: Arrival, path_delay: Duration) -> 
   }
 
   // The base keeps every byte that arrives, and shows the report exactly when the last one does.
-  claim if old @piece is some(sent) {
+  claim if old @piece is some(sent) and is_fresh(old @base, arrival.of(sent)) {
     frames.read_from_strip(sent.bytes) is some(:piece(_, piece))
       and @history.posts.get(@current_number()) is some(post)
       and @held() == piece.position.offset() + piece.bytes.size
@@ -296,9 +297,8 @@ pub fn Link.deliver_piece(edit self, arrival: Arrival, path_delay: Duration) -> 
     @history.posted_at
   }
 
-  @history = proof_only(History { ..@history, posted_at })
-
   response = try @base.receive(arrival.of(sent))
+  @history = proof_only(History { ..@history, posted_at })
   proof {
     if outbox_of(@strip).current is some(transfer)
         and frames.read_from_strip(sent.bytes) is some(:piece(_, piece)) {

@@ -8,6 +8,9 @@ import ./plan
 pub type Base {
   inboxes: Map<StripId, Inbox> = Map(),
 
+  // When the last frame that it answered ended.
+  last_heard_at: MonotonicTime? = none,
+
   // Until this time an answer may be on its way, and a probe would drown it.
   pub readonly next_probe_at: MonotonicTime = MonotonicTime.distant_past(),
 }
@@ -20,6 +23,7 @@ pub fn Base.new() -> Base { Base {} }
 // Returns a probe to send now, or none if it's before `next_probe_at`.
 pub fn Base.probe(edit self, now: MonotonicTime) -> Transmission? {
   claim (result is none) == (now < old @next_probe_at)
+  claim @last_heard_at == old @last_heard_at
 
   // The air is left free for the longest hello, whose 6 bytes take 14 ms at the slowest rate.
   claim if result is some(probe) {
@@ -37,10 +41,14 @@ pub fn Base.probe(edit self, now: MonotonicTime) -> Transmission? {
   probe
 }
 
-// Takes a frame from the modem. Returns none if it's damaged or isn't from a strip.
+// Takes a frame from the modem. Returns none if it's damaged or stale, or isn't from a strip.
 pub fn Base.receive(edit self, heard: Reception) -> Response? {
-  // Every sound frame from a strip gets a short receipt at once, as fast as the trail allows.
-  claim (result is none) == (frames.read_from_strip(heard.bytes) is none)
+  // A frame that gets no answer changes nothing, and one that does is stale from then on.
+  claim if result is none { identical(self, old self) } else { @last_heard_at == heard.ended_at }
+
+  // A strip's sound, fresh frame gets a short receipt at once, as fast as the trail allows.
+  claim (result is none)
+    == (frames.read_from_strip(heard.bytes) is none or heard.is_stale(old @last_heard_at))
   claim if result?.reply is some(reply) {
     reply.starts_at == heard.ended_at + 2ms
       and reply.bytes.size <= 12
@@ -79,11 +87,14 @@ pub fn Base.receive(edit self, heard: Reception) -> Response? {
       }
   }
 
-  match try frames.read_from_strip(heard.bytes) {
+  if heard.is_stale(@last_heard_at) { return none }
+  message = try frames.read_from_strip(heard.bytes)
+  @last_heard_at = heard.ended_at
+  match message {
     :hello(strip) => Response { reply: @answer(strip, heard), report: none }
     :piece(strip, piece) => {
       // The path's length is unknown. Taking the longest errs toward a report that looks older.
-      sent_at = heard.ended_at - heard.rate.airtime(heard.bytes.size) - max_path_delay
+      sent_at = heard.started_at() - max_path_delay
       report = @inboxes.get_or_insert(strip, Inbox.new()).add(strip, piece, sent_at)
       Response { reply: @answer(strip, heard), report }
     }
@@ -112,6 +123,10 @@ spec fn free_at(sent: Transmission, airtime: Duration) -> MonotonicTime {
 
 // What the base holds for a strip. As a method, this would be part of the package's interface.
 pub spec fn held_for(base: Base, strip: StripId) -> Assembly? { base.inboxes.get(strip)?.assembly }
+
+pub spec fn is_fresh(base: Base, heard: Reception) -> Bool {
+  not heard.is_stale(base.last_heard_at)
+}
 
 pub spec fn confirms(receipt: Receipt, assembly: Assembly?) -> Bool {
   held = assembly else return receipt.tag == 0 and receipt.count == 0

@@ -31,3 +31,12 @@ test "a frame that sat in the host's queue doesn't cut short the wait for anothe
   _ = base.hear_hello(7, 800ms, 300)
   base.expect_quiet(probe, 14ms)
 }
+
+test "a hello is answered if it follows another strip's at once, but not if they overlap" {
+  var base = Base.new()
+  _ = base.hear_hello(7, 0s, 300)
+  overlap = each(0us, 1us)
+  ended_at = at(Rate.kbps4.airtime(4) - overlap)
+  heard = Reception { bytes: frames.hello(8), rate: :kbps4, level: 300, ended_at }
+  expect (base.receive(heard) is not none) == (overlap == 0us)
+}

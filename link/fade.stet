@@ -32,7 +32,7 @@ pub type Tracker { readings: List<Reading> = [] }
 
 pub fn Tracker.new() -> Tracker { Tracker {} }
 
-pub spec fn Tracker.latest(self) -> Reading? { @readings.last() }
+pub fn Tracker.latest(self) -> Reading? { @readings.last() }
 
 pub fn Tracker.is_same_trail(self, time: MonotonicTime) -> Bool {
   @readings.last() is some(last) and time - last.at <= max_silence

@@ -45,6 +45,17 @@ pub fn Transmission.ends_at(self) -> MonotonicTime {
   @starts_at + @rate.airtime(@bytes.size)
 }
 
+internal fn Reception.started_at(self) -> MonotonicTime { @ended_at - @rate.airtime(@bytes.size) }
+
+// A modem hears one frame at a time. So a frame that began before the last one ended is a repeat,
+// or has been overtaken, and what it says may no longer be true.
+internal fn Reception.is_stale(self, last_ended_at: MonotonicTime?) -> Bool {
+  spec airtime = 1us * (2_000 + @bytes.size * (8_000_000 / @rate.bits_per_second))
+  claim result == (last_ended_at is some(time) and @ended_at - airtime < time)
+
+  last_ended_at is some(time) and @started_at() < time
+}
+
 // The latest that an answer can have arrived, if it's on the air for at most `airtime`.
 pub fn Transmission.answer_due(self, airtime: Duration) -> MonotonicTime {
   @ends_at() + max_path_delay * 2 + turnaround + airtime

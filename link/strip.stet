@@ -32,6 +32,7 @@ pub fn Strip.post(edit self, body: [u8], lifetime: Duration, now: MonotonicTime)
     and entry.body == body
     and entry.posted_at == now
     and entry.expires_at == now + lifetime
+  claim @tracker == old @tracker
 
   @outbox.post(Entry { body: copy body, posted_at: now, expires_at: now + lifetime })
 }
@@ -45,6 +46,15 @@ pub fn Strip.has_report(self, now: MonotonicTime) -> Bool {
 
 // Takes a frame from the modem, and returns the answer to send, if there is one.
 pub fn Strip.receive(edit self, heard: Reception) -> Transmission? {
+  // A stale frame changes nothing, and nor does one that it can't read. Any other is stale from
+  // then on.
+  claim if heard.is_stale((old @tracker).latest()?.at)
+      or frames.read_from_base(heard.bytes, @id) is none {
+    result is none and identical(self, old self)
+  } else {
+    @tracker.latest()?.at == heard.ended_at
+  }
+
   // Nothing is sent unless there's a report that will outlive the frame, and every report that's
   // still held will too.
   claim if result is some(reply) {
@@ -86,6 +96,7 @@ pub fn Strip.receive(edit self, heard: Reception) -> Transmission? {
       and plan.is_safe(forecast, reply.rate, reply.bytes.size)
   }
 
+  if heard.is_stale(@tracker.latest()?.at) { return none }
   message = try frames.read_from_base(heard.bytes, @id)
   if message is :receipt(_) or not @tracker.is_same_trail(heard.ended_at) { @missed_hellos = 0 }
   @tracker.add(heard.level, heard.ended_at)
@@ -152,6 +163,8 @@ fn Strip.fit_piece(self, starts_at: MonotonicTime) -> Transmission? {
 pub spec fn outbox_of(strip: Strip) -> Outbox { strip.outbox }
 pub spec fn tracker_of(strip: Strip) -> Tracker { strip.tracker }
 
-pub spec fn awaits_receipt(strip: Strip, time: MonotonicTime) -> Bool {
-  strip.receipt_due is some(due) and time <= due
+pub spec fn is_on_time(strip: Strip, receipt: Reception) -> Bool {
+  strip.receipt_due is some(due)
+    and receipt.ended_at <= due
+    and not receipt.is_stale(strip.tracker.latest()?.at)
 }
