@@ -12,6 +12,7 @@
 // A receipt doesn't spend bytes on naming its strip. Its CRC is taken as if the strip's two-byte
 // number came first, so that it looks damaged to every other strip.
 
+import cost
 import crc
 import cursor
 import leb128
@@ -65,6 +66,7 @@ pub fn probe() -> List<u8> {
 pub fn hello(strip: StripId) -> List<u8> {
   claim result.size == if strip < 128 { 4 } else if strip < 16_384 { 5 } else { 6 }
   claim read_from_strip(result) == :hello(strip)
+  claim cost.steps() <= 200
 
   var frame: List<u8> = [hello_kind]
   leb128.put(edit frame, strip)
@@ -85,6 +87,7 @@ pub fn receipt(strip: StripId, held: Receipt) -> List<u8> {
 pub fn piece(strip: StripId, part: Piece) -> List<u8> {
   claim result.size == piece_overhead(strip, part.position) + part.bytes.size
   claim read_from_strip(result) == :piece(strip, part)
+  claim cost.steps() <= 500 + 2 * part.bytes.size
 
   var frame = List<u8>()
   frame.reserve(piece_overhead(strip, part.position) + part.bytes.size)
