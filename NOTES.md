@@ -22,4 +22,4 @@
 - The base doesn't probe while an answer may be on its way, even if it's handed a frame late.
 - A strip whose hellos go unanswered holds back more and more. It starts afresh after a receipt, or after more than 300 ms of silence.
 - Stations keep everything in memory. A strip that restarts loses its reports, and a base that restarts may be sent the last one again.
-- A report is any bytes, of any size, and may be empty.
+- A report is any bytes, of any size, and may be empty. For one of several megabytes, the base may be too late with a receipt or two, which only costs another handshake.

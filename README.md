@@ -58,6 +58,7 @@ Send each `Transmission` at its `starts_at`, or not at all. Give each `Reception
   - A receipt that's on time gets a piece, if a report was already due and the forecast has room for a 32-byte frame.
 - A strip sends nothing unless it has a report, and all that it has will still be live 127 ms after the frame starts. `has_report` says yes exactly when it holds one that hasn't expired.
 - A piece's whole frame ends within 120 ms, and before the strip's forecast drops below what its rate needs. The planner finds such a piece whenever there is one.
+- A strip's work on a frame doesn't grow with the size of its reports. Whether your computer does that work in the 2 ms that it has isn't proved.
 - Each frame reads back as it was written. A probe is 1 byte, and a hello 4 to 6. A receipt is at most 4 bytes until the base holds 128, and at most 6 until it holds 2 MB.
 - A hello or a receipt goes at the fastest rate that leaves 3 dB in hand, or the slowest if none does.
 - A strip with a report that it may still send answers the first probe after more than 300 ms of silence. The base answers every sound hello or piece that isn't a repeat or out of order.

@@ -113,7 +113,7 @@ pub fn Link.new(id: StripId) -> Link {
 }
 
 pub fn Link.post(edit self, body: [u8], lifetime: Duration, now: MonotonicTime) {
-  spec entry = Entry { body: copy body, posted_at: now, expires_at: now + lifetime }
+  spec entry = Entry.new(body, now, now + lifetime)
 
   // A half-sent report goes on. Any other gives way to the new one.
   claim every time: MonotonicTime {

@@ -6,7 +6,18 @@
 import crc
 import ./frames { Heading, Piece, Position, Receipt, Tag }
 
-pub data Entry { body: List<u8>, posted_at: MonotonicTime, expires_at: MonotonicTime }
+// The checksum is taken when a report is posted, since a strip has only 2 ms to answer a receipt.
+pub type Entry {
+  pub readonly body: List<u8>,
+  pub readonly posted_at: MonotonicTime,
+  pub readonly expires_at: MonotonicTime,
+  checksum: u32,
+}
+  claim @checksum == crc.crc32(0, @body)
+
+pub fn Entry.new(body: [u8], posted_at: MonotonicTime, expires_at: MonotonicTime) -> Entry {
+  Entry { body: copy body, posted_at, expires_at, checksum: crc.crc32(0, body) }
+}
 
 // A report that the base may hold part of.
 pub data Transfer { entry: Entry, tag: Tag, confirmed: Size, is_superseded: Bool }
@@ -79,9 +90,11 @@ pub fn Outbox.acknowledge(edit self, receipt: Receipt) {
 // Call this if a receipt isn't answered with a piece. A report that hasn't begun goes back to
 // waiting, where a newer one can replace it without asking the base.
 pub fn Outbox.postpone(edit self) {
-  if @current is some(transfer) and transfer.confirmed == 0 and not transfer.is_superseded {
+  transfer = @current.take() else return
+  if transfer.confirmed == 0 and not transfer.is_superseded {
     @waiting = transfer.entry
-    @current = none
+  } else {
+    @current = transfer
   }
 }
 
@@ -107,7 +120,7 @@ pub fn Transfer.position(self, time: MonotonicTime) -> Position {
 
   // The age is rounded up, so that a report never looks fresher than it is.
   age_ms = (time - @entry.posted_at).micros().ceil_div(1_000)
-  :first(Heading { size: @entry.body.size, age_ms, checksum: crc.crc32(0, @entry.body) })
+  :first(Heading { size: @entry.body.size, age_ms, checksum: @entry.checksum })
 }
 
 // Returns the next `size` bytes as a piece to be sent at `time`.

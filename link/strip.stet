@@ -35,7 +35,7 @@ pub fn Strip.post(edit self, body: [u8], lifetime: Duration, now: MonotonicTime)
     and entry.expires_at == now + lifetime
   claim @tracker == old @tracker
 
-  @outbox.post(Entry { body: copy body, posted_at: now, expires_at: now + lifetime })
+  @outbox.post(Entry.new(body, now, now + lifetime))
 }
 
 // Whether there's a report that hasn't expired, and that isn't known to have arrived.
