@@ -38,3 +38,8 @@ test "trails come about as often as asked, and most last under a second" {
 
   expect 1_800m < time - at(0s) < 2_200m and 850 < brief < 980
 }
+
+test "a sky whose trails are an age apart has none to offer" {
+  var sky = Sky.new(each(1..=6), Duration.from_seconds(Int.max_value()))
+  expect sky.trail_at(at(0s)).starts_at > at(24h * 365)
+}
