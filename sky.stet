@@ -98,6 +98,7 @@ fn exponential(edit rng: random.Rng) -> F64 { -(1.0 - rng.float()).ln() }
 
 fn decibels(level: Level) -> F64 { F64(level) / 10.0 }
 
+// A wait that's too long for a Duration is as good as forever.
 fn seconds(count: F64) -> Duration {
-  Duration.from_float_seconds(count) else panic("a trail's times are finite")
+  1us * (count * 1e6).round().to_int_clamped(-(1 << 60), 1 << 60)
 }
