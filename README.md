@@ -44,7 +44,11 @@ With a modem of your own, `import radio/meteor` and drive the two stations yours
 | `base.receive(heard)` | May return a `Response`, with a `reply` to send, and a `report` if one is now complete. |
 | `report.age(now)` | Says how long ago the report was posted. If `report.is_superseded`, its strip has written a newer one since. |
 
-Send each `Transmission` at its `starts_at`, or not at all. Give each `Reception` the time at which it really ended. A station ignores a frame that began before the last one that it took had ended, so a repeat does no harm. Give a station a clock that keeps running while it sleeps. link/modem.stet has what the modem must do, and link/frames.stet has the format. Frames have checksums, which catch nearly all damage, but nothing stops a forged or replayed one.
+Send each `Transmission` at its `starts_at`, or not at all. Give each `Reception` the time at which it really ended. A station ignores a frame that began before the last one that it took had ended, so a repeat does no harm.
+
+Give a station a clock that keeps running while it sleeps, or old reports will look fresh. Don't count on `Clock.monotonic()` for that. If you have a counter that does keep running, pass `MonotonicTime.distant_past() + uptime`.
+
+link/modem.stet has what the modem must do, and link/frames.stet has the format. Frames have checksums, which catch nearly all damage, but nothing stops a forged or replayed one.
 
 ## What's proved
 - No frame can make a station overflow or index out of range, short of 2^56 unanswered hellos on one trail. The base has one deliberate panic, for a state that its own test has just ruled out.
@@ -68,10 +72,11 @@ Send each `Transmission` at its `starts_at`, or not at all. Give each `Reception
 The proofs in proved.stet take these for granted:
 - No two strips have one number.
 - A piece or a receipt arrives intact, before any later frame or restart, or else it's lost or refused. Apart from that, a report's size and checksum are checked before it's shown, every time.
-- For the age, a frame starts on time, its path takes at most 7 ms, and the clocks run at the same speed. Any drift is added to the error.
+- A strip doesn't mistake another's damaged receipt for its own. That can happen, though it's rare (NOTES.md).
+- For the age, a frame starts on time, its path takes at most 7 ms, and the clocks run at the same speed. Any drift is added to the error, so a strip's clock that runs slow makes a report look fresher.
 
 ## What's only tested
-- That damaged frames are refused, and that the bytes are those of the format in link/frames.stet.
+- That a station refuses a frame that was meant for it but has one or two wrong bits or the wrong length, and that the bytes are those of the format in link/frames.stet.
 - That reports do get through, and how strips take turns when their answers collide.
 - That a strip ignores a receipt that's late or that it didn't ask for, and stops answering probes once it has heard that its report arrived.
 - The forecast of the fade, and the choice of the fastest piece. Seven pieces in eight arrive, or more. No fixed rate and size carries as many bytes. The best of them for short reports does about as well on those, and far worse on long ones.

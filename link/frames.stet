@@ -10,7 +10,8 @@
 // heading, which is the report's size, its age in milliseconds and the CRC-32 of its whole body.
 //
 // A receipt doesn't spend bytes on naming its strip. Its CRC is taken as if the strip's two-byte
-// number came first, so that it looks damaged to every other strip.
+// number came first, so that it looks damaged to every other strip. The price is that real damage
+// can, rarely, make it look like another's.
 
 import cost
 import crc
