@@ -62,7 +62,6 @@ link/modem.stet has what the modem must do, and link/frames.stet has the format.
   - A receipt that's on time gets a piece, if a report was already due and the forecast has room for a 32-byte frame.
 - A strip sends nothing unless it has a report, and all that it has will still be live 127 ms after the frame starts. `has_report` says yes exactly when it holds one that hasn't expired.
 - A piece's whole frame ends within 120 ms, and before the strip's forecast drops below what its rate needs. The planner finds such a piece whenever there is one.
-- A strip's work on a frame doesn't grow with the size of its reports. Whether your computer does that work in the 2 ms that it has isn't proved.
 - Each frame reads back as it was written. A probe is 1 byte, and a hello 4 to 6. A receipt is at most 4 bytes until the base holds 128, and at most 6 until it holds 2 MB.
 - A hello or a receipt goes at the fastest rate that leaves 3 dB in hand, or the slowest if none does.
 - A strip with a report that it may still send answers the first probe after more than 300 ms of silence. The base answers every sound hello or piece that isn't a repeat or out of order.
@@ -79,6 +78,7 @@ The proofs in proved.stet take these for granted:
 - That a station refuses a frame that was meant for it but has one or two wrong bits or the wrong length, and that the bytes are those of the format in link/frames.stet.
 - That reports do get through, and how strips take turns when their answers collide.
 - That a strip ignores a receipt that's late or that it didn't ask for, and stops answering probes once it has heard that its report arrived.
+- That a strip answers within its 2 ms, even with a report of 64 MB.
 - The forecast of the fade, and the choice of the fastest piece. Seven pieces in eight arrive, or more. No fixed rate and size carries as many bytes. The best of them for short reports does about as well on those, and far worse on long ones.
 
 simulation.tests checks the first five rules in NOTES.md from outside, by watching the air. The sky is a simple model, and nothing here has been tried on a real radio.

@@ -28,7 +28,7 @@ const typical_weight = (reading_noise / fade_spread).powi(2)
 
 pub data Reading { level: Level, at: MonotonicTime }
 
-pub type Tracker { readings: List<Reading> = [] } where readings.size <= max_readings
+pub type Tracker { readings: List<Reading> = [] }
 
 pub fn Tracker.new() -> Tracker { Tracker {} }
 

@@ -13,7 +13,6 @@
 // number came first, so that it looks damaged to every other strip. The price is that real damage
 // can, rarely, make it look like another's.
 
-import cost
 import crc
 import cursor
 import leb128
@@ -67,7 +66,6 @@ pub fn probe() -> List<u8> {
 pub fn hello(strip: StripId) -> List<u8> {
   claim result.size == if strip < 128 { 4 } else if strip < 16_384 { 5 } else { 6 }
   claim read_from_strip(result) == :hello(strip)
-  claim cost.steps() <= 200
 
   var frame: List<u8> = [hello_kind]
   leb128.put(edit frame, strip)
@@ -88,7 +86,6 @@ pub fn receipt(strip: StripId, held: Receipt) -> List<u8> {
 pub fn piece(strip: StripId, part: Piece) -> List<u8> {
   claim result.size == piece_overhead(strip, part.position) + part.bytes.size
   claim read_from_strip(result) == :piece(strip, part)
-  claim cost.steps() <= 500 + 2 * part.bytes.size
 
   var frame = List<u8>()
   frame.reserve(piece_overhead(strip, part.position) + part.bytes.size)

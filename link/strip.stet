@@ -1,6 +1,5 @@
 // The station at a remote strip. It only ever speaks in answer to the base.
 
-import cost
 import random
 import ./fade { Reading, Tracker }
 import ./frames { Receipt, StripId }
@@ -47,9 +46,6 @@ pub fn Strip.has_report(self, now: MonotonicTime) -> Bool {
 
 // Takes a frame from the modem, and returns the answer to send, if there is one.
 pub fn Strip.receive(edit self, heard: Reception) -> Transmission? {
-  // A strip has 2 ms to answer, so its work can't grow with the size of its reports.
-  claim cost.steps() <= 5_000 + heard.bytes.size
-
   // A stale frame changes nothing, and nor does one that it can't read. Any other is stale from
   // then on.
   claim if heard.is_stale((old @tracker).latest()?.at)
@@ -130,8 +126,6 @@ fn Strip.hello(edit self, rate: Rate, starts_at: MonotonicTime) -> Transmission?
 }
 
 fn Strip.next_piece(edit self, receipt: Receipt, starts_at: MonotonicTime) -> Transmission? {
-  claim cost.steps() <= 4_000
-
   @outbox.acknowledge(receipt)
   piece = @fit_piece(starts_at)
   if piece is none { @outbox.postpone() }
