@@ -48,7 +48,13 @@ Send each `Transmission` at its `starts_at`, or not at all. Give each `Reception
 
 Give a station a clock that keeps running while it sleeps, or old reports will look fresh. Don't count on `Clock.monotonic()` for that. If you have a counter that does keep running, pass `MonotonicTime.distant_past() + uptime`.
 
-link/modem.stet has what the modem must do, and link/frames.stet has the format. Frames have checksums, which catch nearly all damage, but nothing stops a forged or replayed one.
+link/modem.stet has what the modem must do, and link/frames.stet has the format. Frames have checksums, which catch nearly all damage.
+
+## Limits
+The link makes no promise for:
+- More than about ten strips under the same trails. They all answer a trail's first probe, and drown each other.
+- Forged or replayed frames. A replayed piece can show an old report as the newest.
+- Two strips with one number. One can take the other's receipt, and drop a report that never arrived.
 
 ## What's proved
 - No frame can make a station overflow or index out of range, short of 2^56 unanswered hellos on one trail. The base has one deliberate panic, for a state that its own test has just ruled out.
