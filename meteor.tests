@@ -1,4 +1,4 @@
-import ./link/helpers { at }
+import ./link/helpers { at, with_wrong_bits }
 
 const path_delay = 5ms
 
@@ -257,6 +257,35 @@ test "an older report isn't shown after a newer one if the base is handed its pi
 
   _ = pair.to_base(piece, 300)
   expect pair.texts() == ["wet", "ice"]
+}
+
+test "a report isn't sent or shown again after a neighbor's receipt, damaged or not" {
+  (id, neighbor_id) = each((1, 16), (7, 22), (3, 33), (300, 301), (0, 65_535))
+  var pair = Pair { strip: Strip.new(StripId(neighbor_id)) }
+  pair.post("dry")
+  pair.trail(5)
+  pair.post("wet")
+  var neighbor = Pair { strip: replace(edit pair.strip, Strip.new(StripId(id))) }
+
+  // "ice" is shown, but its last receipt is lost.
+  pair.post("ice")
+  pair.trail(4)
+
+  // Both strips answer the next probe, and the base hears only the neighbor.
+  pair.time += 1m
+  probe = pair.probe()
+  expect pair.to_strip(probe, 300) is not none
+  hello = neighbor.to_strip(probe, 300) else panic("no hello")
+  receipt = pair.to_base(hello, 300) else panic("no receipt")
+
+  pair.expect_ignored(receipt)
+  with_wrong_bits(receipt.bytes, bytes => pair.expect_ignored(Transmission { ..receipt, bytes }))
+}
+
+fn Pair.expect_ignored(take self, receipt: Transmission) {
+  expect @to_strip(receipt, 300) is none
+  @trail(9)
+  expect @texts() == ["dry", "ice"]
 }
 
 fn Pair.carry(edit self, sent: Transmission, is_to_strip: Bool) -> Transmission? {

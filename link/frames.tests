@@ -1,13 +1,9 @@
+import ./helpers { flipped }
+
 const heading = Heading { size: 300, age_ms: 5, checksum: 0x0102_0304 }
 
 fn first_piece() -> List<u8> {
   piece(7, Piece { tag: 3, position: :first(heading), is_superseded: true, bytes: "ice" })
-}
-
-fn flipped(frame: [u8], bits: [Int]) -> List<u8> {
-  var damaged = copy frame
-  for bit in bits { damaged[bit / 8] ^= u8(1) << (bit % 8) }
-  damaged
 }
 
 test "the format, with checks worked out by another program" {
