@@ -1,4 +1,4 @@
-import ./helpers { flipped }
+import ./helpers { flipped, with_wrong_bits }
 
 const heading = Heading { size: 300, age_ms: 5, checksum: 0x0102_0304 }
 
@@ -68,4 +68,27 @@ test "a frame with one or two wrong bits, or the wrong length, is refused" {
   for bytes in damaged {
     expect read_from_strip(bytes) is none and read_from_base(bytes, 7) is none
   }
+}
+
+fn expect_damage_refused(strip: StripId, other: StripId, held: Receipt) {
+  with_wrong_bits(receipt(strip, held), bytes => {
+    expect read_from_base(bytes, strip) is none and read_from_base(bytes, other) is none
+    expect read_from_strip(bytes) is none
+  })
+}
+
+test "a receipt with up to three wrong bits is refused, whatever the strips' numbers" (
+  strip: StripId,
+  other: StripId,
+  tag: Tag,
+  count: u8,
+) {
+  expect_damage_refused(strip, other, Receipt { tag, count })
+}
+
+// Which wrong bits a CRC catches depends on a frame's length, and not on what it says.
+test "a receipt of any length is refused with up to three wrong bits" {
+  strip = each(u16(7), 300, 65_535)
+  count = 1 << (7 * each(0..=8))
+  expect_damage_refused(strip, strip ^ 17, Receipt { tag: 3, count })
 }
