@@ -1,7 +1,6 @@
 # Notes
 
 ## Open questions about the spec
-- **Should a receipt spend a byte on naming its strip?** It doesn't, to keep the handshake short, so a damaged receipt can pass as another strip's. Two wrong bits can be enough if the strips' numbers differ by an XOR of 17, 34 or 68, as 1 and 16 do. That happened once in 79,000 damaged frames, with four such neighbors under one simulated sky. If the other strip is waiting for a receipt, it may then start its report again, have it shown twice, or lose it.
 - **Does the base hear a strip as well as the strip hears the base?** A strip plans by what it hears, so that's assumed. With 3 dB more noise at the base, 47% of pieces were lost in simulation, against 8%, and reports took twice as long. A strip could be given a margin, or a receipt could carry the base's reading.
 
 ## Rules that must always hold
@@ -12,6 +11,7 @@
 5. An expired report never uses an opening.
 6. A piece is sized to end before the trail is expected to be too weak for its bit rate. The forecast needn't allow for the path's delay.
 7. The handshake takes very few bytes.
+8. A receipt that was meant for one strip, intact or with up to three wrong bits, never changes what another strip sends or gives up.
 
 ## Other rules
 - A report is unsent while the base holds none of it. A half-sent one is finished first, so an urgent note can expire behind a long one.

@@ -1,5 +1,5 @@
 # meteor
-A link layer that carries short reports from remote airstrips to a base, by radio bounced off meteor trails that last a fraction of a second. The base probes for an opening. A strip that hears it estimates how fast the trail is fading, and chooses a bit rate (4 to 64 kbit/s) and a piece size to suit. What doesn't fit resumes at the next trail. The whole handshake is 9 bytes, or up to 13 for a high strip number and a report of under 2 MB.
+A link layer that carries short reports from remote airstrips to a base, by radio bounced off meteor trails that last a fraction of a second. The base probes for an opening. A strip that hears it estimates how fast the trail is fading, and chooses a bit rate (4 to 64 kbit/s) and a piece size to suit. What doesn't fit resumes at the next trail. The whole handshake is 10 bytes, or up to 16 for a high strip number and a report of under 2 MB.
 
 To see a morning's traffic, run `stet run demo/main.stet`. Here a strip steps down as its trail fades:
 
@@ -48,10 +48,11 @@ Send each `Transmission` at its `starts_at`, or not at all. Give each `Reception
 
 Give a station a clock that keeps running while it sleeps, or old reports will look fresh. Don't count on `Clock.monotonic()` for that. If you have a counter that does keep running, pass `MonotonicTime.distant_past() + uptime`.
 
-link/modem.stet has what the modem must do, and link/frames.stet has the format. Frames have checksums, which catch nearly all damage.
+link/modem.stet has what the modem must do, and link/frames.stet has the format.
 
 ## Limits
 The link makes no promise for:
+- A frame with more than three wrong bits. Checksums catch nearly all of those, but worse damage can pass any check. A receipt that passes can make a strip send a report again, or drop one.
 - More than about ten strips under the same trails. They all answer a trail's first probe, and drown each other.
 - Forged or replayed frames. A replayed piece can show an old report as the newest.
 - Two strips with one number. One can take the other's receipt, and drop a report that never arrived.
@@ -68,7 +69,8 @@ The link makes no promise for:
   - A receipt that's on time gets a piece, if a report was already due and the forecast has room for a 32-byte frame.
 - A strip sends nothing unless it has a report, and all that it has will still be live 127 ms after the frame starts. `has_report` says yes exactly when it holds one that hasn't expired.
 - A piece's whole frame ends within 120 ms, and before the strip's forecast drops below what its rate needs. The planner finds such a piece whenever there is one.
-- Each frame reads back as it was written. A probe is 1 byte, and a hello 4 to 6. A receipt is at most 4 bytes until the base holds 128, and at most 6 until it holds 2 MB.
+- Each frame reads back as it was written. A probe is 1 byte, and a hello 4 to 6. A receipt is at most 1 byte longer than its strip's hello until the base holds 128, and at most 3 until it holds 2 MB.
+- No strip accepts another's intact receipt, or any receipt that fails its checksum.
 - A hello or a receipt goes at the fastest rate that leaves 3 dB in hand, or the slowest if none does.
 - A strip with a report that it may still send answers the first probe after more than 300 ms of silence. The base answers every sound hello or piece that isn't a repeat or out of order.
 - A frame that a station is handed again, or after a later one, gets no answer and changes nothing, unless the station has restarted since.
@@ -77,10 +79,11 @@ The link makes no promise for:
 The proofs in proved.stet take these for granted:
 - No two strips have one number.
 - A piece or a receipt arrives intact, before any later frame or restart, or else it's lost or refused. Apart from that, a report's size and checksum are checked before it's shown, every time.
-- A strip doesn't mistake another's damaged receipt for its own. That can happen, though it's rare (NOTES.md).
+- Another strip's receipt isn't so damaged that it passes as this one's, which takes four wrong bits or more.
 - For the age, a frame starts on time, its path takes at most 7 ms, and the clocks run at the same speed. Any drift is added to the error, so a strip's clock that runs slow makes a report look fresher.
 
 ## What's only tested
+- That a receipt's checksum catches any one, two or three wrong bits, so that every strip refuses it.
 - That a station refuses a frame that was meant for it but has one or two wrong bits or the wrong length, and that the bytes are those of the format in link/frames.stet.
 - That reports do get through, and how strips take turns when their answers collide.
 - That a strip ignores a receipt that's late or that it didn't ask for, and stops answering probes once it has heard that its report arrived.

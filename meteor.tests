@@ -69,7 +69,7 @@ test "hellos and receipts go as fast as the trail allows" {
   piece = pair.to_strip(receipt, Level(level)) else panic("no piece")
   last_receipt = pair.to_base(piece, Level(level)) else panic("no last receipt")
   expect [probe.rate, hello.rate, receipt.rate, last_receipt.rate] == [:kbps4, rate, rate, rate]
-  expect probe.bytes.size + hello.bytes.size + receipt.bytes.size == 9
+  expect probe.bytes.size + hello.bytes.size + receipt.bytes.size == 10
 }
 
 test "a long report resumes over trails of different strengths, and no byte goes twice" {

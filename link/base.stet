@@ -51,7 +51,7 @@ pub fn Base.receive(edit self, heard: Reception) -> Response? {
     == (frames.read_from_strip(heard.bytes) is none or heard.is_stale(old @last_heard_at))
   claim if result?.reply is some(reply) {
     reply.starts_at == heard.ended_at + 2ms
-      and reply.bytes.size <= 12
+      and reply.bytes.size <= 15
       and plan.is_handshake_rate(heard.level, reply.rate)
   }
 

@@ -3,15 +3,14 @@
 //
 //   probe    00 101101                                            base:  "Can anyone hear me?"
 //   hello    01 000000  strip  CRC-16                             strip: "I have a report."
-//   receipt  10 0ttttt  count  CRC-16                             base:  "I hold this much of it."
+//   receipt  10 0ttttt  strip  count  CRC-16                      base:  "I hold this much of it."
 //   piece    11 sttttt  strip  offset  [heading]  bytes  CRC-32C  strip: "Here's some more."
 //
 // t is the report's tag, and s says that it's superseded. Only the piece at offset 0 has a
 // heading, which is the report's size, its age in milliseconds and the CRC-32 of its whole body.
 //
-// A receipt doesn't spend bytes on naming its strip. Its CRC is taken as if the strip's two-byte
-// number came first, so that it looks damaged to every other strip. The price is that real damage
-// can, rarely, make it look like another's.
+// A CRC-16 covers all of its frame and nothing else, so every station finds the same damage. At
+// these lengths it catches any one, two or three wrong bits.
 
 import crc
 import cursor
@@ -46,7 +45,7 @@ const tag_bits: u8 = 0b00_011111
 const ccitt = crc.HighCrc.of(0x1021, 16)
 
 pub const max_hello_size = 6
-pub const max_receipt_size = 12
+pub const max_receipt_size = 15
 
 pub fn Position.offset(self) -> Size {
   match self {
@@ -69,17 +68,22 @@ pub fn hello(strip: StripId) -> List<u8> {
 
   var frame: List<u8> = [hello_kind]
   leb128.put(edit frame, strip)
-  frame.put_be16(hello_check(frame))
+  frame.put_be16(crc16(frame))
   frame
 }
 
 pub fn receipt(strip: StripId, held: Receipt) -> List<u8> {
-  claim result.size <= if held.count < 128 { 4 } else if held.count < 1 << 21 { 6 } else { 12 }
+  claim result.size
+    <= hello(strip).size + if held.count < 128 { 1 } else if held.count < 1 << 21 { 3 } else { 9 }
   claim read_from_base(result, strip) == :receipt(held)
+  claim every other: StripId {
+    if other != strip { read_from_base(result, other) is none }
+  }
 
   var frame: List<u8> = [receipt_kind | u8(held.tag)]
+  leb128.put(edit frame, strip)
   leb128.put(edit frame, u64(held.count))
-  frame.put_be16(receipt_check(strip, frame))
+  frame.put_be16(crc16(frame))
   frame
 }
 
@@ -123,13 +127,19 @@ pub fn piece_overhead(strip: StripId, position: Position) -> Size {
 
 // Returns none if the frame is damaged, or isn't a base's, or is a receipt for another strip.
 pub fn read_from_base(frame: [u8], strip: StripId) -> FromBase? {
+  // A frame that fails its check is no strip's receipt, whatever its number.
+  claim if result is some(:receipt(_)) {
+    frame.size >= 2 and frame.be16(frame.size - 2) == crc16(frame[..frame.size - 2])
+  }
+
   if frame == [probe_byte] { return :probe }
 
   var input = cursor.new(frame)
   {
     first = input.u8()
+    if input.varint() != strip { return none }
     count = input.varint_size()
-    is_intact = input.be16() == receipt_check(strip, try frame.slice(0, frame.size - 2))
+    is_intact = input.be16() == crc16(try frame.slice(0, frame.size - 2))
     if first & ~tag_bits != receipt_kind or not is_intact or not input.is_at_end() { return none }
     FromBase.receipt(Receipt { tag: first & tag_bits, count })
   } catch _ {
@@ -152,7 +162,7 @@ fn read_hello(frame: [u8]) -> FromStrip? {
   var input = cursor.new(frame)
   _ = input.u8()
   strip = try StripId.of(input.varint())
-  is_intact = input.be16() == hello_check(try frame.slice(0, frame.size - 2))
+  is_intact = input.be16() == crc16(try frame.slice(0, frame.size - 2))
   if is_intact and input.is_at_end() { :hello(strip) } else { none }
 }
 
@@ -186,11 +196,7 @@ fn read_position(edit input: cursor.Cursor) -> Position {
   :first(Heading { size: input.varint_size(), age_ms: input.varint_size(), checksum: input.be32() })
 }
 
-fn hello_check(bytes: [u8]) -> u16 { u16.wrap(ccitt.update_raw(0xffff, bytes)) }
-
-fn receipt_check(strip: StripId, bytes: [u8]) -> u16 {
-  u16.wrap(ccitt.update_raw(ccitt.update_raw(0xffff, strip.be_bytes()), bytes))
-}
+fn crc16(bytes: [u8]) -> u16 { u16.wrap(ccitt.update_raw(0xffff, bytes)) }
 
 fn number_size(number: Size) -> Int {
   claim 1 <= result <= 10

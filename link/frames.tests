@@ -9,15 +9,15 @@ fn first_piece() -> List<u8> {
 test "the format, with checks worked out by another program" {
   expect probe() == [0x2d]
   expect hello(7) == [0x40, 7, 0x60, 0x24]
-  expect receipt(7, Receipt { tag: 3, count: 300 }) == [0x83, 0xac, 2, 0x5a, 0x7a]
+  expect receipt(7, Receipt { tag: 3, count: 300 }) == [0x83, 7, 0xac, 2, 0x3f, 0xe5]
   expect first_piece()
     == [0xe3, 7, 0, 0xac, 2, 5, 1, 2, 3, 4, 'i', 'c', 'e', 0x36, 0xce, 0xbe, 0x9d]
 }
 
-test "a whole handshake takes 9 bytes, or 13 for the last strip and a long report" {
-  expect probe().size + hello(127).size + receipt(127, Receipt { tag: 31, count: 127 }).size == 9
+test "a whole handshake takes 10 bytes, or 16 for the last strip and a long report" {
+  expect probe().size + hello(127).size + receipt(127, Receipt { tag: 31, count: 127 }).size == 10
   long = Receipt { tag: 31, count: 2_000_000 }
-  expect probe().size + hello(65_535).size + receipt(65_535, long).size == 13
+  expect probe().size + hello(65_535).size + receipt(65_535, long).size == 16
 }
 
 test "the stations wait long enough for the longest hello and receipt" {

@@ -71,8 +71,8 @@ pub fn Strip.receive(edit self, heard: Reception) -> Transmission? {
     @outbox.waiting == entry or @outbox.current?.entry == entry
   }
 
-  // It waits for the longest receipt, which takes 26 ms at the slowest rate, over the longest path.
-  claim if result is some(reply) { @receipt_due == reply.ends_at() + 7ms + 2ms + 26ms + 7ms }
+  // It waits for the longest receipt, which takes 32 ms at the slowest rate, over the longest path.
+  claim if result is some(reply) { @receipt_due == reply.ends_at() + 7ms + 2ms + 32ms + 7ms }
 
   // A probe gets nothing but a hello, as fast as the trail allows.
   claim if result is some(reply) and frames.read_from_base(heard.bytes, @id) is some(:probe) {

@@ -77,8 +77,8 @@ test "a strip waits for the slowest receipt over the longest path, and no longer
     sent = strip.hear_receipt(nothing, 1s + 20ms) else panic("no piece")
   }
 
-  // That's 7 ms each way, 2 ms for the base to turn around, and 12 bytes at 4 kbit/s.
-  latest = sent.ends_at() - at(0s) + 7ms + 2ms + 26ms + 7ms
+  // That's 7 ms each way, 2 ms for the base to turn around, and 15 bytes at 4 kbit/s.
+  latest = sent.ends_at() - at(0s) + 7ms + 2ms + 32ms + 7ms
   lateness = each(0us, 1us)
   expect (strip.hear_receipt(nothing, latest + lateness) is not none) == (lateness == 0us)
 }
