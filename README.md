@@ -31,6 +31,8 @@ fn main() {
 }
 ```
 
+To add noise, in decibels, call `network.set_base_noise(6.0)` or `network.set_strip_noise(7, 3.0)` before any run. A frame is carried and measured with the noise of the end that hears it.
+
 With a modem of your own, `import radio/meteor` and drive the two stations yourself. They do no input or output, and their clocks needn't agree.
 
 | Call | What it does |

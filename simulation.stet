@@ -5,7 +5,7 @@ pub module
 import random
 import ./link/frames
 import ./meteor { Base, Reception, Report, Strip, StripId, Transmission }
-import ./sky { Sky, Trail }
+import ./sky { Noise, Sky, Trail }
 
 // A report comes with the time at which the base completed it.
 pub type Event = frame(Crossing) | report(Report, MonotonicTime)
@@ -13,7 +13,7 @@ pub type Direction = to_strip | to_base
 pub type FrameKind = probe | hello | receipt | piece
 
 // A frame that was sent over a strip's path while a trail was open, with its time on the base's
-// clock. `strength` is the trail's as the frame began, in decibels.
+// clock. `strength` is the trail's as the frame began, in decibels, without any extra noise.
 pub data Crossing {
   strip: StripId,
   direction: Direction,
@@ -33,12 +33,13 @@ pub fn Crossing.kind(self) -> FrameKind {
 pub fn Crossing.is_intact(self) -> Bool { @heard is some(heard) and heard.bytes == @sent.bytes }
 
 // `skew` is how far the strip's clock is ahead of the base's.
-type Site { strip: Strip, sky: Sky, skew: Duration }
+type Site { strip: Strip, sky: Sky, skew: Duration, noise: Noise }
 
 pub type Simulation {
   // The time on the base's clock.
   pub readonly now: MonotonicTime,
   base: Base,
+  base_noise: Noise = 0.0,
   sites: Map<StripId, Site>,
   rng: random.Rng,
 
@@ -52,10 +53,21 @@ pub fn Simulation.new(seed: Int) -> Simulation {
   Simulation { now, base: Base.new(), sites: Map(), rng: random.new(seed) }
 }
 
-// Sets up a strip, whose clock is off by as much as a year. Adding it again restarts it.
+// Sets up a strip, whose clock is off by as much as a year. Adding it again restarts it, which
+// leaves the noise around it as it was.
 pub fn Simulation.add_strip(edit self, id: StripId, take sky: Sky) {
   skew = 1s * @rng.between(-31_536_000, 31_536_000)
-  @sites[id] = Site { strip: Strip.new(id), sky, skew }
+  @sites[id] = Site { strip: Strip.new(id), sky, skew, noise: @sites.get(id)?.noise else 0.0 }
+}
+
+// Sets the extra noise at the base, in decibels, from now on. There's none at first.
+pub fn Simulation.set_base_noise(edit self, noise: Noise) { @base_noise = noise }
+
+// Does the same at a strip that has been added.
+pub fn Simulation.set_strip_noise(edit self, id: StripId, noise: Noise) {
+  require @sites.has(id)
+
+  @sites[id].noise = noise
 }
 
 // Posts a report at a strip that has been added.
@@ -97,11 +109,11 @@ fn Simulation.exchange(edit self, sent: Transmission, edit events: List<Event>) 
   for id, edit site in @sites {
     trail = site.sky.trail_at(@now)
     if trail.starts_at > @now { continue }
-    outward = cross(id, :to_strip, sent, trail, edit @rng)
+    outward = cross(id, :to_strip, sent, trail, site.noise, edit @rng)
     heard = outward.heard else continue
     events.push(:frame(outward))
     if site.answer(heard) is some(answer) {
-      answers.push(cross(id, :to_base, answer, trail, edit @rng))
+      answers.push(cross(id, :to_base, answer, trail, @base_noise, edit @rng))
     }
   }
 
@@ -132,6 +144,7 @@ fn cross(
   direction: Direction,
   sent: Transmission,
   trail: Trail,
+  noise: Noise,
   edit rng: random.Rng,
 ) -> Crossing {
   Crossing {
@@ -139,6 +152,6 @@ fn cross(
     direction,
     sent,
     strength: trail.strength(sent.starts_at),
-    heard: trail.carry(sent, edit rng),
+    heard: trail.carry(sent, edit rng, noise),
   }
 }

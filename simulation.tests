@@ -127,3 +127,35 @@ test "strips that hear the same probes take turns" (seed: u16) {
   observer.watch(30m)
   expect observer.posts.all((_, posts) => posts[0].is_shown)
 }
+
+// How many decibels below the trail's strength each end measures the frames that it hears, on
+// average over ten minutes. The base comes first, and then strips 1 and 2.
+fn Simulation.measured_noise(edit self, sky: Sky) -> List<F64> {
+  var trails = sky, losses = List.filled(3, List<F64>())
+  for id in 1..=2 { @post(u16(id), "x".repeat(100_000), 10m) }
+  for event in @run(10m) {
+    if event is :frame(frame) and frame.heard is some(heard) {
+      strength = trails.trail_at(frame.sent.starts_at).strength(frame.sent.ends_at())
+      end = if frame.direction == :to_base { 0 } else { Int(frame.strip) }
+      losses[end].push(strength - F64(heard.level) / 10.0)
+    }
+  }
+
+  losses.map(each_end => (each_end.sum() / F64(each_end.size)).round())
+}
+
+test "each end hears through its own noise, which can change between runs and outlasts a restart" {
+  var simulation = Simulation.new(1), sky = Sky.new(1, 3s)
+  _ = sky.trail_at(simulation.now)
+  for id in 1..=2 { simulation.add_strip(u16(id), sky) }
+  expect simulation.measured_noise(sky) == [0.0, 0.0, 0.0]
+
+  simulation.set_base_noise(6.0)
+  simulation.set_strip_noise(2, 3.0)
+  simulation.add_strip(2, sky)
+  expect simulation.measured_noise(sky) == [6.0, 0.0, 3.0]
+
+  simulation.set_base_noise(0.0)
+  simulation.set_strip_noise(1, 10.0)
+  expect simulation.measured_noise(sky) == [0.0, 10.0, 3.0]
+}

@@ -13,6 +13,9 @@ const noise_floor = 4.0
 // The standard deviation of a modem's measure of the signal, in decibels.
 const meter_noise = 0.5
 
+// Extra noise at a station, in decibels. All that it hears is weaker by that much.
+pub type Noise = F64 where it >= 0.0
+
 // A small trail starts to fade at once. A large one first holds for `hold`, and wavers as the wind
 // bends it. `peak` is in decibels above the noise, and `fade` in decibels a second.
 pub data Trail {
@@ -39,19 +42,24 @@ pub fn Trail.ends_at(self) -> MonotonicTime {
 }
 
 // Returns what the far end hears of a frame, which is nothing if the preamble was too weak. Bytes
-// that are sent into too weak a signal are likely to arrive damaged.
-pub fn Trail.carry(self, sent: Transmission, edit rng: random.Rng) -> Reception? {
-  if @strength(sent.starts_at) < decibels(sent.rate.min_level) - noise_floor { return none }
+// that are sent into too weak a signal are likely to arrive damaged. `noise` is the far end's.
+pub fn Trail.carry(
+  self,
+  sent: Transmission,
+  edit rng: random.Rng,
+  noise: Noise = 0.0,
+) -> Reception? {
+  if @strength(sent.starts_at) - noise < decibels(sent.rate.min_level) - noise_floor { return none }
 
   var bytes = sent.bytes, time = sent.starts_at + preamble_time
   for edit byte in bytes {
     time += sent.rate.byte_time()
-    if rng.float() < 8.0 * bit_error_rate(@strength(time), sent.rate) {
+    if rng.float() < 8.0 * bit_error_rate(@strength(time) - noise, sent.rate) {
       byte ^= u8(1) << rng.below(8)
     }
   }
 
-  measured = (@strength(time) + meter_noise * rng.normal()) * 10.0
+  measured = (@strength(time) - noise + meter_noise * rng.normal()) * 10.0
   level = Level(measured.round().to_int_clamped(-32_768, 32_767))
   Reception { bytes, rate: sent.rate, level, ended_at: time + @path_delay }
 }

@@ -27,6 +27,14 @@ test "a frame that outlasts its rate is damaged, where a slower one gets through
   expect trail().carry(slow, edit rng)?.bytes == slow.bytes
 }
 
+test "extra noise does to a frame just what a weaker trail would" (seed: u16) {
+  noise = each(3.0, 10.0, 25.0)
+  frame = sent(200, each(Rate.all), 0ms)
+  var rng = random.new(seed), same_rng = random.new(seed)
+  weaker = Trail { ..trail(), peak: trail().peak - noise }
+  expect trail().carry(frame, edit rng, noise) == weaker.carry(frame, edit same_rng)
+}
+
 test "trails come about as often as asked, and most last under a second" {
   var sky = Sky.new(each(1, 2), 2m), time = at(0s), brief = 0
   for _ in 0..1_000 {
