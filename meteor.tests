@@ -356,3 +356,63 @@ test "noise gets no answer" (bytes: List<u8>, rate: Rate, level: Level) {
   expect pair.base.receive(heard) is none
   expect (pair.strip.receive(heard) is not none) == (has_report and bytes == frames.probe())
 }
+
+// After a minute's wait, opens a steady trail for one second. It carries a frame only if the level
+// at the end that hears it is enough for its rate. Returns the frames that were too fast.
+fn Pair.uneven_trail(edit self, at_strip: Int, at_base: Int) -> List<Transmission> {
+  @time += 1m
+  end = @time + 1s
+  var too_fast = List<Transmission>()
+  while @time < end {
+    var sent = @probe(), is_to_strip = true
+    while @time + sent.rate.airtime(sent.bytes.size) < end {
+      level = Level(if is_to_strip { at_strip } else { at_base })
+      if level < sent.rate.min_level {
+        too_fast.push(sent)
+        break
+      }
+
+      answer = if is_to_strip { @to_strip(sent, level) } else { @to_base(sent, level) }
+      sent = answer else break
+      is_to_strip = not is_to_strip
+    }
+
+    @time = max(@time, @base.next_probe_at - at(0s))
+  }
+
+  too_fast
+}
+
+// Posts 200 bytes, and expects them to be shown once within three trails. Returns the frames that
+// were too fast.
+fn Pair.deliver(edit self, at_strip: Int, at_base: Int) -> List<Transmission> {
+  body = List.filled(200, u8(@shown.size))
+  expected = @shown.map(report => report.body) + [body]
+  @post(body)
+  var too_fast = List<Transmission>()
+  for _ in 0..3 { too_fast.append(@uneven_trail(at_strip, at_base)) }
+  expect @shown.map(report => report.body) == expected
+  too_fast
+}
+
+test "new stations get a report through within three trails, whichever end is noisier" {
+  (at_strip, at_base) = each((250, 190), (250, 150), (220, 190), (190, 250), (150, 250))
+  var pair = Pair {}
+  _ = pair.deliver(at_strip, at_base)
+}
+
+type Upset = nothing | base_restarts | strip_restarts
+
+fn Pair.suffer(edit self, upset: Upset) {
+  if upset == :base_restarts { @base = Base.new() }
+  if upset == :strip_restarts { @strip = Strip.new(@strip.id) }
+}
+
+test "so does the next report, after either station restarts or the levels swap" {
+  (upset, at_strip, at_base) =
+    each((Upset.base_restarts, 250, 150), (:strip_restarts, 250, 150), (:nothing, 150, 250))
+  var pair = Pair {}
+  _ = pair.deliver(250, 150)
+  pair.suffer(upset)
+  _ = pair.deliver(at_strip, at_base)
+}
