@@ -1,7 +1,8 @@
 // These watch the air and the pilot's screen, and judge what they see by the rules in NOTES.md.
 
 type Place = near | far | farthest
-type Step = post(Place, u8, Lifetime) | wait(u8) | restart(Place)
+type Step = post(Place, u8, Lifetime) | wait(u8) | restart(Place) | noise(Place?, Decibels)
+type Decibels = Int where 0 <= it <= 10
 type Lifetime = brief | long
 
 fn Place.id(self) -> StripId { [u16(1), 200, 65_535][Int(self)] }
@@ -69,7 +70,7 @@ fn Observer.check_report(edit self, report: Report, time: MonotonicTime) {
 
 type Steps = List<Step> where it.size <= 30
 
-test "the rules hold whatever three strips post, and however the sky behaves" (
+test "the rules hold whatever three strips post, and however the sky and the noise behave" (
   seed: u16,
   steps: Steps,
 ) {
@@ -85,6 +86,9 @@ test "the rules hold whatever three strips post, and however the sky behaves" (
       :wait(tenths) => observer.watch(100ms * (tenths % 64))
       :restart(place) =>
         observer.simulation.add_strip(place.id(), Sky.new(Int(seed) - Int(place), 3s))
+      :noise(some(place), decibels) =>
+        observer.simulation.set_strip_noise(place.id(), F64(decibels))
+      :noise(none, decibels) => observer.simulation.set_base_noise(F64(decibels))
     }
   }
 
