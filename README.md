@@ -1,16 +1,17 @@
 # meteor
-A link layer that carries short reports from remote airstrips to a base, by radio bounced off meteor trails that last a fraction of a second. The base probes for an opening. A strip that hears it estimates how fast the trail is fading, and chooses a bit rate (4 to 64 kbit/s) and a piece size to suit. What doesn't fit resumes at the next trail. The whole handshake is 10 bytes, or up to 16 for a high strip number and a report of under 2 MB.
+A link layer that carries short reports from remote airstrips to a base, by radio bounced off meteor trails that last a fraction of a second. The base probes for an opening. A strip that hears it estimates how fast the trail is fading, and chooses a bit rate (4 to 64 kbit/s) and a piece size to suit. What doesn't fit resumes at the next trail. The whole handshake is 11 bytes, or up to 17 for a high strip number and a report of under 2 MB.
+
+Either end may be the noisier, by up to 10 dB, and there's nothing to set. Each station tells the other how strongly it hears, so a frame suits the end that must receive it.
 
 To see a morning's traffic, run `stet run demo/main.stet`. Here a strip steps down as its trail fades:
 
     0:05:38.833    base   probe     1 B at  4 kbit/s, 19.3 dB
     0:05:38.846    strip  hello     4 B at 16 kbit/s, 18.5 dB
-    0:05:38.859    base   receipt   4 B at 16 kbit/s, 17.7 dB
-    0:05:38.872    strip  piece    44 B at 16 kbit/s, 16.9 dB
-    0:05:38.905    base   receipt   4 B at  8 kbit/s, 14.9 dB
-    0:05:38.920    strip  piece    32 B at  8 kbit/s, 13.9 dB
-    0:05:38.963    base   receipt   4 B at  4 kbit/s, 11.3 dB
-    0:05:38.982    strip  piece    14 B at  4 kbit/s, 10.1 dB
+    0:05:38.859    base   receipt   6 B at 16 kbit/s, 17.7 dB
+    0:05:38.873    strip  piece    64 B at 16 kbit/s, 16.8 dB
+    0:05:38.916    base   receipt   6 B at  8 kbit/s, 14.2 dB
+    0:05:38.933    strip  piece    27 B at  4 kbit/s, 13.1 dB
+    0:05:38.998    base   receipt   6 B at  4 kbit/s,  9.1 dB
 
 ## Using it
 Add the package with `stet add DIR radio/meteor`, where DIR is this folder. This program sends a report under a simulated sky:
@@ -68,12 +69,13 @@ The link makes no promise for:
   - Each piece starts at the first byte that the base lacks, so nothing that it holds is sent again.
   - A report of which the base holds nothing gives way to a newer one, and a half-sent one goes on.
   - A piece lands before the lifetime that its caller gave is up. A report that's due isn't given up until 127 ms before then.
+  - No piece is too fast for the level at which the base last heard that strip, however strongly the strip hears.
   - A receipt that's on time gets a piece, if a report was already due and the forecast has room for a 32-byte frame.
 - A strip sends nothing unless it has a report, and all that it has will still be live 127 ms after the frame starts. `has_report` says yes exactly when it holds one that hasn't expired.
-- A piece's whole frame ends within 120 ms, and before the strip's forecast drops below what its rate needs. The planner finds such a piece whenever there is one.
-- Each frame reads back as it was written. A probe is 1 byte, and a hello 4 to 6. A receipt is at most 1 byte longer than its strip's hello until the base holds 128, and at most 3 until it holds 2 MB.
+- A piece's whole frame ends within 120 ms, and before the strip's forecast for the base drops below what its rate needs. The planner finds such a piece whenever there is one.
+- Each frame reads back as it was written, with a level rounded down to 1 dB in a hello (0 to 63) and 0.5 dB in a receipt (0 to 127.5). A probe is 1 byte, and a hello 4 to 6. A receipt is at most 2 bytes longer than its strip's hello until the base holds 128, and at most 4 until it holds 2 MB.
 - No strip accepts another's intact receipt, or any receipt that fails its checksum.
-- A hello or a receipt goes at the fastest rate that leaves 3 dB in hand, or the slowest if none does.
+- A hello or a receipt goes at the fastest rate that leaves 3 dB in hand, or the slowest if none does. That's judged by the sender's reading, plus the difference that it has noted between the two ends. A hello that follows a missed one on the same trail goes at the slowest rate.
 - A strip with a report that it may still send answers the first probe after more than 300 ms of silence. The base answers every sound hello or piece that isn't a repeat or out of order.
 - A frame that a station is handed again, or after a later one, gets no answer and changes nothing, unless the station has restarted since.
 - The base doesn't probe until the slowest answer has had time to arrive, and waits no longer than that.
@@ -88,10 +90,11 @@ The proofs in proved.stet take these for granted:
 - That a receipt's checksum catches any one, two or three wrong bits, so that every strip refuses it.
 - That a station refuses a frame that was meant for it but has one or two wrong bits or the wrong length, and that the bytes are those of the format in link/frames.stet.
 - That reports do get through, and how strips take turns when their answers collide.
+- That the stations keep track of uneven noise. On a steady trail, a restart or a change of noise costs one hello at most. Under the simulated sky, 3, 6 or 10 dB at one end loses at most one piece in eight, and the median wait is at most a fifth longer than with that noise at both.
 - That a strip ignores a receipt that's late or that it didn't ask for, and stops answering probes once it has heard that its report arrived.
 - That a strip answers within its 2 ms, even with a report of 64 MB.
 - The forecast of the fade, and the choice of the fastest piece. Seven pieces in eight arrive, or more. No fixed rate and size carries as many bytes. The best of them for short reports does about as well on those, and far worse on long ones.
 
-simulation.tests checks the first five rules in NOTES.md from outside, by watching the air. The sky is a simple model, and nothing here has been tried on a real radio.
+simulation.tests checks the first five rules in NOTES.md from outside, by watching the air as the noise changes. The sky is a simple model, and nothing here has been tried on a real radio.
 
-bench/main.stet simulates a month of 20 strips that each post 200 bytes an hour, with a trail a minute, in about 8 seconds. Every report arrives, half of them within 3 minutes and 99% within 14.
+bench/main.stet simulates a month of 20 strips that each post 200 bytes an hour, with a trail a minute, in about 9 seconds. Every report arrives, half of them within 163 seconds and 99% within 15 minutes.

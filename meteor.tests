@@ -69,7 +69,7 @@ test "hellos and receipts go as fast as the trail allows" {
   piece = pair.to_strip(receipt, Level(level)) else panic("no piece")
   last_receipt = pair.to_base(piece, Level(level)) else panic("no last receipt")
   expect [probe.rate, hello.rate, receipt.rate, last_receipt.rate] == [:kbps4, rate, rate, rate]
-  expect probe.bytes.size + hello.bytes.size + receipt.bytes.size == 10
+  expect probe.bytes.size + hello.bytes.size + receipt.bytes.size == 11
 }
 
 test "a long report resumes over trails of different strengths, and no byte goes twice" {
@@ -97,7 +97,9 @@ test "a long report resumes over trails of different strengths, and no byte goes
 // This judges by the trail's strength at the base, and not by the strip's forecast.
 test "no piece outlasts a trail that fades evenly, at up to 70 dB a second, whatever the noise" {
   louder_at_strip = each(0, 30, 100, -30, -100)
-  peak = each(150, 220, 300, 450)
+
+  // The noisier end hears a peak of at least 15 dB.
+  peak = each(150, 220, 300, 450) + max(-louder_at_strip, 0)
   fade = each(150, 400, 700)
   var pair = Pair { strip: Strip.new(each(u16(7), 65_535)) }
   pair.post("x".repeat(20_000))
@@ -440,7 +442,7 @@ test "whatever the noise was before, it costs one hello at most to suit the end 
 
     too_fast = pair.deliver(at_strip, at_base).map(sent => sent.bytes)
     expect too_fast.size <= 1
-    expect too_fast.all(bytes => frames.read_from_strip(bytes) is some(:hello(_)))
+    expect too_fast.all(bytes => frames.read_from_strip(bytes) is some(:hello(_, _)))
 
     // Once they've found out, nothing is lost.
     expect pair.deliver(at_strip, at_base).is_empty()

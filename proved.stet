@@ -9,12 +9,13 @@
 
 import crc
 import ./link/base { Base, confirms, held_for, is_fresh }
+import ./link/fade { Reading }
 import ./link/frames { Piece, StripId }
 import ./link/inbox { Assembly, Report, is_added, is_wanted }
 import ./link/modem { Level, Rate, Reception, Transmission }
 import ./link/outbox { Entry, Transfer }
 import ./link/plan
-import ./link/strip { Strip, is_on_time, outbox_of, tracker_of }
+import ./link/strip { Strip, is_on_time, last_sent_at, outbox_of, tracker_of }
 
 // What has happened so far, which neither station keeps.
 spec data History {
@@ -26,6 +27,9 @@ spec data History {
 
   // When the report that the base holds was really posted, in microseconds on the base's clock.
   posted_at: Int = 0,
+
+  // How strongly the base heard the last frame from this strip that it answered.
+  base_level: Level = 0,
 
   // The last report that was shown, and whether the base has restarted since.
   last_shown: Int = -1,
@@ -50,9 +54,10 @@ pub type Link {
       }
   }
 
-  // A receipt confirms just what the base holds.
+  // A receipt confirms just what the base holds, and gives its reading.
   claim if @receipt is some(sent) {
-    frames.read_from_base(sent.bytes, @strip.id) is some(:receipt(receipt))
+    frames.read_from_base(sent.bytes, @strip.id) is some(:receipt(receipt, level))
+      and level == frames.in_receipt(@history.base_level)
       and confirms(receipt, held_for(@base, @strip.id))
   }
 
@@ -168,7 +173,7 @@ spec fn Link.due(self, time: MonotonicTime) -> (Entry, Int)? {
 
 // The strip hears a probe, noise, or anything else but its own receipt.
 pub fn Link.strip_hears(edit self, heard: Reception) -> Transmission? {
-  require frames.read_from_base(heard.bytes, @strip.id) is not some(:receipt(_))
+  require frames.read_from_base(heard.bytes, @strip.id) is not some(:receipt(_, _))
 
   spec horizon = heard.ended_at + 2ms + 127ms
 
@@ -183,13 +188,15 @@ pub fn Link.strip_hears(edit self, heard: Reception) -> Transmission? {
 pub fn Link.base_hears(edit self, heard: Reception) {
   require if frames.read_from_strip(heard.bytes) is some(:piece(id, _)) { id != @strip.id }
 
-  spec is_hello = frames.read_from_strip(heard.bytes) == :hello((old @strip).id)
+  spec is_hello =
+    frames.read_from_strip(heard.bytes) is some(:hello(id, _)) and id == (old @strip).id
 
   claim held_for(@base, @strip.id) == held_for(old @base, @strip.id)
   claim if is_hello and is_fresh(old @base, heard) { @receipt is not none }
 
   response = @base.receive(heard) else return
-  if frames.read_from_strip(heard.bytes) == :hello(@strip.id) {
+  if frames.read_from_strip(heard.bytes) is some(:hello(id, _)) and id == @strip.id {
+    @history = proof_only(History { ..@history, base_level: heard.level })
     @receipt = response.reply
     @piece = none
   }
@@ -208,6 +215,10 @@ pub fn Link.deliver_receipt(edit self, arrival: Arrival) -> Transmission? {
   spec starts_at = arrival.ended_at + 2ms
   spec horizon = starts_at + 127ms
   spec due = (old self).due(horizon)
+  spec at_base = Reading {
+    level: frames.in_receipt((old @history).base_level),
+    at: last_sent_at(old @strip),
+  }
 
   // No report is lost, or given up before its time.
   claim @due(horizon) == due
@@ -227,12 +238,15 @@ pub fn Link.deliver_receipt(edit self, arrival: Arrival) -> Transmission? {
     (from > 0 or @history.posts.last() == entry) and sent.ends_at() + 7ms < entry.expires_at
   }
 
+  // However strongly the strip hears the trail, no piece is too fast for what the base last heard.
+  claim if result is some(sent) { sent.rate.min_level <= @history.base_level }
+
   // A report that's due does go, if the receipt is on time and there's room for a 32-byte frame.
   claim if old @receipt is some(sent)
       and is_on_time(old @strip, arrival.of(sent))
       and due is some((entry, _))
       and entry.posted_at <= starts_at
-      and tracker_of(@strip).forecast(starts_at) is some(forecast)
+      and tracker_of(@strip).forecast(at_base, starts_at) is some(forecast)
       and any rate: Rate { plan.is_safe(forecast, rate, 32) } {
     result is not none
   }
@@ -298,7 +312,7 @@ pub fn Link.deliver_piece(edit self, arrival: Arrival, path_delay: Duration) -> 
   }
 
   response = try @base.receive(arrival.of(sent))
-  @history = proof_only(History { ..@history, posted_at })
+  @history = proof_only(History { ..@history, posted_at, base_level: arrival.level })
   proof {
     if outbox_of(@strip).current is some(transfer)
         and frames.read_from_strip(sent.bytes) is some(:piece(_, piece)) {

@@ -3,10 +3,13 @@
 import ./frames { Receipt, StripId }
 import ./inbox { Assembly, Inbox, Report, is_added, is_wanted }
 import ./modem { Rate, Reception, Transmission, max_path_delay, turnaround }
-import ./plan
+import ./plan { Difference }
 
 pub type Base {
   inboxes: Map<StripId, Inbox> = Map(),
+
+  // How much more strongly each strip hears than the base does, as of its last hello.
+  differences: Map<StripId, Difference> = Map(),
 
   // When the last frame that it answered ended.
   last_heard_at: MonotonicTime? = none,
@@ -46,13 +49,23 @@ pub fn Base.receive(edit self, heard: Reception) -> Response? {
   // A frame that gets no answer changes nothing, and one that does is stale from then on.
   claim if result is none { identical(self, old self) } else { @last_heard_at == heard.ended_at }
 
-  // A strip's sound, fresh frame gets a short receipt at once, as fast as the trail allows.
+  // A strip's sound, fresh frame gets a short receipt at once.
   claim (result is none)
     == (frames.read_from_strip(heard.bytes) is none or heard.is_stale(old @last_heard_at))
   claim if result?.reply is some(reply) {
-    reply.starts_at == heard.ended_at + 2ms
-      and reply.bytes.size <= 15
-      and plan.is_handshake_rate(heard.level, reply.rate)
+    reply.starts_at == heard.ended_at + 2ms and reply.bytes.size <= 16
+  }
+
+  // It goes as fast as the trail allows at the strip. A hello says how strong it is there, and a
+  // piece is judged by how its strip's last hello compared.
+  claim if result?.reply is some(reply) {
+    match frames.read_from_strip(heard.bytes) {
+      some(:hello(strip, level)) => plan.is_handshake_rate(level, reply.rate)
+        and @differences.get(strip) == Int(level) - heard.level
+      some(:piece(strip, _)) => identical(@differences, old @differences)
+        and plan.is_handshake_rate(heard.level + (@differences.get(strip) else 0), reply.rate)
+      none => false
+    }
   }
 
   // The air is left free for the longest piece, and no frame cuts short an earlier wait.
@@ -63,10 +76,12 @@ pub fn Base.receive(edit self, heard: Reception) -> Response? {
       old @next_probe_at
     }
 
-  // A receipt confirms just what the base holds, and a report is shown only if that's all of it.
+  // A receipt gives the base's reading and confirms just what it holds, and a report is shown only
+  // if that's all of it.
   claim if result is some(response)
-      and frames.read_from_strip(heard.bytes) is some(:hello(strip) | :piece(strip, _)) {
-    frames.read_from_base(response.reply.bytes, strip) is some(:receipt(receipt))
+      and frames.read_from_strip(heard.bytes) is some(:hello(strip, _) | :piece(strip, _)) {
+    frames.read_from_base(response.reply.bytes, strip) is some(:receipt(receipt, level))
+      and level == frames.in_receipt(heard.level)
       and confirms(receipt, held_for(self, strip))
       and if response.report is some(report) {
         held_for(self, strip) is some(held)
@@ -91,7 +106,10 @@ pub fn Base.receive(edit self, heard: Reception) -> Response? {
   message = try frames.read_from_strip(heard.bytes)
   @last_heard_at = heard.ended_at
   match message {
-    :hello(strip) => Response { reply: @answer(strip, heard), report: none }
+    :hello(strip, level) => {
+      @differences[strip] = Int(level) - heard.level
+      Response { reply: @answer(strip, heard), report: none }
+    }
     :piece(strip, piece) => {
       // The path's length is unknown. Taking the longest errs toward a report that looks older.
       sent_at = heard.started_at() - max_path_delay
@@ -105,8 +123,8 @@ pub fn Base.receive(edit self, heard: Reception) -> Response? {
 fn Base.answer(edit self, strip: StripId, heard: Reception) -> Transmission {
   held = if @inboxes.get(strip) is some(inbox) { inbox.receipt() } else { Inbox.new().receipt() }
   reply = Transmission {
-    bytes: frames.receipt(strip, held),
-    rate: plan.handshake_rate(heard.level),
+    bytes: frames.receipt(strip, held, heard.level),
+    rate: plan.handshake_rate(heard.level + (@differences.get(strip) else 0)),
     starts_at: heard.ended_at + turnaround,
   }
 

@@ -2,7 +2,7 @@ import ./helpers { at }
 import ./modem { Level }
 
 fn Base.hear_hello(edit self, id: StripId, time: Duration, level: Level) -> Transmission {
-  heard = Reception { bytes: frames.hello(id), rate: :kbps4, level, ended_at: at(time) }
+  heard = Reception { bytes: frames.hello(id, level), rate: :kbps4, level, ended_at: at(time) }
   @receive(heard)?.reply else panic("no receipt")
 }
 
@@ -16,7 +16,7 @@ fn Base.expect_quiet(edit self, sent: Transmission, longest_answer: Duration) {
 test "after a probe, the base keeps quiet for just as long as the slowest hello takes" {
   var base = Base.new()
   probe = base.probe(at(0s)) else panic("no probe")
-  base.expect_quiet(probe, Rate.kbps4.airtime(frames.hello(65_535).size))
+  base.expect_quiet(probe, Rate.kbps4.airtime(frames.hello(65_535, 80).size))
 }
 
 test "after a receipt, the base keeps quiet for just as long as the longest piece takes" {
@@ -37,6 +37,21 @@ test "a hello is answered if it follows another strip's at once, but not if they
   _ = base.hear_hello(7, 0s, 300)
   overlap = each(0us, 1us)
   ended_at = at(Rate.kbps4.airtime(4) - overlap)
-  heard = Reception { bytes: frames.hello(8), rate: :kbps4, level: 300, ended_at }
+  heard = Reception { bytes: frames.hello(8, 300), rate: :kbps4, level: 300, ended_at }
   expect (base.receive(heard) is not none) == (overlap == 0us)
+}
+
+fn Base.receipt_rate(edit self, bytes: [u8], time: Duration, level: Level) -> Rate? {
+  @receive(Reception { bytes, rate: :kbps4, level, ended_at: at(time) })?.reply.rate
+}
+
+test "each strip's receipts suit its own noise as a trail fades" {
+  var base = Base.new()
+  expect base.receipt_rate(frames.hello(7, 170), 0s, 230) == :kbps16
+  expect base.receipt_rate(frames.hello(8, 260), 1s, 230) == :kbps64
+
+  // The base hasn't had a hello from strip 9, so it takes the two ends to hear alike.
+  (id, rate) = each((7, Rate.kbps8), (8, :kbps64), (9, :kbps32))
+  piece = frames.Piece { tag: 1, position: :later(1), is_superseded: false, bytes: "ice" }
+  expect base.receipt_rate(frames.piece(StripId(id), piece), 2s, 200) == rate
 }

@@ -3,13 +3,16 @@
 // Most trails lose power exponentially, which is a straight line in decibels. So this fits a line
 // to the last few readings by least squares. The handshake gives only two, some 20 ms apart, so the
 // slope is pulled toward a typical trail's, by less and less as the readings spread out.
+//
+// A trail fades alike at both ends, but each has its own noise. So a strip's readings give only the
+// slope, and the level comes from the base.
 
 import ./modem { Level }
 
 // In tenths of a decibel a second.
 pub type FadeRate = u16
 
-// A trail's strength at some time, and how fast it should be assumed to fall from there.
+// A trail's strength at the base at some time, and how fast it should be assumed to fall.
 pub data Forecast { level: Level, fade: FadeRate }
 
 // Only a few are kept, so that the line follows a large trail that holds steady and then drops.
@@ -46,8 +49,11 @@ pub fn Tracker.add(edit self, level: Level, time: MonotonicTime) {
   @readings.push(Reading { level, at: time })
 }
 
-// Returns none if no trail is open at `time`.
-pub fn Tracker.forecast(self, time: MonotonicTime) -> Forecast? {
+// Carries the base's reading forward to `time`. Returns none if no trail is open then.
+pub fn Tracker.forecast(self, at_base: Reading, time: MonotonicTime) -> Forecast? {
+  // However strongly the strip hears a trail, it expects no more than the base heard.
+  claim if result is some(forecast) { forecast.level <= at_base.level }
+
   if not @is_same_trail(time) { return none }
 
   var total_age = 0.0, total_level = 0.0
@@ -69,9 +75,9 @@ pub fn Tracker.forecast(self, time: MonotonicTime) -> Forecast? {
   // receipt. So the fade is raised by its standard error, and a trail is never assumed to grow.
   fade = weighted_fade / weight
   cautious_fade = fade + reading_noise / weight.sqrt()
-  level = mean_level - fade * mean_age
+  drop = (fade * (time - at_base.at).float_seconds()).round().to_int_clamped(0, 65_535)
   Forecast {
-    level: Level(level.round().to_int_clamped(-32_768, 32_767)),
+    level: Level(max(at_base.level - drop, -32_768)),
     fade: FadeRate(cautious_fade.round().to_int_clamped(0, 65_535)),
   }
 }

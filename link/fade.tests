@@ -7,13 +7,22 @@ fn tracked(fade: Int, times_ms: [Int]) -> Tracker {
   tracker
 }
 
-fn Tracker.at_ms(self, ms: Int) -> Forecast { @forecast(at(1ms * ms)) else panic("no trail") }
+// The forecast when the base's latest reading is the same as the strip's.
+fn Tracker.at_ms(self, ms: Int) -> Forecast {
+  @forecast(@latest() else panic("no reading"), at(1ms * ms)) else panic("no trail")
+}
 
 test "a few readings find the fade, erring toward a faster one" {
   fade = each(0, 100, 400, 1_000)
   forecast = tracked(fade, [0, 20, 100, 200]).at_ms(200)
   expect fade <= forecast.fade <= fade + 50
   expect (forecast.level - (300 - fade / 5)).abs() <= 1
+}
+
+test "the level is the base's, less what the trail has lost since, and never more" {
+  (fade, level) = each((400, 130), (0, 150), (-400, 150))
+  at_base = Reading { level: 150, at: at(150ms) }
+  expect tracked(fade, [0, 100, 200]).forecast(at_base, at(200ms))?.level == Level(level)
 }
 
 test "the handshake alone tells a fast fade from a slow one" {
@@ -28,7 +37,7 @@ test "one reading is taken to be of a trail that's faster than most" {
 
 test "the last trail has no say in the next" {
   var tracker = tracked(1_000, [0, 20, 100])
-  expect tracker.forecast(at(1m)) is none
+  expect tracker.forecast(Reading { level: 300, at: at(1m) }, at(1m)) is none
   tracker.add(300, at(1m))
   expect tracker.at_ms(60_000) == tracked(0, [0]).at_ms(0)
 }
@@ -50,8 +59,9 @@ test "any readings give a forecast, even at one instant" (
   levels: List<Level>,
   last: Level,
   gap: u8,
+  at_base: Reading,
 ) {
   var tracker = Tracker.new()
   for i, level in levels + [last] { tracker.add(level, at(1us * gap * i)) }
-  expect tracker.forecast(at(1us * gap * levels.size)) is not none
+  expect tracker.forecast(at_base, at(1us * gap * levels.size)) is not none
 }

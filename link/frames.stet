@@ -2,12 +2,15 @@
 // LEB128, so one below 128 takes a byte, and checks are big-endian.
 //
 //   probe    00 101101                                            base:  "Can anyone hear me?"
-//   hello    01 000000  strip  CRC-16                             strip: "I have a report."
-//   receipt  10 0ttttt  strip  count  CRC-16                      base:  "I hold this much of it."
+//   hello    01 llllll  strip  CRC-16                             strip: "I have a report."
+//   receipt  10 0ttttt  strip  count  level  CRC-16               base:  "I hold this much of it."
 //   piece    11 sttttt  strip  offset  [heading]  bytes  CRC-32C  strip: "Here's some more."
 //
 // t is the report's tag, and s says that it's superseded. Only the piece at offset 0 has a
 // heading, which is the report's size, its age in milliseconds and the CRC-32 of its whole body.
+//
+// Each end has its own noise, so a hello and a receipt say how strongly the frame that they answer
+// was heard. l is in decibels, and a receipt's level is a byte of half decibels. Both round down.
 //
 // A CRC-16 covers all of its frame and nothing else, so every station finds the same damage. At
 // these lengths it catches any one, two or three wrong bits.
@@ -15,6 +18,7 @@
 import crc
 import cursor
 import leb128
+import ./modem { Level }
 
 pub type StripId = u16
 
@@ -32,8 +36,8 @@ pub type Offset = Size where it > 0
 
 pub data Piece { tag: Tag, position: Position, is_superseded: Bool, bytes: [u8] }
 
-pub type FromStrip = hello(StripId) | piece(StripId, Piece)
-pub type FromBase = probe | receipt(Receipt)
+pub type FromStrip = hello(StripId, Level) | piece(StripId, Piece)
+pub type FromBase = probe | receipt(Receipt, Level)
 
 const probe_byte: u8 = 0b00_101101
 const hello_kind: u8 = 0b01_000000
@@ -41,11 +45,16 @@ const receipt_kind: u8 = 0b10_000000
 const piece_kind: u8 = 0b11_000000
 const superseded_bit: u8 = 0b00_100000
 const tag_bits: u8 = 0b00_011111
+const level_bits: u8 = 0b00_111111
+
+// In tenths of a decibel.
+const hello_level_step = 10
+const receipt_level_step = 5
 
 const ccitt = crc.HighCrc.of(0x1021, 16)
 
 pub const max_hello_size = 6
-pub const max_receipt_size = 15
+pub const max_receipt_size = 16
 
 pub fn Position.offset(self) -> Size {
   match self {
@@ -62,20 +71,21 @@ pub fn probe() -> List<u8> {
   [probe_byte]
 }
 
-pub fn hello(strip: StripId) -> List<u8> {
+pub fn hello(strip: StripId, level: Level) -> List<u8> {
   claim result.size == if strip < 128 { 4 } else if strip < 16_384 { 5 } else { 6 }
-  claim read_from_strip(result) == :hello(strip)
+  claim read_from_strip(result) == :hello(strip, in_hello(level))
 
-  var frame: List<u8> = [hello_kind]
+  var frame: List<u8> = [hello_kind | u8((level / hello_level_step).clamp(0, level_bits))]
   leb128.put(edit frame, strip)
   frame.put_be16(crc16(frame))
   frame
 }
 
-pub fn receipt(strip: StripId, held: Receipt) -> List<u8> {
+pub fn receipt(strip: StripId, held: Receipt, level: Level) -> List<u8> {
   claim result.size
-    <= hello(strip).size + if held.count < 128 { 1 } else if held.count < 1 << 21 { 3 } else { 9 }
-  claim read_from_base(result, strip) == :receipt(held)
+    <= hello(strip, level).size
+      + if held.count < 128 { 2 } else if held.count < 1 << 21 { 4 } else { 10 }
+  claim read_from_base(result, strip) == :receipt(held, in_receipt(level))
   claim every other: StripId {
     if other != strip { read_from_base(result, other) is none }
   }
@@ -83,6 +93,7 @@ pub fn receipt(strip: StripId, held: Receipt) -> List<u8> {
   var frame: List<u8> = [receipt_kind | u8(held.tag)]
   leb128.put(edit frame, strip)
   leb128.put(edit frame, u64(held.count))
+  frame.push(u8((level / receipt_level_step).clamp(0, 255)))
   frame.put_be16(crc16(frame))
   frame
 }
@@ -128,7 +139,7 @@ pub fn piece_overhead(strip: StripId, position: Position) -> Size {
 // Returns none if the frame is damaged, or isn't a base's, or is a receipt for another strip.
 pub fn read_from_base(frame: [u8], strip: StripId) -> FromBase? {
   // A frame that fails its check is no strip's receipt, whatever its number.
-  claim if result is some(:receipt(_)) {
+  claim if result is some(:receipt(_, _)) {
     frame.size >= 2 and frame.be16(frame.size - 2) == crc16(frame[..frame.size - 2])
   }
 
@@ -139,9 +150,10 @@ pub fn read_from_base(frame: [u8], strip: StripId) -> FromBase? {
     first = input.u8()
     if input.varint() != strip { return none }
     count = input.varint_size()
+    level = Level(input.u8()) * receipt_level_step
     is_intact = input.be16() == crc16(try frame.slice(0, frame.size - 2))
     if first & ~tag_bits != receipt_kind or not is_intact or not input.is_at_end() { return none }
-    FromBase.receipt(Receipt { tag: first & tag_bits, count })
+    FromBase.receipt(Receipt { tag: first & tag_bits, count }, level)
   } catch _ {
     none
   }
@@ -151,7 +163,7 @@ pub fn read_from_base(frame: [u8], strip: StripId) -> FromBase? {
 pub fn read_from_strip(frame: [u8]) -> FromStrip? {
   first = try frame.first()
   {
-    if first == hello_kind { return read_hello(frame) }
+    if first & ~level_bits == hello_kind { return read_hello(frame) }
     if first & piece_kind == piece_kind { read_piece(frame) } else { none }
   } catch _ {
     none
@@ -160,10 +172,10 @@ pub fn read_from_strip(frame: [u8]) -> FromStrip? {
 
 fn read_hello(frame: [u8]) -> FromStrip? {
   var input = cursor.new(frame)
-  _ = input.u8()
+  level = Level(input.u8() & level_bits) * hello_level_step
   strip = try StripId.of(input.varint())
   is_intact = input.be16() == crc16(try frame.slice(0, frame.size - 2))
-  if is_intact and input.is_at_end() { :hello(strip) } else { none }
+  if is_intact and input.is_at_end() { :hello(strip, level) } else { none }
 }
 
 fn read_piece(frame: [u8]) -> FromStrip? {
@@ -204,6 +216,11 @@ fn number_size(number: Size) -> Int {
 
   max(u64(number).bit_width(), 1).ceil_div(7)
 }
+
+// A level as each frame carries it. No modem hears a frame below 0 dB, and the most that either can
+// say is far more than the fastest rate needs.
+pub spec fn in_hello(level: Level) -> Level { level.clamp(0, 630) / 10 * 10 }
+pub spec fn in_receipt(level: Level) -> Level { level.clamp(0, 1_275) / 5 * 5 }
 
 // What the writer and the reader of a piece agree on, for the proof that it reads back.
 spec fn is_piece_frame(frame: [u8], strip: StripId, part: Piece) -> Bool {

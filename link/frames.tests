@@ -8,27 +8,39 @@ fn first_piece() -> List<u8> {
 
 test "the format, with checks worked out by another program" {
   expect probe() == [0x2d]
-  expect hello(7) == [0x40, 7, 0x60, 0x24]
-  expect receipt(7, Receipt { tag: 3, count: 300 }) == [0x83, 7, 0xac, 2, 0x3f, 0xe5]
+  expect hello(7, 199) == [0x53, 7, 0x36, 0x04]
+  expect receipt(7, Receipt { tag: 3, count: 300 }, 199) == [0x83, 7, 0xac, 2, 39, 0x76, 0x39]
   expect first_piece()
     == [0xe3, 7, 0, 0xac, 2, 5, 1, 2, 3, 4, 'i', 'c', 'e', 0x36, 0xce, 0xbe, 0x9d]
 }
 
-test "a whole handshake takes 10 bytes, or 16 for the last strip and a long report" {
-  expect probe().size + hello(127).size + receipt(127, Receipt { tag: 31, count: 127 }).size == 10
+test "a whole handshake takes 11 bytes, or 17 for the last strip and a long report" {
+  expect probe().size
+      + hello(127, 300).size
+      + receipt(127, Receipt { tag: 31, count: 127 }, 300).size
+    == 11
   long = Receipt { tag: 31, count: 2_000_000 }
-  expect probe().size + hello(65_535).size + receipt(65_535, long).size == 16
+  expect probe().size + hello(65_535, 300).size + receipt(65_535, long, 300).size == 17
 }
 
 test "the stations wait long enough for the longest hello and receipt" {
-  expect hello(65_535).size == max_hello_size
-  expect receipt(65_535, Receipt { tag: 31, count: 1 << 56 }).size == max_receipt_size
+  expect hello(65_535, 300).size == max_hello_size
+  expect receipt(65_535, Receipt { tag: 31, count: 1 << 56 }, 300).size == max_receipt_size
 }
 
-test "handshake frames read back" (strip: StripId, held: Receipt) {
+test "handshake frames read back" (strip: StripId, held: Receipt, decibels: u8) {
+  level = Level(decibels % 64) * 10
   expect read_from_base(probe(), strip) == :probe
-  expect read_from_strip(hello(strip)) == :hello(strip)
-  expect read_from_base(receipt(strip, held), strip) == :receipt(held)
+  expect read_from_strip(hello(strip, level)) == :hello(strip, level)
+  expect read_from_base(receipt(strip, held, level), strip) == :receipt(held, level)
+}
+
+test "a level is rounded down to what a frame can say" {
+  (level, in_hello, in_receipt) =
+    each((-32_768, 0, 0), (4, 0, 0), (199, 190, 195), (640, 630, 640), (32_767, 630, 1_275))
+  held = Receipt { tag: 3, count: 40 }
+  expect read_from_strip(hello(7, Level(level))) == :hello(7, Level(in_hello))
+  expect read_from_base(receipt(7, held, Level(level)), 7) == :receipt(held, Level(in_receipt))
 }
 
 test "a piece reads back, and has the size that was planned for" (
@@ -45,19 +57,19 @@ test "a piece reads back, and has the size that was planned for" (
 }
 
 test "no other strip accepts a receipt" {
-  frame = receipt(7, Receipt { tag: 3, count: 40 })
+  frame = receipt(7, Receipt { tag: 3, count: 40 }, 300)
   expect every strip in 0..65_536 { (read_from_base(frame, u16(strip)) is none) == (strip != 7) }
 }
 
 test "a station ignores the frames of its own side" {
-  expect read_from_base(hello(7), 7) is none and read_from_base(first_piece(), 7) is none
+  expect read_from_base(hello(7, 300), 7) is none and read_from_base(first_piece(), 7) is none
   expect read_from_strip(probe()) is none
-  expect read_from_strip(receipt(7, Receipt { tag: 0, count: 7 })) is none
+  expect read_from_strip(receipt(7, Receipt { tag: 0, count: 7 }, 300)) is none
 }
 
 test "a frame with one or two wrong bits, or the wrong length, is refused" {
   held = Receipt { tag: 3, count: 300 }
-  frame = each(hello(7), receipt(7, held), receipt(6, held), first_piece())
+  frame = each(hello(7, 300), receipt(7, held, 300), receipt(6, held, 300), first_piece())
   var damaged: List<List<u8>> = [frame + [0]]
   for size in 0..frame.size { damaged.push(copy frame[..size]) }
   for a in 0..frame.size * 8 {
@@ -71,7 +83,7 @@ test "a frame with one or two wrong bits, or the wrong length, is refused" {
 }
 
 fn expect_damage_refused(strip: StripId, other: StripId, held: Receipt) {
-  with_wrong_bits(receipt(strip, held), bytes => {
+  with_wrong_bits(receipt(strip, held, 300), bytes => {
     expect read_from_base(bytes, strip) is none and read_from_base(bytes, other) is none
     expect read_from_strip(bytes) is none
   })

@@ -1,7 +1,7 @@
 // Chooses a bit rate and a piece size to suit a fade.
 
 import ./fade { Forecast }
-import ./modem { Level, Rate, preamble_time }
+import ./modem { Rate, preamble_time }
 
 // Even on a steady trail, a strip stops this often for a receipt, which brings a new reading. The
 // base relies on this to know how long to keep quiet.
@@ -12,6 +12,9 @@ const handshake_margin = 30
 
 // About how long it takes from the end of one piece to the start of the next.
 const pause_between_pieces = 20ms
+
+// How much more strongly the far end hears a trail than this end does, in tenths of a decibel.
+pub type Difference = Int where -65_535 <= it <= 65_535
 
 // `size` counts only the report's own bytes.
 pub data Plan { rate: Rate, size: Size }
@@ -64,15 +67,15 @@ fn frame_room(forecast: Forecast, rate: Rate) -> Int {
   (min(time_left, max_piece_time) - preamble_time) / rate.byte_time()
 }
 
-// The rate for a hello or a receipt that answers a frame of this strength.
-pub fn handshake_rate(level: Level) -> Rate {
+// The rate for a hello or a receipt, where `level` is the trail's at the end that must hear it.
+pub fn handshake_rate(level: Int) -> Rate {
   claim is_handshake_rate(level, result)
 
   Rate.all.last_where(rate => level >= Int(rate.min_level) + handshake_margin) else :kbps4
 }
 
 // Whether this is the fastest rate that leaves 3 dB in hand, or the slowest if none does.
-pub spec fn is_handshake_rate(level: Level, rate: Rate) -> Bool {
+pub spec fn is_handshake_rate(level: Int, rate: Rate) -> Bool {
   (rate == :kbps4 or level >= rate.min_level + 30) and every other: Rate {
     if level >= other.min_level + 30 { other.bits_per_second <= rate.bits_per_second }
   }

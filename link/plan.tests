@@ -1,3 +1,5 @@
+import ./modem { Level }
+
 fn planned(level: Level, fade: u16, bytes_left: Size = 5_000) -> Plan? {
   best_piece(Forecast { level, fade }, 8, bytes_left)
 }

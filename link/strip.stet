@@ -3,17 +3,23 @@
 import random
 import ./fade { Reading, Tracker }
 import ./frames { Receipt, StripId }
-import ./modem { Rate, Reception, Transmission, max_path_delay, turnaround }
+import ./modem { Level, Rate, Reception, Transmission, max_path_delay, turnaround }
 import ./outbox { Entry, Outbox }
-import ./plan
+import ./plan { Difference }
 
 pub type Strip {
   pub readonly id: StripId,
   outbox: Outbox,
   tracker: Tracker,
 
+  // How much more strongly the base hears than this strip does, as of its last receipt.
+  difference: Difference = 0,
+
   // While the last frame is unanswered, the time by which its receipt has to come.
   receipt_due: MonotonicTime? = none,
+
+  // When the last frame that it sent ended, which is when the base took the reading in its receipt.
+  last_sent_at: MonotonicTime = MonotonicTime.distant_past(),
 
   // How many hellos in a row the base has missed on this trail.
   missed_hellos: Size = 0,
@@ -71,14 +77,21 @@ pub fn Strip.receive(edit self, heard: Reception) -> Transmission? {
     @outbox.waiting == entry or @outbox.current?.entry == entry
   }
 
-  // It waits for the longest receipt, which takes 32 ms at the slowest rate, over the longest path.
-  claim if result is some(reply) { @receipt_due == reply.ends_at() + 7ms + 2ms + 32ms + 7ms }
+  // It waits for the longest receipt, which takes 34 ms at the slowest rate, over the longest path.
+  claim if result is some(reply) {
+    @last_sent_at == reply.ends_at() and @receipt_due == reply.ends_at() + 7ms + 2ms + 34ms + 7ms
+  }
 
-  // A probe gets nothing but a hello, as fast as the trail allows.
+  // A probe gets nothing but a hello with the strip's reading. That goes as fast as the trail
+  // should allow at the base, or at the slowest rate if one has been missed on this trail.
   claim if result is some(reply) and frames.read_from_base(heard.bytes, @id) is some(:probe) {
-    frames.read_from_strip(reply.bytes) == :hello(@id)
+    frames.read_from_strip(reply.bytes) == :hello(@id, frames.in_hello(heard.level))
       and reply.bytes.size <= 6
-      and plan.is_handshake_rate(heard.level, reply.rate)
+      and if old @missed_hellos > 0 and (old @tracker).is_same_trail(heard.ended_at) {
+        reply.rate == :kbps4
+      } else {
+        plan.is_handshake_rate(heard.level + old @difference, reply.rate)
+      }
   }
 
   // A strip that has a report never holds back on a fresh opening, whatever happened on the last.
@@ -88,17 +101,21 @@ pub fn Strip.receive(edit self, heard: Reception) -> Transmission? {
     result is not none
   }
 
-  // A piece's whole frame fits the forecast for the moment that it starts, and that forecast takes
-  // in the receipt that it answers.
-  claim if result is some(reply) and frames.read_from_base(heard.bytes, @id) is some(:receipt(_)) {
+  // A piece's whole frame fits the forecast at the base for the moment that it starts, and that
+  // forecast takes in both ends' readings from the receipt that it answers.
+  claim if result is some(reply)
+      and frames.read_from_base(heard.bytes, @id) is some(:receipt(_, level)) {
     @tracker.latest() == Reading { level: heard.level, at: heard.ended_at }
-      and @tracker.forecast(reply.starts_at) is some(forecast)
+      and @difference == Int(level) - heard.level
+      and @tracker.forecast(Reading { level, at: old @last_sent_at }, reply.starts_at)
+        is some(forecast)
       and plan.is_safe(forecast, reply.rate, reply.bytes.size)
   }
 
   if heard.is_stale(@tracker.latest()?.at) { return none }
   message = try frames.read_from_base(heard.bytes, @id)
-  if message is :receipt(_) or not @tracker.is_same_trail(heard.ended_at) { @missed_hellos = 0 }
+  if message is :receipt(_, level) { @difference = Int(level) - heard.level }
+  if message is :receipt(_, _) or not @tracker.is_same_trail(heard.ended_at) { @missed_hellos = 0 }
   @tracker.add(heard.level, heard.ended_at)
 
   // A report that might expire on its way isn't worth the opening either.
@@ -107,36 +124,50 @@ pub fn Strip.receive(edit self, heard: Reception) -> Transmission? {
 
   is_answer = @receipt_due.take() is some(due) and heard.ended_at <= due
   reply = try match message {
-    :probe => @hello(plan.handshake_rate(heard.level), starts_at)
-    :receipt(receipt) => if is_answer { @next_piece(receipt, starts_at) } else { none }
+    :probe => @hello(heard.level, starts_at)
+    :receipt(receipt, level) => if is_answer {
+      @next_piece(receipt, Reading { level, at: @last_sent_at }, starts_at)
+    } else {
+      none
+    }
   }
 
+  @last_sent_at = reply.ends_at()
   @receipt_due = reply.answer_due(Rate.kbps4.airtime(frames.max_receipt_size))
   reply
 }
 
-fn Strip.hello(edit self, rate: Rate, starts_at: MonotonicTime) -> Transmission? {
+fn Strip.hello(edit self, level: Level, starts_at: MonotonicTime) -> Transmission? {
   if @outbox.is_empty() { return none }
 
   // A neighbor may be answering the same probes, so each miss makes this strip likelier to hold
   // back.
   if @rng.below(@missed_hellos + 1) > 0 { return none }
+
+  // A miss may also mean that the base is noisier than this strip thinks. The slowest rate reaches
+  // it if any does, and its receipt will say how it hears.
+  rate = if @missed_hellos > 0 { Rate.kbps4 } else { plan.handshake_rate(level + @difference) }
   @missed_hellos += 1
-  Transmission { bytes: frames.hello(@id), rate, starts_at }
+  Transmission { bytes: frames.hello(@id, level), rate, starts_at }
 }
 
-fn Strip.next_piece(edit self, receipt: Receipt, starts_at: MonotonicTime) -> Transmission? {
+fn Strip.next_piece(
+  edit self,
+  receipt: Receipt,
+  at_base: Reading,
+  starts_at: MonotonicTime,
+) -> Transmission? {
   @outbox.acknowledge(receipt)
-  piece = @fit_piece(starts_at)
+  piece = @fit_piece(at_base, starts_at)
   if piece is none { @outbox.postpone() }
   piece
 }
 
-fn Strip.fit_piece(self, starts_at: MonotonicTime) -> Transmission? {
+fn Strip.fit_piece(self, at_base: Reading, starts_at: MonotonicTime) -> Transmission? {
   // No piece's smallest frame is over 32 bytes.
   claim if @outbox.current is some(transfer)
       and transfer.entry.posted_at <= starts_at
-      and @tracker.forecast(starts_at) is some(forecast)
+      and @tracker.forecast(at_base, starts_at) is some(forecast)
       and any rate: Rate { plan.is_safe(forecast, rate, 32) } {
     result is not none
   }
@@ -154,7 +185,8 @@ fn Strip.fit_piece(self, starts_at: MonotonicTime) -> Transmission? {
   if starts_at < transfer.entry.posted_at { return none }
 
   overhead = frames.piece_overhead(@id, transfer.position(starts_at))
-  chosen = try plan.best_piece(try @tracker.forecast(starts_at), overhead, transfer.bytes_left())
+  forecast = try @tracker.forecast(at_base, starts_at)
+  chosen = try plan.best_piece(forecast, overhead, transfer.bytes_left())
   bytes = frames.piece(@id, transfer.piece(starts_at, chosen.size))
   Transmission { bytes, rate: chosen.rate, starts_at }
 }
@@ -162,6 +194,7 @@ fn Strip.fit_piece(self, starts_at: MonotonicTime) -> Transmission? {
 // These show a strip's state to proved.stet. As methods, they'd be part of the package's interface.
 pub spec fn outbox_of(strip: Strip) -> Outbox { strip.outbox }
 pub spec fn tracker_of(strip: Strip) -> Tracker { strip.tracker }
+pub spec fn last_sent_at(strip: Strip) -> MonotonicTime { strip.last_sent_at }
 
 pub spec fn is_on_time(strip: Strip, receipt: Reception) -> Bool {
   strip.receipt_due is some(due)

@@ -20,8 +20,10 @@ fn Strip.hear_receipt(
   held: Receipt,
   time: Duration,
   level: Level = 300,
+  at_base: Level = 300,
 ) -> Transmission? {
-  @receive(Reception { bytes: frames.receipt(@id, held), rate: :kbps4, level, ended_at: at(time) })
+  bytes = frames.receipt(@id, held, at_base)
+  @receive(Reception { bytes, rate: :kbps4, level, ended_at: at(time) })
 }
 
 test "a report uses an opening until 127 ms before its lifetime is up, and no later" {
@@ -70,6 +72,21 @@ test "a strip stops holding back once the base has heard it" (id: StripId) {
   }
 }
 
+test "a hello suits the base's last reading, or is as slow as can be after one is missed" {
+  var strip = posted(7, 5_000)
+  expect strip.hear_probe(1m, 240)?.rate == :kbps64
+  _ = strip.hear_receipt(nothing, 1m + 20ms, 240, at_base: 180)
+  expect strip.hear_probe(2m, 240)?.rate == :kbps16
+
+  var retries = List<Rate>()
+  for probe in 1..40 {
+    if strip.hear_probe(2m + 40ms * probe, 240) is some(hello) { retries.push(hello.rate) }
+  }
+
+  expect not retries.is_empty() and retries.all(rate => rate == :kbps4)
+  expect strip.hear_probe(3m, 240)?.rate == :kbps16
+}
+
 test "a strip waits for the slowest receipt over the longest path, and no longer" {
   var strip = posted(7, 5_000)
   var sent = strip.hear_probe(1s) else panic("no hello")
@@ -77,8 +94,8 @@ test "a strip waits for the slowest receipt over the longest path, and no longer
     sent = strip.hear_receipt(nothing, 1s + 20ms) else panic("no piece")
   }
 
-  // That's 7 ms each way, 2 ms for the base to turn around, and 15 bytes at 4 kbit/s.
-  latest = sent.ends_at() - at(0s) + 7ms + 2ms + 32ms + 7ms
+  // That's 7 ms each way, 2 ms for the base to turn around, and 16 bytes at 4 kbit/s.
+  latest = sent.ends_at() - at(0s) + 7ms + 2ms + 34ms + 7ms
   lateness = each(0us, 1us)
   expect (strip.hear_receipt(nothing, latest + lateness) is not none) == (lateness == 0us)
 }
@@ -88,16 +105,18 @@ test "a piece's frame fills the time that the forecast leaves, to the byte" {
   count = each(0, 1, 20_000)
   level = Level(each(135, 195, 260))
   drop = Level(each(0, 12))
+  at_base = Level(each(135, 195, 260))
   var strip = posted(id, 100_000), tracker = Tracker.new()
   _ = strip.hear_probe(1m)
   expect strip.hear_receipt(nothing, 1m + 20ms) is not none
 
-  _ = strip.hear_probe(10m, level + drop)
+  hello = strip.hear_probe(10m, level + drop) else panic("no hello")
   held = if count == 0 { nothing } else { Receipt { tag: 1, count } }
-  sent = strip.hear_receipt(held, 10m + 20ms, level) else panic("no piece")
+  sent = strip.hear_receipt(held, 10m + 24ms, level, at_base) else panic("no piece")
   tracker.add(level + drop, at(10m))
-  tracker.add(level, at(10m + 20ms))
-  forecast = tracker.forecast(sent.starts_at) else panic("no trail")
+  tracker.add(level, at(10m + 24ms))
+  forecast = tracker.forecast(Reading { level: at_base, at: hello.ends_at() }, sent.starts_at)
+    else panic("no trail")
   time_left = min(1s * (forecast.level - sent.rate.min_level) / forecast.fade, 120ms)
   expect sent.rate.airtime(sent.bytes.size) <= time_left < sent.rate.airtime(sent.bytes.size + 1)
 }

@@ -21,8 +21,8 @@ fn crosses(
   trail.carry(sent, edit rng)?.bytes == sent.bytes
 }
 
-// The plain link has frames of the same sizes, and probes as often. It sends until a frame is lost.
-// Returns the bytes that each trail carried.
+// The plain link probes as often, and has frames of the same sizes, but for a receipt with no strip
+// or level. It sends until a frame is lost. Returns the bytes that each trail carried.
 fn plain_bytes(seed: Int, rate: Rate, size: Size) -> List<Int> {
   var sky = Sky.new(seed, mean_gap), rng = random.new(seed), carried = List<Int>()
   var time = Simulation.new(seed).now
