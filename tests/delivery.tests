@@ -1,0 +1,74 @@
+// Checks how many reports arrive, and how soon, over weeks of simulated trails.
+
+import meteor { StripId }
+import ../simulation { Simulation }
+import ../sky { Noise, Sky }
+
+// Extra noise, which lasts for the first `hours` of each day.
+data Schedule { at_base: Noise = 0.0, at_strips: Noise = 0.0, hours: Int = 24 }
+
+data Outcome { arrived: Int, median_wait: Duration, pieces: Int, lost: Int }
+
+// There's a strip under each sky, and it posts 200 bytes an hour, to last an hour.
+fn outcome(skies: [Sky], hours: Size, noise: Schedule = Schedule {}) -> Outcome {
+  var simulation = Simulation.new(1), waits = List<Duration>(), pieces = 0, lost = 0
+  for id, sky in skies { simulation.add_strip(StripId(id), sky) }
+  for hour in 0..hours {
+    is_noisy = hour % 24 < noise.hours
+    simulation.set_base_noise(if is_noisy { noise.at_base } else { 0.0 })
+    for id in 0..skies.size {
+      simulation.set_strip_noise(StripId(id), if is_noisy { noise.at_strips } else { 0.0 })
+      simulation.post(StripId(id), "x".repeat(200), 1h)
+    }
+
+    for event in simulation.run(1h) {
+      match event {
+        :report(report, time) => waits.push(report.age(time))
+        :frame(frame) => if frame.kind() == :piece {
+          pieces += 1
+          if not frame.is_intact() { lost += 1 }
+        }
+      }
+    }
+  }
+
+  // A report that never arrived counts as a long wait.
+  arrived = waits.size
+  waits.grow_to(hours * skies.size, 1h)
+  waits.sort()
+  Outcome { arrived, median_wait: waits[waits.size / 2], pieces, lost }
+}
+
+fn own_skies(count: Size) -> List<Sky> { List.filled_by(count, seed => Sky.new(seed)) }
+
+fn five_strips(noise: Schedule) -> Outcome { outcome(own_skies(5), 400, noise) }
+
+fn expect_little_worse(uneven: Outcome, even: Outcome) {
+  expect uneven.lost * 8 <= uneven.pieces
+  expect uneven.median_wait * 5 <= even.median_wait * 6
+}
+
+test "noise at one end loses at most a piece in eight, and adds at most a fifth to the wait" {
+  set_time_limit(120s)
+  noise = each(3.0, 6.0, 10.0)
+  even = five_strips(Schedule { at_base: noise, at_strips: noise })
+  expect_little_worse(five_strips(Schedule { at_base: noise }), even)
+  expect_little_worse(five_strips(Schedule { at_strips: noise }), even)
+}
+
+test "so does noise at the base that comes and goes each day" {
+  set_time_limit(120s)
+  uneven = Schedule { at_base: 6.0, hours: 12 }
+  expect_little_worse(five_strips(uneven), five_strips(Schedule { ..uneven, at_strips: 6.0 }))
+}
+
+test "every report of the benchmark's month arrives, and half of them within 170 s" {
+  set_time_limit(120s)
+  month = outcome(own_skies(20), 30 * 24)
+  expect month.arrived == 14_400 and month.median_wait <= 170s
+}
+
+test "six strips under one sky get 99% of their reports through" {
+  set_time_limit(120s)
+  expect outcome(List.filled(6, Sky.new(1)), 400).arrived * 100 >= 6 * 400 * 99
+}
