@@ -94,6 +94,13 @@ pub fn Strip.receive(edit self, heard: Reception) -> Transmission? {
       }
   }
 
+  // A hello counts as missed until a receipt comes or the trail ends.
+  claim if frames.read_from_base(heard.bytes, @id) is some(:probe)
+      and not heard.is_stale((old @tracker).latest()?.at) {
+    before = if (old @tracker).is_same_trail(heard.ended_at) { old @missed_hellos } else { 0 }
+    @missed_hellos == before + if result is none { 0 } else { 1 }
+  }
+
   // A strip that has a report never holds back on a fresh opening, whatever happened on the last.
   claim if frames.read_from_base(heard.bytes, @id) is some(:probe)
       and (old @outbox).outlives(heard.ended_at + 2ms + 127ms)
