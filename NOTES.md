@@ -6,16 +6,23 @@ None.
 ## Rules that must always hold
 1. I'm shown a report only when all of it has arrived, exactly as it was written, and only once.
 2. The age that I'm shown is the report's true age, whatever the strip's clock says. It never looks fresher than it is.
-3. Bytes that the base has confirmed are never sent again, however long the wait and whatever size the pieces are. The one exception is that a report is sent again from the start after the base restarts, or after the whole of it fails its checksum.
-4. A newer report from a strip replaces its unsent older one, and an older one never arrives after a newer one.
+3. Bytes that the base has confirmed are never sent again, however long the wait, whatever size the pieces are and however often the report is interrupted. The one exception is that a report is sent again from the start after the base restarts, or after the whole of it fails its checksum.
+4. A newer report from a strip replaces its unsent older one on the same subject, whichever of them is urgent, and never one on another subject. On one subject, an older report never arrives after a newer one.
 5. An expired report never uses an opening.
 6. A piece is sized to end before the trail is expected to be too weak at the base for its bit rate. The forecast needn't allow for the path's delay.
-7. The handshake takes very few bytes: 11, or at most 17 for a high strip number and a report of under 2 MB.
+7. The handshake takes very few bytes: 11, or at most 17 for a high strip number and a report of under 2 MB, however many subjects are waiting.
 8. A receipt that was meant for one strip, intact or with up to three wrong bits, never changes what another strip sends or gives up.
 9. Rates and piece sizes suit the trail as it's heard by the station that must receive the frame, with no setting. Either end may be the noisier by up to 10 dB, and that may vary by strip and by hour. A station that knows nothing yet of the other end may lose a few frames finding out. Rules 1 to 3 hold however uneven the noise.
+10. A strip never chooses a piece of a routine report while it has an urgent one to send.
 
 ## Other rules
-- A report is unsent while the base holds none of it. A half-sent one is finished first, so an urgent note can expire behind a long one.
+- A report is unsent while the base holds none of it.
+- Within a strip's urgent line or its routine one, a half-sent report is finished first, and the rest go in the order in which they joined. So an urgent report can expire behind a long urgent one.
+- A report joins the back of its line, unless it replaces a live, unsent one in the same line, and then it takes that one's place. If the older one's first piece was aired but never confirmed, the line's next receipt settles which it was.
+- An urgent report interrupts a half-sent routine one on another subject, from the next piece that the strip chooses. The routine one resumes at the first byte that the base lacks.
+- An urgent report replaces a half-sent routine one on its own subject, for good. In every other case, a half-sent report is finished before a newer one on its subject.
+- If the base restarts, a half-sent report that's superseded is given up, and the newer one keeps the place that it had.
+- A strip that finishes a report goes on to the next while the trail lasts. Changing lines costs a hello and a receipt, and doesn't wait for a probe.
 - A report is given up 127 ms before it expires, since a piece of it might not land in time. That includes a half-sent one.
 - A report's lifetime isn't sent, so once it's shown, it's for the program to judge it by its age.
 - A report that was replaced doesn't come back if the newer one expires first.
@@ -23,5 +30,5 @@ None.
 - The base doesn't probe while an answer may be on its way, even if it's handed a frame late.
 - A strip judges a trail's first hello by how the base heard it last time, and a new strip takes both ends to hear alike. So it can lose a hello when the base has become noisier.
 - A strip whose hellos go unanswered holds back more and more, and sends them at the slowest rate. It starts afresh after a receipt, or after more than 300 ms of silence.
-- Stations keep everything in memory. A strip that restarts loses its reports, and a base that restarts may be sent the last one again.
+- Stations keep everything in memory. A strip that restarts loses its reports, and a base that restarts may be sent the last one on each subject again.
 - A report is any bytes, of any size, and may be empty. For one of several megabytes, the base may be too late with a receipt or two, which only costs another handshake.
