@@ -12,6 +12,7 @@ import ./link/modem
 import ./link/strip
 
 pub type StripId = frames.StripId
+pub type Subject = frames.Subject
 pub type Level = modem.Level
 pub type Rate = modem.Rate
 pub type Transmission = modem.Transmission

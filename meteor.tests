@@ -13,8 +13,8 @@ type Pair {
 
 fn Pair.strip_clock(self) -> MonotonicTime { at(@time + 2_400h) }
 
-fn Pair.post(edit self, body: [u8], lifetime: Duration = 1h) {
-  @strip.post(body, lifetime, @strip_clock())
+fn Pair.post(edit self, body: [u8], lifetime: Duration = 1h, subject: Subject = 0) {
+  @strip.post(body, lifetime, @strip_clock(), subject)
 }
 
 fn Pair.to_strip(edit self, sent: Transmission, level: Level) -> Transmission? {
@@ -471,4 +471,56 @@ fn settled_rates(at_strip: Int, at_base: Int) -> Rates {
   piece = pair.to_strip(receipt, Level(at_strip)) else panic("no piece")
   last_receipt = pair.to_base(piece, Level(at_base)) else panic("no last receipt")
   Rates { hello: hello.rate, piece: piece.rate, receipts: [receipt.rate, last_receipt.rate] }
+}
+
+// The strip's pieces so far, whether or not they arrived.
+fn Pair.pieces(self) -> List<frames.Piece> {
+  var pieces = List<frames.Piece>()
+  for sent in @from_strip {
+    if frames.read_from_strip(sent.bytes) is some(:piece(_, piece)) { pieces.push(piece) }
+  }
+
+  pieces
+}
+
+fn Pair.subjects(self) -> List<Subject> { @shown.map(report => report.subject) }
+
+test "subjects run from 0 to 7" {
+  expect [-1, 0, 7, 8].map(number => Subject.of(number) is not none) == [false, true, true, false]
+}
+
+test "a newer report replaces only the one on its own subject" {
+  runway = "dry ".repeat(30)
+  var pair = Pair {}
+  pair.post(runway, subject: 1)
+  pair.post("wind 120 at 8", subject: 2)
+  pair.post("wind 140 at 12", subject: 2)
+  pair.trail(99)
+  expect pair.texts() == [runway, "wind 140 at 12"] and pair.subjects() == [1, 2]
+  expect pair.shown.all(report => not report.is_superseded)
+  expect pair.pieces().map(piece => piece.bytes.utf8_lossy()) == pair.texts()
+}
+
+test "reports go in the order that they joined, and one that replaces a live one takes its place" {
+  (lifetime, order) = each((6h, "cbd"), (2s + 1us, "cbd"), (2s, "bcd"), (1s, "bcd"))
+  var pair = Pair {}
+  pair.post("a", lifetime, 5)
+  pair.time += 1s
+  pair.post("b", subject: 3)
+  pair.time += 1s
+  pair.post("c", subject: 5)
+  pair.time += 1s
+  pair.strip.post("d", 6h, pair.strip_clock())
+  pair.trail(99)
+  expect pair.texts().join("") == order and pair.shown[2].subject == 0
+}
+
+test "each report expires by its own lifetime" {
+  var pair = Pair {}
+  start = pair.strip_clock()
+  pair.post("dry", 1h, 1)
+  pair.post("fog", 30s, 2)
+  expect pair.strip.has_report(start + 1h - 1us) and not pair.strip.has_report(start + 1h)
+  pair.trail(99)
+  expect pair.texts() == ["dry"] and not pair.strip.has_report(pair.strip_clock())
 }

@@ -2,6 +2,8 @@
 // user makes and with real frames between them. It shows what holds after any series of posts,
 // restarts, lost frames and other stations' frames, however each trail fades.
 //
+// The proofs follow one subject, which can be any, while the strip posts on all of them.
+//
 // It takes for granted that no other strip has this one's number, and that a piece or a receipt
 // arrives intact and before any later frame or restart, or else is lost or refused. Posting while a
 // piece is on its way is the same as posting just after it lands, so it's left out. So are frames
@@ -10,14 +12,14 @@
 import crc
 import ./link/base { Base, confirms, held_for, is_fresh }
 import ./link/fade { Reading }
-import ./link/frames { Piece, StripId }
+import ./link/frames { Piece, StripId, Subject }
 import ./link/inbox { Assembly, Report, is_added, is_wanted }
 import ./link/modem { Level, Rate, Reception, Transmission }
 import ./link/outbox { Entry, Transfer }
 import ./link/plan
 import ./link/strip { Strip, is_on_time, last_sent_at, outbox_of, tracker_of }
 
-// What has happened so far, which neither station keeps.
+// What has happened so far on the subject, which neither station keeps.
 spec data History {
   // Every report, as its caller gave it. A report's number is its place in this list.
   posts: List<Entry> = [],
@@ -39,6 +41,7 @@ spec data History {
 pub type Link {
   strip: Strip,
   base: Base,
+  subject: Subject,
 
   // The frame that's on its way between them, if it's a receipt or a piece.
   receipt: Transmission? = none,
@@ -47,7 +50,7 @@ pub type Link {
 }
   // What the base holds under the current report's tag is the start of that very report, with its
   // age.
-  claim if outbox_of(@strip).current is some(transfer) {
+  claim if @transfer() is some(transfer) {
     transfer.tag != 0
       and if held_for(@base, @strip.id) is some(held) and held.tag == transfer.tag {
         is_start_of(held, transfer.entry) and @is_true_age(held.sighting.age, held.sighting.at)
@@ -64,7 +67,7 @@ pub type Link {
   // A piece has the next bytes of the current report, and is the only frame on its way.
   claim if @piece is some(sent) {
     @receipt is none
-      and outbox_of(@strip).current is some(transfer)
+      and @transfer() is some(transfer)
       and frames.read_from_strip(sent.bytes) is some(:piece(id, piece))
       and id == @strip.id
       and transfer.is_next(piece, sent.starts_at)
@@ -73,16 +76,16 @@ pub type Link {
   }
 
   // The strip holds only reports that were posted, and the one that waits is the newest.
-  claim if outbox_of(@strip).waiting is some(entry) { @history.posts.last() == entry }
-  claim if outbox_of(@strip).current is some(transfer) {
+  claim if @waiting() is some(entry) { @history.posts.last() == entry }
+  claim if @transfer() is some(transfer) {
     @history.posts.get(@current_number()) == transfer.entry
       and transfer.is_superseded == (@current_number() < @history.posts.size - 1)
   }
 
   // It holds none that may not be shown, unless it has yet to hear that the base has all of it.
   claim @history.last_shown < @history.posts.size
-  claim if outbox_of(@strip).waiting is not none { @may_show(@history.posts.size - 1) }
-  claim if outbox_of(@strip).current is some(transfer) {
+  claim if @waiting() is not none { @may_show(@history.posts.size - 1) }
+  claim if @transfer() is some(transfer) {
     @may_show(@current_number())
       or (@current_number() == @history.last_shown and @held() == transfer.entry.body.size)
   }
@@ -100,12 +103,12 @@ spec fn Link.is_true_age(self, age: Duration, now: MonotonicTime) -> Bool {
   0 <= age.micros() - (micros(now) - @history.posted_at) < 8_000
 }
 
+// The strip's reports on the subject: the one that the base may hold part of, and the unsent one.
+spec fn Link.transfer(self) -> Transfer? { outbox_of(@strip).transfer_on(@subject) }
+spec fn Link.waiting(self) -> Entry? { outbox_of(@strip).waiting[@subject] }
+
 spec fn Link.current_number(self) -> Int {
-  if outbox_of(@strip).current?.is_superseded == true {
-    @history.superseded
-  } else {
-    @history.posts.size - 1
-  }
+  if @transfer()?.is_superseded == true { @history.superseded } else { @history.posts.size - 1 }
 }
 
 // Reports are shown in order, and only a base that has restarted may show the last one again.
@@ -113,27 +116,30 @@ spec fn Link.may_show(self, number: Int) -> Bool {
   number > @history.last_shown or (number == @history.last_shown and @history.is_forgotten)
 }
 
-pub fn Link.new(id: StripId) -> Link {
-  Link { strip: Strip.new(id), base: Base.new(), history: proof_only(History {}) }
+pub fn Link.new(id: StripId, subject: Subject) -> Link {
+  Link { strip: Strip.new(id), base: Base.new(), subject, history: proof_only(History {}) }
 }
 
-pub fn Link.post(edit self, body: [u8], lifetime: Duration, now: MonotonicTime) {
-  spec entry = Entry.new(body, now, now + lifetime)
+pub fn Link.post(edit self, body: [u8], lifetime: Duration, now: MonotonicTime, subject: Subject) {
+  spec entry = Entry.new(body, subject, now, now + lifetime)
 
-  // A half-sent report goes on. Any other gives way to the new one.
+  // A half-sent report goes on. Any other gives way to a new one, if that's on its subject.
   claim every time: MonotonicTime {
-    if (old self).due(time) is some((_, from)) and from > 0 {
+    if subject != @subject or ((old self).due(time) is some((_, from)) and from > 0) {
       @due(time) == (old self).due(time)
     } else {
       @due(time) == if time < entry.expires_at { some((entry, 0)) } else { none }
     }
   }
 
-  @history = proof_only(
-    History { ..@history, posts: @history.posts + [entry], superseded: @current_number() }
-  )
+  if subject == @subject {
+    @history = proof_only(
+      History { ..@history, posts: @history.posts + [entry], superseded: @current_number() }
+    )
+  }
+
   @piece = none
-  @strip.post(body, lifetime, now)
+  @strip.post(body, lifetime, now, subject)
 }
 
 pub fn Link.restart_strip(edit self) {
@@ -152,7 +158,7 @@ pub fn Link.probe(edit self, now: MonotonicTime) -> Transmission? { @base.probe(
 
 // How many bytes of the strip's current report the base holds, if it has heard of it.
 spec fn Link.held(self) -> Int? {
-  transfer = try outbox_of(@strip).current
+  transfer = try @transfer()
   held = try held_for(@base, @strip.id)
   if held.tag == transfer.tag { held.bytes.size } else { none }
 }
@@ -160,14 +166,14 @@ spec fn Link.held(self) -> Int? {
 // The report that ought to go next, of those that outlive `time`, and the byte from which it ought
 // to go.
 spec fn Link.due(self, time: MonotonicTime) -> (Entry, Int)? {
-  if outbox_of(@strip).current is some(transfer) and time < transfer.entry.expires_at {
+  if @transfer() is some(transfer) and time < transfer.entry.expires_at {
     count = @held() else 0
     is_delivered = @held() == transfer.entry.body.size
     if not is_delivered and count > 0 { return (transfer.entry, count) }
     if not is_delivered and not transfer.is_superseded { return (transfer.entry, 0) }
   }
 
-  entry = try outbox_of(@strip).waiting
+  entry = try @waiting()
   if time < entry.expires_at { (entry, 0) } else { none }
 }
 
@@ -241,13 +247,13 @@ pub fn Link.deliver_receipt(edit self, arrival: Arrival) -> Transmission? {
   // However strongly the strip hears the trail, no piece is too fast for what the base last heard.
   claim if result is some(sent) { sent.rate.min_level <= @history.base_level }
 
-  // A report that's due does go, if the receipt is on time and there's room for a 32-byte frame.
+  // A report that's due does go, if the receipt is on time and there's room for a 33-byte frame.
   claim if old @receipt is some(sent)
       and is_on_time(old @strip, arrival.of(sent))
       and due is some((entry, _))
       and entry.posted_at <= starts_at
       and tracker_of(@strip).forecast(at_base, starts_at) is some(forecast)
-      and any rate: Rate { plan.is_safe(forecast, rate, 32) } {
+      and any rate: Rate { plan.is_safe(forecast, rate, 33) } {
     result is not none
   }
 
@@ -292,9 +298,7 @@ pub fn Link.deliver_piece(edit self, arrival: Arrival, path_delay: Duration) -> 
 
   // Once it's been shown, it's no longer due.
   claim if result is not none {
-    every time: MonotonicTime {
-      @due(time) is none or @due(time)?.0 == outbox_of(@strip).waiting
-    }
+    every time: MonotonicTime { @due(time) is none or @due(time)?.0 == @waiting() }
   }
 
   sent = try @piece.take()
@@ -314,7 +318,7 @@ pub fn Link.deliver_piece(edit self, arrival: Arrival, path_delay: Duration) -> 
   response = try @base.receive(arrival.of(sent))
   @history = proof_only(History { ..@history, posted_at, base_level: arrival.level })
   proof {
-    if outbox_of(@strip).current is some(transfer)
+    if @transfer() is some(transfer)
         and frames.read_from_strip(sent.bytes) is some(:piece(_, piece)) {
       next_piece_is_kept(
         transfer,

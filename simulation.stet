@@ -4,7 +4,7 @@ pub module
 
 import random
 import ./link/frames
-import ./meteor { Base, Reception, Report, Strip, StripId, Transmission }
+import ./meteor { Base, Reception, Report, Strip, StripId, Subject, Transmission }
 import ./sky { Noise, Sky, Trail }
 
 // A report comes with the time at which the base completed it.
@@ -71,11 +71,17 @@ pub fn Simulation.set_strip_noise(edit self, id: StripId, noise: Noise) {
 }
 
 // Posts a report at a strip that has been added.
-pub fn Simulation.post(edit self, id: StripId, body: [u8], lifetime: Duration) {
+pub fn Simulation.post(
+  edit self,
+  id: StripId,
+  body: [u8],
+  lifetime: Duration,
+  subject: Subject = 0,
+) {
   require @sites.has(id)
 
   edit site = @sites[id]
-  site.strip.post(body, lifetime, @now + site.skew)
+  site.strip.post(body, lifetime, @now + site.skew, subject)
 }
 
 // Lets `duration` pass, or a little more if a frame is on the air, and returns what happened.

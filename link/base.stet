@@ -1,7 +1,7 @@
 // The station that the pilot reads. It probes for openings, and answers whichever strip it hears.
 
 import ./frames { Receipt, StripId }
-import ./inbox { Assembly, Inbox, Report, is_added, is_wanted }
+import ./inbox { Assembly, Inbox, Report, is_added, is_labeled, is_wanted }
 import ./modem { Rate, Reception, Transmission, max_path_delay, turnaround }
 import ./plan { Difference }
 
@@ -96,10 +96,7 @@ pub fn Base.receive(edit self, heard: Reception) -> Response? {
     before = held_for(old self, strip)
     (if is_wanted(piece, before) {
       is_added(piece, before, held_for(self, strip), response.report is not none)
-    })
-      and if response.report is some(report) {
-        report.strip == strip and report.is_superseded == piece.is_superseded
-      }
+    }) and if response.report is some(report) { is_labeled(report, strip, piece) }
   }
 
   if heard.is_stale(@last_heard_at) { return none }

@@ -52,6 +52,13 @@ test "each strip's receipts suit its own noise as a trail fades" {
 
   // The base hasn't had a hello from strip 9, so it takes the two ends to hear alike.
   (id, rate) = each((7, Rate.kbps8), (8, :kbps64), (9, :kbps32))
-  piece = frames.Piece { tag: 1, position: :later(1), is_superseded: false, bytes: "ice" }
+  piece = frames.Piece {
+    subject: 0,
+    tag: 1,
+    position: :later(1),
+    is_superseded: false,
+    bytes: "ice",
+  }
+
   expect base.receipt_rate(frames.piece(StripId(id), piece), 2s, 200) == rate
 }

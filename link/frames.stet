@@ -1,13 +1,15 @@
 // The four frames, as bytes. A frame's first byte has its kind in the top two bits. Numbers are
 // LEB128, so one below 128 takes a byte, and checks are big-endian.
 //
-//   probe    00 101101                                            base:  "Can anyone hear me?"
-//   hello    01 llllll  strip  CRC-16                             strip: "I have a report."
-//   receipt  10 0ttttt  strip  count  level  CRC-16               base:  "I hold this much of it."
-//   piece    11 sttttt  strip  offset  [heading]  bytes  CRC-32C  strip: "Here's some more."
+//   probe    00 101101                                 base:  "Can anyone hear me?"
+//   hello    01 llllll  strip  CRC-16                  strip: "I have a report."
+//   receipt  10 0ttttt  strip  count  level  CRC-16    base:  "I hold this much of it."
+//   piece    11 sttttt  00000bbb  strip  offset        strip: "Here's some more."
+//              [heading]  bytes  CRC-32C
 //
-// t is the report's tag, and s says that it's superseded. Only the piece at offset 0 has a
-// heading, which is the report's size, its age in milliseconds and the CRC-32 of its whole body.
+// t is the report's tag, b is its subject, and s says that it's superseded. Only the piece at
+// offset 0 has a heading, which is the report's size, its age in milliseconds and the CRC-32 of its
+// whole body.
 //
 // Each end has its own noise, so a hello and a receipt say how strongly the frame that they answer
 // was heard. l is in decibels, and a receipt's level is a byte of half decibels. Both round down.
@@ -22,6 +24,10 @@ import ./modem { Level }
 
 pub type StripId = u16
 
+// What a report is about, such as the runway or the wind. It only replaces one on the same subject.
+pub type Subject = Int where 0 <= it < subject_count
+pub const subject_count = 8
+
 // Tells a report from the one that the base held before it. No report is given the tag 0.
 pub type Tag = Int where 0 <= it <= 31
 
@@ -34,7 +40,7 @@ pub data Heading { size: Size, age_ms: Size, checksum: u32 }
 pub type Position = first(Heading) | later(Offset)
 pub type Offset = Size where it > 0
 
-pub data Piece { tag: Tag, position: Position, is_superseded: Bool, bytes: [u8] }
+pub data Piece { subject: Subject, tag: Tag, position: Position, is_superseded: Bool, bytes: [u8] }
 
 pub type FromStrip = hello(StripId, Level) | piece(StripId, Piece)
 pub type FromBase = probe | receipt(Receipt, Level)
@@ -105,6 +111,7 @@ pub fn piece(strip: StripId, part: Piece) -> List<u8> {
   var frame = List<u8>()
   frame.reserve(piece_overhead(strip, part.position) + part.bytes.size)
   frame.push(piece_kind | u8(part.tag) | if part.is_superseded { superseded_bit } else { 0 })
+  frame.push(u8(part.subject))
   leb128.put(edit frame, strip)
   put_position(edit frame, part.position)
   frame.extend(part.bytes)
@@ -126,14 +133,14 @@ fn put_position(edit frame: List<u8>, position: Position) {
 
 // How many bytes a piece's frame has besides the report's own.
 pub fn piece_overhead(strip: StripId, position: Position) -> Size {
-  claim result < 32
+  claim result <= 32
 
   heading_size = match position {
     :first(heading) => number_size(heading.size) + number_size(heading.age_ms) + 4
     :later(_) => 0
   }
 
-  1 + number_size(strip) + number_size(position.offset()) + heading_size + 4
+  2 + number_size(strip) + number_size(position.offset()) + heading_size + 4
 }
 
 // Returns none if the frame is damaged, or isn't a base's, or is a receipt for another strip.
@@ -190,10 +197,17 @@ fn read_piece(frame: [u8]) -> FromStrip? {
 
   var input = cursor.new(checked)
   first = input.u8()
+  subject = try Subject.of(input.u8())
   strip = try StripId.of(input.varint())
   position = read_position(edit input)
   is_superseded = first & superseded_bit != 0
-  :piece(strip, Piece { tag: first & tag_bits, position, is_superseded, bytes: input.rest })
+  :piece(strip, Piece {
+    subject,
+    tag: first & tag_bits,
+    position,
+    is_superseded,
+    bytes: input.rest,
+  })
 }
 
 fn read_position(edit input: cursor.Cursor) -> Position {
@@ -231,7 +245,7 @@ spec fn is_piece_frame(frame: [u8], strip: StripId, part: Piece) -> Bool {
 
 spec fn unchecked_piece(strip: StripId, part: Piece) -> List<u8> {
   first = piece_kind | u8(part.tag) | if part.is_superseded { superseded_bit } else { 0 }
-  [first] + leb128.encoding(strip) + position_bytes(part.position) + part.bytes
+  [first, u8(part.subject)] + leb128.encoding(strip) + position_bytes(part.position) + part.bytes
 }
 
 spec fn position_bytes(position: Position) -> List<u8> {

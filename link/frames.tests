@@ -3,7 +3,13 @@ import ./helpers { flipped, with_wrong_bits }
 const heading = Heading { size: 300, age_ms: 5, checksum: 0x0102_0304 }
 
 fn first_piece() -> List<u8> {
-  piece(7, Piece { tag: 3, position: :first(heading), is_superseded: true, bytes: "ice" })
+  piece(7, Piece {
+    subject: 5,
+    tag: 3,
+    position: :first(heading),
+    is_superseded: true,
+    bytes: "ice",
+  })
 }
 
 test "the format, with checks worked out by another program" {
@@ -11,7 +17,7 @@ test "the format, with checks worked out by another program" {
   expect hello(7, 199) == [0x53, 7, 0x36, 0x04]
   expect receipt(7, Receipt { tag: 3, count: 300 }, 199) == [0x83, 7, 0xac, 2, 39, 0x76, 0x39]
   expect first_piece()
-    == [0xe3, 7, 0, 0xac, 2, 5, 1, 2, 3, 4, 'i', 'c', 'e', 0x36, 0xce, 0xbe, 0x9d]
+    == [0xe3, 5, 7, 0, 0xac, 2, 5, 1, 2, 3, 4, 'i', 'c', 'e', 0xc3, 0x50, 0xa1, 0xcb]
 }
 
 test "a whole handshake takes 11 bytes, or 17 for the last strip and a long report" {
@@ -45,12 +51,13 @@ test "a level is rounded down to what a frame can say" {
 
 test "a piece reads back, and has the size that was planned for" (
   strip: StripId,
+  subject: Subject,
   tag: Tag,
   position: Position,
   is_superseded: Bool,
   bytes: List<u8>,
 ) {
-  part = Piece { tag, position, is_superseded, bytes }
+  part = Piece { subject, tag, position, is_superseded, bytes }
   frame = piece(strip, part)
   expect read_from_strip(frame) == :piece(strip, part)
   expect frame.size == piece_overhead(strip, position) + bytes.size

@@ -1,11 +1,13 @@
 // Puts one strip's pieces together at the base.
 
 import crc
-import ./frames { Piece, Receipt, StripId, Tag }
+import ./frames { Piece, Receipt, StripId, Subject, Tag }
 
-// A complete report. `is_superseded` means that its strip has written a newer one since.
+// A complete report. `is_superseded` means that its strip has since posted a newer one on the same
+// subject.
 pub type Report {
   pub readonly strip: StripId,
+  pub readonly subject: Subject,
   pub readonly body: List<u8>,
   pub readonly is_superseded: Bool,
   internal readonly sighting: Sighting,
@@ -47,9 +49,7 @@ pub fn Inbox.add(edit self, strip: StripId, piece: Piece, sent_at: MonotonicTime
     result is none and @assembly == old @assembly
   }
 
-  claim if result is some(report) {
-    report.strip == strip and report.is_superseded == piece.is_superseded
-  }
+  claim if result is some(report) { is_labeled(report, strip, piece) }
 
   if not @fits(piece) { return none }
   if piece.position is :first(heading) {
@@ -76,7 +76,13 @@ pub fn Inbox.add(edit self, strip: StripId, piece: Piece, sent_at: MonotonicTime
     return none
   }
 
-  Report { strip, body: held.bytes, is_superseded: piece.is_superseded, sighting: held.sighting }
+  Report {
+    strip,
+    subject: piece.subject,
+    body: held.bytes,
+    is_superseded: piece.is_superseded,
+    sighting: held.sighting,
+  }
 }
 
 // Whether the piece begins a new report, or goes on from the end of an unfinished one.
@@ -89,6 +95,13 @@ fn Inbox.fits(self, piece: Piece) -> Bool {
       is_next and 0 < piece.bytes.size <= held.size - offset
     }
   }
+}
+
+// Whether the report says of itself what its last piece did.
+pub spec fn is_labeled(report: Report, strip: StripId, piece: Piece) -> Bool {
+  report.strip == strip
+    and report.subject == piece.subject
+    and report.is_superseded == piece.is_superseded
 }
 
 // Whether the piece has the bytes that come next, of a new report or of the one that's held.

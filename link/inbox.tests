@@ -5,7 +5,11 @@ import ./helpers { at }
 fn Inbox.add_part(edit self, tag: Tag, body: [u8], from: Size, to: Size) -> Report? {
   heading = Heading { size: body.size, age_ms: 5_000, checksum: crc.crc32(0, body) }
   position: frames.Position = if from == 0 { :first(heading) } else { :later(from) }
-  @add(7, Piece { tag, position, is_superseded: false, bytes: body[from..to] }, at(1m * from))
+  @add(
+    7,
+    Piece { subject: 0, tag, position, is_superseded: false, bytes: body[from..to] },
+    at(1m * from),
+  )
 }
 
 test "a report is shown when its last byte comes, and its age counts the wait" {

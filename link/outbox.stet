@@ -4,51 +4,96 @@
 // costs nothing, and a piece can be any size, since receipts count bytes and not pieces.
 
 import crc
-import ./frames { Heading, Piece, Position, Receipt, Tag }
+import ./frames { Heading, Piece, Position, Receipt, Subject, Tag, subject_count }
 
 // The checksum is taken when a report is posted, since a strip has only 2 ms to answer a receipt.
 pub type Entry {
   pub readonly body: List<u8>,
+  pub readonly subject: Subject,
   pub readonly posted_at: MonotonicTime,
   pub readonly expires_at: MonotonicTime,
   checksum: u32,
 }
   claim @checksum == crc.crc32(0, @body)
 
-pub fn Entry.new(body: [u8], posted_at: MonotonicTime, expires_at: MonotonicTime) -> Entry {
-  Entry { body: copy body, posted_at, expires_at, checksum: crc.crc32(0, body) }
+pub fn Entry.new(
+  body: [u8],
+  subject: Subject,
+  posted_at: MonotonicTime,
+  expires_at: MonotonicTime,
+) -> Entry {
+  Entry { body: copy body, subject, posted_at, expires_at, checksum: crc.crc32(0, body) }
 }
 
 // A report that the base may hold part of.
 pub data Transfer { entry: Entry, tag: Tag, confirmed: Size, is_superseded: Bool }
   where confirmed <= entry.body.size
 
-// `waiting` is newer than `current`, and none of it has been sent.
-pub type Outbox { pub readonly current: Transfer? = none, pub readonly waiting: Entry? = none }
+pub type Outbox {
+  pub readonly current: Transfer? = none,
+
+  // The newest report on each subject, if none of it has been sent.
+  pub readonly waiting: [Entry?; subject_count] = [none; subject_count],
+
+  // Where the newest report on each subject stands in line. The lowest number goes first.
+  places: [Size; subject_count] = [0; subject_count],
+  last_place: Size = 0,
+}
+  claim every subject: Subject {
+    if @waiting[subject] is some(entry) { entry.subject == subject }
+  }
+
   // So an older report that goes back to waiting never pushes out a newer one.
-  claim if @waiting is not none and @current is some(transfer) { transfer.is_superseded }
+  claim if @current is some(transfer) and @waiting[transfer.entry.subject] is not none {
+    transfer.is_superseded
+  }
 
 pub fn Outbox.new() -> Outbox { Outbox {} }
 
-pub fn Outbox.is_empty(self) -> Bool { @current is none and @waiting is none }
+pub fn Outbox.is_empty(self) -> Bool { @current is none and @waiting.all(slot => slot is none) }
+
+// The report on this subject that the base may hold part of.
+pub spec fn Outbox.transfer_on(self, subject: Subject) -> Transfer? {
+  if @current?.entry.subject == subject { @current } else { none }
+}
 
 pub spec fn Outbox.outlives(self, time: MonotonicTime) -> Bool {
-  (@waiting is some(entry) and time < entry.expires_at)
-    or (@current is some(transfer) and time < transfer.entry.expires_at)
+  any subject: Subject {
+    (@waiting[subject] is some(entry) and time < entry.expires_at)
+      or (@transfer_on(subject) is some(transfer) and time < transfer.entry.expires_at)
+  }
 }
 
 pub fn Outbox.has_live_report(self, time: MonotonicTime) -> Bool {
-  if @waiting is some(entry) and time < entry.expires_at { return true }
+  if @waiting.any(slot => slot is some(entry) and time < entry.expires_at) { return true }
   @current is some(transfer) and time < transfer.entry.expires_at
 }
 
 pub fn Outbox.post(edit self, take entry: Entry) {
-  claim @waiting == entry
+  claim @waiting[entry.subject] == entry
   claim @current?.entry == (old @current)?.entry
-  claim if @current is some(transfer) { transfer.is_superseded }
+  claim if @transfer_on(entry.subject) is some(transfer) { transfer.is_superseded }
 
-  @waiting = entry
-  if edit @current is some(transfer) { transfer.is_superseded = true }
+  // Reports on other subjects are left as they were, and where they were.
+  claim every other: Subject {
+    if other != entry.subject {
+      @waiting[other] == old @waiting[other]
+        and @transfer_on(other) == (old self).transfer_on(other)
+        and @places[other] == old @places[other]
+    }
+  }
+
+  subject = entry.subject
+  keeps_place = @waiting[subject] is some(older) and entry.posted_at < older.expires_at
+  if not keeps_place {
+    @last_place += 1
+    @places[subject] = @last_place
+  }
+
+  @waiting[subject] = entry
+  if edit @current is some(transfer) and transfer.entry.subject == subject {
+    transfer.is_superseded = true
+  }
 }
 
 // Forgets each report that will have expired by `time`.
@@ -60,11 +105,16 @@ pub fn Outbox.drop_expired(edit self, time: MonotonicTime) {
       none
     }
 
-  claim @waiting
-    == if old @waiting is some(entry) and time < entry.expires_at { old @waiting } else { none }
+  claim every subject: Subject {
+    before = (old @waiting)[subject]
+    @waiting[subject]
+      == if before is some(entry) and time < entry.expires_at { before } else { none }
+  }
 
   if @current is some(transfer) and transfer.entry.expires_at <= time { @current = none }
-  if @waiting is some(entry) and entry.expires_at <= time { @waiting = none }
+  for edit slot in @waiting {
+    if slot is some(entry) and entry.expires_at <= time { slot = none }
+  }
 }
 
 // Takes in what the base holds. Afterward `current` is what to send, if there's anything.
@@ -77,14 +127,27 @@ pub fn Outbox.acknowledge(edit self, receipt: Receipt) {
 
     // If the base holds none of it, then it's unsent after all, and a newer one replaces it.
     if not transfer.is_delivered(receipt) and not transfer.is_superseded {
-      @waiting = transfer.entry
+      subject = transfer.entry.subject
+      @waiting[subject] = transfer.entry
     }
   }
 
   // The tag follows the base's and not our last, so that a strip that has restarted can't reuse
   // the tag of a report that the base still holds.
-  entry = @waiting.take() else return
+  entry = @take_first() else return
   @current = Transfer { entry, tag: receipt.tag % 31 + 1, confirmed: 0, is_superseded: false }
+}
+
+// Removes the waiting report that's nearest the front.
+fn Outbox.take_first(edit self) -> Entry? {
+  var first: Subject? = none
+  for subject in 0..subject_count {
+    if @waiting[subject] is none { continue }
+    if first is some(other) and @places[other] <= @places[subject] { continue }
+    first = subject
+  }
+
+  @waiting[try first].take()
 }
 
 // Call this if a receipt isn't answered with a piece. A report that hasn't begun goes back to
@@ -92,7 +155,8 @@ pub fn Outbox.acknowledge(edit self, receipt: Receipt) {
 pub fn Outbox.postpone(edit self) {
   transfer = @current.take() else return
   if transfer.confirmed == 0 and not transfer.is_superseded {
-    @waiting = transfer.entry
+    subject = transfer.entry.subject
+    @waiting[subject] = transfer.entry
   } else {
     @current = transfer
   }
@@ -130,13 +194,20 @@ pub fn Transfer.piece(self, time: MonotonicTime, size: Size) -> Piece {
   claim result.bytes == @entry.body[@confirmed..@confirmed + size]
 
   bytes = @entry.body[@confirmed..@confirmed + size]
-  Piece { tag: @tag, position: @position(time), is_superseded: @is_superseded, bytes }
+  Piece {
+    subject: @entry.subject,
+    tag: @tag,
+    position: @position(time),
+    is_superseded: @is_superseded,
+    bytes,
+  }
 }
 
 // Whether this is a piece that the transfer may send at `time`.
 pub spec fn Transfer.is_next(self, piece: Piece, time: MonotonicTime) -> Bool {
   end = @confirmed + piece.bytes.size
   piece.tag == @tag
+    and piece.subject == @entry.subject
     and piece.is_superseded == @is_superseded
     and piece.position.offset() == @confirmed
     and end <= @entry.body.size

@@ -3,7 +3,7 @@ import ./helpers { at }
 const nothing = Receipt { tag: 0, count: 0 }
 
 fn Outbox.write(edit self, text: Str, lifetime: Duration = 1h) {
-  @post(Entry.new(text, at(0s), at(lifetime)))
+  @post(Entry.new(text, 0, at(0s), at(lifetime)))
 }
 
 // Returns what's left to send after a receipt.

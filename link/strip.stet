@@ -2,7 +2,7 @@
 
 import random
 import ./fade { Reading, Tracker }
-import ./frames { Receipt, StripId }
+import ./frames { Receipt, StripId, Subject }
 import ./modem { Level, Rate, Reception, Transmission, max_path_delay, turnaround }
 import ./outbox { Entry, Outbox }
 import ./plan { Difference }
@@ -31,16 +31,22 @@ pub fn Strip.new(id: StripId) -> Strip {
   Strip { id, outbox: Outbox.new(), tracker: Tracker.new(), rng: random.new(id) }
 }
 
-// Queues a report, which is worth sending until `lifetime` has passed. It replaces an older one,
-// unless the base already holds part of that.
-pub fn Strip.post(edit self, body: [u8], lifetime: Duration, now: MonotonicTime) {
-  claim @outbox.waiting is some(entry)
+// Queues a report, which is worth sending until `lifetime` has passed. It replaces an older one on
+// the same subject, unless the base already holds part of that.
+pub fn Strip.post(
+  edit self,
+  body: [u8],
+  lifetime: Duration,
+  now: MonotonicTime,
+  subject: Subject = 0,
+) {
+  claim @outbox.waiting[subject] is some(entry)
     and entry.body == body
     and entry.posted_at == now
     and entry.expires_at == now + lifetime
   claim @tracker == old @tracker
 
-  @outbox.post(Entry.new(body, now, now + lifetime))
+  @outbox.post(Entry.new(body, subject, now, now + lifetime))
 }
 
 // Whether there's a report that hasn't expired, and that isn't known to have arrived.
@@ -68,13 +74,17 @@ pub fn Strip.receive(edit self, heard: Reception) -> Transmission? {
     reply.starts_at == heard.ended_at + 2ms
       and not @outbox.is_empty()
       and (if @outbox.current is some(transfer) { horizon < transfer.entry.expires_at })
-      and (if @outbox.waiting is some(entry) { horizon < entry.expires_at })
+      and every subject: Subject {
+        if @outbox.waiting[subject] is some(entry) { horizon < entry.expires_at }
+      }
   }
 
   // A report that's waiting isn't given up any sooner, even behind a half-sent one.
-  claim if (old @outbox).waiting is some(entry)
-      and heard.ended_at + 2ms + 127ms < entry.expires_at {
-    @outbox.waiting == entry or @outbox.current?.entry == entry
+  claim every subject: Subject {
+    if (old @outbox).waiting[subject] is some(entry)
+        and heard.ended_at + 2ms + 127ms < entry.expires_at {
+      @outbox.waiting[subject] == entry or @outbox.transfer_on(subject)?.entry == entry
+    }
   }
 
   // It waits for the longest receipt, which takes 34 ms at the slowest rate, over the longest path.
@@ -171,11 +181,11 @@ fn Strip.next_piece(
 }
 
 fn Strip.fit_piece(self, at_base: Reading, starts_at: MonotonicTime) -> Transmission? {
-  // No piece's smallest frame is over 32 bytes.
+  // No piece's smallest frame is over 33 bytes.
   claim if @outbox.current is some(transfer)
       and transfer.entry.posted_at <= starts_at
       and @tracker.forecast(at_base, starts_at) is some(forecast)
-      and any rate: Rate { plan.is_safe(forecast, rate, 32) } {
+      and any rate: Rate { plan.is_safe(forecast, rate, 33) } {
     result is not none
   }
 

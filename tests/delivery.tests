@@ -72,3 +72,20 @@ test "six strips under one sky get 99% of their reports through" {
   set_time_limit(120s)
   expect outcome(List.filled(6, Sky.new(1)), 400).arrived * 100 >= 6 * 400 * 99
 }
+
+test "a wind report never wipes out the runway note of two minutes earlier" {
+  set_time_limit(120s)
+  for seed in 0..600 {
+    var simulation = Simulation.new(seed), subjects = List<Int>()
+    simulation.add_strip(7, Sky.new(seed))
+    simulation.post(7, "dry ".repeat(30), 6h, subject: 1)
+    var events = simulation.run(2m)
+    simulation.post(7, "wind 140 at 12", 6h, subject: 2)
+    events.append(simulation.run(6h))
+    for event in events {
+      if event is :report(report, _) { subjects.push(report.subject) }
+    }
+
+    expect subjects == [1, 2]
+  }
+}

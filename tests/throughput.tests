@@ -34,7 +34,7 @@ fn plain_bytes(seed: Int, rate: Rate, size: Size) -> List<Int> {
     if crosses(trail, 1, rate, edit time, edit rng)
         and crosses(trail, 4, rate, edit time, edit rng) {
       while crosses(trail, 5, rate, edit time, edit rng)
-          and crosses(trail, 8 + size, rate, edit time, edit rng) {
+          and crosses(trail, 9 + size, rate, edit time, edit rng) {
         total += size
       }
     }
@@ -61,9 +61,9 @@ fn fitted(seed: Int) -> Tally {
         continue
       }
 
-      // All but the first piece have at most 9 bytes of overhead.
+      // All but the first piece have at most 10 bytes of overhead.
       trail = sky.trail_at(frame.sent.starts_at)
-      tally.carried.get_or_insert(trail.starts_at, 0) += frame.sent.bytes.size - 9
+      tally.carried.get_or_insert(trail.starts_at, 0) += frame.sent.bytes.size - 10
     }
   }
 
