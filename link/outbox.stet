@@ -29,14 +29,22 @@ pub fn Entry.new(
 pub data Transfer { entry: Entry, tag: Tag, confirmed: Size, is_superseded: Bool }
   where confirmed <= entry.body.size
 
+// Where a report stands in line. The lowest number goes first.
+//
+// A report that replaces an unsent one takes its place. But if the older one's first piece has been
+// aired, only a receipt can say whether it's unsent. Until then, `if_unsent` has its tag.
+data Place { number: Size, if_unsent: Tag? = none }
+
+const front = Place { number: 0 }
+
 pub type Outbox {
   pub readonly current: Transfer? = none,
 
   // The newest report on each subject, if none of it has been sent.
   pub readonly waiting: [Entry?; subject_count] = [none; subject_count],
 
-  // Where the newest report on each subject stands in line. The lowest number goes first.
-  places: [Size; subject_count] = [0; subject_count],
+  // The place of the newest report on each subject.
+  places: [Place; subject_count] = [front; subject_count],
   last_place: Size = 0,
 }
   claim every subject: Subject {
@@ -84,16 +92,27 @@ pub fn Outbox.post(edit self, take entry: Entry) {
   }
 
   subject = entry.subject
-  keeps_place = @waiting[subject] is some(older) and entry.posted_at < older.expires_at
+  keeps_place = @waiting[subject] is some(older) and entry.may_take_place_of(older)
   if not keeps_place {
     @last_place += 1
-    @places[subject] = @last_place
+    @places[subject] = Place { number: @last_place, if_unsent: @tag_in_doubt(entry) }
   }
 
   @waiting[subject] = entry
   if edit @current is some(transfer) and transfer.entry.subject == subject {
     transfer.is_superseded = true
   }
+}
+
+fn Entry.may_take_place_of(self, older: Entry) -> Bool {
+  @subject == older.subject and @posted_at < older.expires_at
+}
+
+// The tag of the report under way, if it may be unsent and `newer` would then take its place.
+fn Outbox.tag_in_doubt(self, newer: Entry) -> Tag? {
+  transfer = @current else return none
+  is_in_doubt = transfer.confirmed == 0 and not transfer.is_superseded
+  if is_in_doubt and newer.may_take_place_of(transfer.entry) { transfer.tag } else { none }
 }
 
 // Forgets each report that will have expired by `time`.
@@ -119,6 +138,10 @@ pub fn Outbox.drop_expired(edit self, time: MonotonicTime) {
 
 // Takes in what the base holds. Afterward `current` is what to send, if there's anything.
 pub fn Outbox.acknowledge(edit self, receipt: Receipt) {
+  for edit place in @places {
+    if place.if_unsent.take() is some(tag) and tag != receipt.tag { place = front }
+  }
+
   if @current.take() is some(transfer) {
     if transfer.is_half_sent(receipt) {
       @current = Transfer { ..transfer, confirmed: receipt.count }
@@ -143,7 +166,7 @@ fn Outbox.take_first(edit self) -> Entry? {
   var first: Subject? = none
   for subject in 0..subject_count {
     if @waiting[subject] is none { continue }
-    if first is some(other) and @places[other] <= @places[subject] { continue }
+    if first is some(other) and @places[other].number <= @places[subject].number { continue }
     first = subject
   }
 

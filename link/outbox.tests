@@ -2,8 +2,8 @@ import ./helpers { at }
 
 const nothing = Receipt { tag: 0, count: 0 }
 
-fn Outbox.write(edit self, text: Str, lifetime: Duration = 1h) {
-  @post(Entry.new(text, 0, at(0s), at(lifetime)))
+fn Outbox.write(edit self, text: Str, lifetime: Duration = 1h, subject: Subject = 0) {
+  @post(Entry.new(text, subject, at(0s), at(lifetime)))
 }
 
 // Returns what's left to send after a receipt.
@@ -90,4 +90,50 @@ test "the first piece has the age as it's sent, rounded up" {
   transfer = outbox.current else panic("nothing to send")
   expect transfer.position(at(90s)) is :first(Heading { size: 3, age_ms: 90_000, .. })
   expect transfer.position(at(90s + 1us)) is :first(Heading { age_ms: 90_001, .. })
+}
+
+// "dry" has had its first piece aired, with no receipt yet, and "fuel" waits behind it.
+fn in_doubt(lifetime: Duration = 1h) -> Outbox {
+  var outbox = Outbox.new()
+  outbox.write("dry", lifetime)
+  outbox.write("fuel", subject: 1)
+  expect outbox.answer(nothing) == "dry"
+  outbox
+}
+
+test "a report takes the place of one whose first piece was lost, even if that then expires" {
+  var outbox = in_doubt(1m)
+  if each(false, true) { outbox.write("wet") }
+  outbox.write("ice")
+  if each(false, true) { outbox.drop_expired(at(2m)) }
+  expect outbox.answer(nothing) == "ice"
+  expect outbox.answer(Receipt { tag: 1, count: 3 }) == "fuel"
+}
+
+test "it joins the back if that piece arrived" {
+  var outbox = in_doubt(1m)
+  outbox.write("ice")
+  if each(false, true) {
+    outbox.drop_expired(at(2m))
+  } else {
+    expect outbox.answer(Receipt { tag: 1, count: 1 }) == "ry"
+  }
+
+  expect outbox.answer(Receipt { tag: 1, count: 3 }) == "fuel"
+  expect outbox.answer(Receipt { tag: 2, count: 4 }) == "ice"
+}
+
+test "a place isn't handed on by a report that has expired" {
+  has_another = each(false, true)
+  var outbox = in_doubt(if has_another { 1h } else { 0s })
+  if has_another { outbox.write("wet", 0s) }
+  outbox.write("ice")
+  expect outbox.answer(nothing) == "fuel"
+}
+
+test "a report that joined behind a half-sent one stays there if the base restarts" {
+  var outbox = in_doubt()
+  _ = outbox.answer(Receipt { tag: 1, count: 1 })
+  outbox.write("ice")
+  expect outbox.answer(nothing) == "fuel"
 }
