@@ -13,6 +13,7 @@ import ./link/strip
 
 pub type StripId = frames.StripId
 pub type Subject = frames.Subject
+pub type Urgency = frames.Urgency
 pub type Level = modem.Level
 pub type Rate = modem.Rate
 pub type Transmission = modem.Transmission

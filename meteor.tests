@@ -442,7 +442,7 @@ test "whatever the noise was before, it costs one hello at most to suit the end 
 
     too_fast = pair.deliver(at_strip, at_base).map(sent => sent.bytes)
     expect too_fast.size <= 1
-    expect too_fast.all(bytes => frames.read_from_strip(bytes) is some(:hello(_, _)))
+    expect too_fast.all(bytes => frames.read_from_strip(bytes) is some(:hello(_, _, _)))
 
     // Once they've found out, nothing is lost.
     expect pair.deliver(at_strip, at_base).is_empty()

@@ -52,16 +52,16 @@ pub type Link {
   // age.
   claim if @transfer() is some(transfer) {
     transfer.tag != 0
-      and if held_for(@base, @strip.id) is some(held) and held.tag == transfer.tag {
+      and if held_for(@base, @strip.id, :routine) is some(held) and held.tag == transfer.tag {
         is_start_of(held, transfer.entry) and @is_true_age(held.sighting.age, held.sighting.at)
       }
   }
 
   // A receipt confirms just what the base holds, and gives its reading.
   claim if @receipt is some(sent) {
-    frames.read_from_base(sent.bytes, @strip.id) is some(:receipt(receipt, level))
+    frames.read_from_base(sent.bytes, @strip.id) is some(:receipt(_, receipt, level))
       and level == frames.in_receipt(@history.base_level)
-      and confirms(receipt, held_for(@base, @strip.id))
+      and confirms(receipt, held_for(@base, @strip.id, :routine))
   }
 
   // A piece has the next bytes of the current report, and is the only frame on its way.
@@ -159,7 +159,7 @@ pub fn Link.probe(edit self, now: MonotonicTime) -> Transmission? { @base.probe(
 // How many bytes of the strip's current report the base holds, if it has heard of it.
 spec fn Link.held(self) -> Int? {
   transfer = try @transfer()
-  held = try held_for(@base, @strip.id)
+  held = try held_for(@base, @strip.id, :routine)
   if held.tag == transfer.tag { held.bytes.size } else { none }
 }
 
@@ -179,7 +179,7 @@ spec fn Link.due(self, time: MonotonicTime) -> (Entry, Int)? {
 
 // The strip hears a probe, noise, or anything else but its own receipt.
 pub fn Link.strip_hears(edit self, heard: Reception) -> Transmission? {
-  require frames.read_from_base(heard.bytes, @strip.id) is not some(:receipt(_, _))
+  require frames.read_from_base(heard.bytes, @strip.id) is not some(:receipt(_, _, _))
 
   spec horizon = heard.ended_at + 2ms + 127ms
 
@@ -195,13 +195,13 @@ pub fn Link.base_hears(edit self, heard: Reception) {
   require if frames.read_from_strip(heard.bytes) is some(:piece(id, _)) { id != @strip.id }
 
   spec is_hello =
-    frames.read_from_strip(heard.bytes) is some(:hello(id, _)) and id == (old @strip).id
+    frames.read_from_strip(heard.bytes) is some(:hello(id, _, _)) and id == (old @strip).id
 
-  claim held_for(@base, @strip.id) == held_for(old @base, @strip.id)
+  claim held_for(@base, @strip.id, :routine) == held_for(old @base, @strip.id, :routine)
   claim if is_hello and is_fresh(old @base, heard) { @receipt is not none }
 
   response = @base.receive(heard) else return
-  if frames.read_from_strip(heard.bytes) is some(:hello(id, _)) and id == @strip.id {
+  if frames.read_from_strip(heard.bytes) is some(:hello(id, _, _)) and id == @strip.id {
     @history = proof_only(History { ..@history, base_level: heard.level })
     @receipt = response.reply
     @piece = none
@@ -324,8 +324,8 @@ pub fn Link.deliver_piece(edit self, arrival: Arrival, path_delay: Duration) -> 
         transfer,
         piece,
         sent.starts_at,
-        held_for(old @base, @strip.id),
-        held_for(@base, @strip.id),
+        held_for(old @base, @strip.id, :routine),
+        held_for(@base, @strip.id, :routine),
         response.report is not none,
       )
     }

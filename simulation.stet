@@ -24,7 +24,7 @@ pub data Crossing {
 
 pub fn Crossing.kind(self) -> FrameKind {
   if frames.read_from_strip(@sent.bytes) is some(message) {
-    return if message is :hello(_, _) { :hello } else { :piece }
+    return if message is :hello(_, _, _) { :hello } else { :piece }
   }
 
   if @sent.bytes == frames.probe() { :probe } else { :receipt }

@@ -1,12 +1,13 @@
 // The station that the pilot reads. It probes for openings, and answers whichever strip it hears.
 
-import ./frames { Receipt, StripId }
+import ./frames { Receipt, StripId, Urgency }
 import ./inbox { Assembly, Inbox, Report, is_added, is_labeled, is_wanted }
 import ./modem { Rate, Reception, Transmission, max_path_delay, turnaround }
 import ./plan { Difference }
 
 pub type Base {
-  inboxes: Map<StripId, Inbox> = Map(),
+  // Each line has its own, so an urgent report doesn't push out a half-sent routine one.
+  inboxes: Map<(StripId, Urgency), Inbox> = Map(),
 
   // How much more strongly each strip hears than the base does, as of its last hello.
   differences: Map<StripId, Difference> = Map(),
@@ -60,7 +61,7 @@ pub fn Base.receive(edit self, heard: Reception) -> Response? {
   // piece is judged by how its strip's last hello compared.
   claim if result?.reply is some(reply) {
     match frames.read_from_strip(heard.bytes) {
-      some(:hello(strip, level)) => plan.is_handshake_rate(level, reply.rate)
+      some(:hello(strip, _, level)) => plan.is_handshake_rate(level, reply.rate)
         and @differences.get(strip) == Int(level) - heard.level
       some(:piece(strip, _)) => identical(@differences, old @differences)
         and plan.is_handshake_rate(heard.level + (@differences.get(strip) else 0), reply.rate)
@@ -76,26 +77,29 @@ pub fn Base.receive(edit self, heard: Reception) -> Response? {
       old @next_probe_at
     }
 
-  // A receipt gives the base's reading and confirms just what it holds, and a report is shown only
-  // if that's all of it.
+  // A receipt gives the base's reading and confirms just what it holds of the line that it was
+  // asked about, and a report is shown only if that's all of it.
   claim if result is some(response)
-      and frames.read_from_strip(heard.bytes) is some(:hello(strip, _) | :piece(strip, _)) {
-    frames.read_from_base(response.reply.bytes, strip) is some(:receipt(receipt, level))
+      and frames.read_from_strip(heard.bytes)
+        is some(:hello(strip, line, _) | :piece(strip, frames.Piece { urgency: line, .. })) {
+    frames.read_from_base(response.reply.bytes, strip)
+        is some(:receipt(receipt_line, receipt, level))
+      and receipt_line == line
       and level == frames.in_receipt(heard.level)
-      and confirms(receipt, held_for(self, strip))
+      and confirms(receipt, held_for(self, strip, line))
       and if response.report is some(report) {
-        held_for(self, strip) is some(held)
+        held_for(self, strip, line) is some(held)
           and report.body == held.bytes
           and held.bytes.size == held.size
       }
   }
 
-  // A piece is added to its own strip's report, if it's the one that comes next.
+  // A piece is added to the report in its own strip's line, if it's the one that comes next.
   claim if result is some(response)
       and frames.read_from_strip(heard.bytes) is some(:piece(strip, piece)) {
-    before = held_for(old self, strip)
+    before = held_for(old self, strip, piece.urgency)
     (if is_wanted(piece, before) {
-      is_added(piece, before, held_for(self, strip), response.report is not none)
+      is_added(piece, before, held_for(self, strip, piece.urgency), response.report is not none)
     }) and if response.report is some(report) { is_labeled(report, strip, piece) }
   }
 
@@ -103,24 +107,30 @@ pub fn Base.receive(edit self, heard: Reception) -> Response? {
   message = try frames.read_from_strip(heard.bytes)
   @last_heard_at = heard.ended_at
   match message {
-    :hello(strip, level) => {
+    :hello(strip, line, level) => {
       @differences[strip] = Int(level) - heard.level
-      Response { reply: @answer(strip, heard), report: none }
+      Response { reply: @answer(strip, line, heard), report: none }
     }
     :piece(strip, piece) => {
       // The path's length is unknown. Taking the longest errs toward a report that looks older.
       sent_at = heard.started_at() - max_path_delay
-      report = @inboxes.get_or_insert(strip, Inbox.new()).add(strip, piece, sent_at)
-      Response { reply: @answer(strip, heard), report }
+      line = piece.urgency
+      report = @inboxes.get_or_insert((strip, line), Inbox.new()).add(strip, piece, sent_at)
+      Response { reply: @answer(strip, line, heard), report }
     }
   }
 }
 
 // Returns a strip's receipt, and leaves the air free for the piece that may follow it.
-fn Base.answer(edit self, strip: StripId, heard: Reception) -> Transmission {
-  held = if @inboxes.get(strip) is some(inbox) { inbox.receipt() } else { Inbox.new().receipt() }
+fn Base.answer(edit self, strip: StripId, line: Urgency, heard: Reception) -> Transmission {
+  held = if @inboxes.get((strip, line)) is some(inbox) {
+    inbox.receipt()
+  } else {
+    Inbox.new().receipt()
+  }
+
   reply = Transmission {
-    bytes: frames.receipt(strip, held, heard.level),
+    bytes: frames.receipt(strip, line, held, heard.level),
     rate: plan.handshake_rate(heard.level + (@differences.get(strip) else 0)),
     starts_at: heard.ended_at + turnaround,
   }
@@ -136,8 +146,10 @@ spec fn free_at(sent: Transmission, airtime: Duration) -> MonotonicTime {
   sent.ends_at() + 7ms + 2ms + airtime + 7ms + 2ms
 }
 
-// What the base holds for a strip. As a method, this would be part of the package's interface.
-pub spec fn held_for(base: Base, strip: StripId) -> Assembly? { base.inboxes.get(strip)?.assembly }
+// What the base holds for a line. As a method, this would be part of the package's interface.
+pub spec fn held_for(base: Base, strip: StripId, line: Urgency) -> Assembly? {
+  base.inboxes.get((strip, line))?.assembly
+}
 
 pub spec fn is_fresh(base: Base, heard: Reception) -> Bool {
   not heard.is_stale(base.last_heard_at)

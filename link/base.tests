@@ -1,8 +1,15 @@
+import ./frames { Heading, Piece, Position }
 import ./helpers { at }
 import ./modem { Level }
 
 fn Base.hear_hello(edit self, id: StripId, time: Duration, level: Level) -> Transmission {
-  heard = Reception { bytes: frames.hello(id, level), rate: :kbps4, level, ended_at: at(time) }
+  heard = Reception {
+    bytes: frames.hello(id, :routine, level),
+    rate: :kbps4,
+    level,
+    ended_at: at(time),
+  }
+
   @receive(heard)?.reply else panic("no receipt")
 }
 
@@ -16,7 +23,7 @@ fn Base.expect_quiet(edit self, sent: Transmission, longest_answer: Duration) {
 test "after a probe, the base keeps quiet for just as long as the slowest hello takes" {
   var base = Base.new()
   probe = base.probe(at(0s)) else panic("no probe")
-  base.expect_quiet(probe, Rate.kbps4.airtime(frames.hello(65_535, 80).size))
+  base.expect_quiet(probe, Rate.kbps4.airtime(frames.hello(65_535, :routine, 80).size))
 }
 
 test "after a receipt, the base keeps quiet for just as long as the longest piece takes" {
@@ -37,7 +44,7 @@ test "a hello is answered if it follows another strip's at once, but not if they
   _ = base.hear_hello(7, 0s, 300)
   overlap = each(0us, 1us)
   ended_at = at(Rate.kbps4.airtime(4) - overlap)
-  heard = Reception { bytes: frames.hello(8, 300), rate: :kbps4, level: 300, ended_at }
+  heard = Reception { bytes: frames.hello(8, :routine, 300), rate: :kbps4, level: 300, ended_at }
   expect (base.receive(heard) is not none) == (overlap == 0us)
 }
 
@@ -47,13 +54,14 @@ fn Base.receipt_rate(edit self, bytes: [u8], time: Duration, level: Level) -> Ra
 
 test "each strip's receipts suit its own noise as a trail fades" {
   var base = Base.new()
-  expect base.receipt_rate(frames.hello(7, 170), 0s, 230) == :kbps16
-  expect base.receipt_rate(frames.hello(8, 260), 1s, 230) == :kbps64
+  expect base.receipt_rate(frames.hello(7, :routine, 170), 0s, 230) == :kbps16
+  expect base.receipt_rate(frames.hello(8, :routine, 260), 1s, 230) == :kbps64
 
   // The base hasn't had a hello from strip 9, so it takes the two ends to hear alike.
   (id, rate) = each((7, Rate.kbps8), (8, :kbps64), (9, :kbps32))
-  piece = frames.Piece {
+  piece = Piece {
     subject: 0,
+    urgency: :routine,
     tag: 1,
     position: :later(1),
     is_superseded: false,
@@ -61,4 +69,33 @@ test "each strip's receipts suit its own noise as a trail fades" {
   }
 
   expect base.receipt_rate(frames.piece(StripId(id), piece), 2s, 200) == rate
+}
+
+// Hands the base a frame from strip 7, and returns its receipt.
+fn Base.receipt_for(edit self, bytes: [u8], time: Duration) -> frames.FromBase? {
+  response = try @receive(Reception { bytes, rate: :kbps4, level: 300, ended_at: at(time) })
+  frames.read_from_base(response.reply.bytes, 7)
+}
+
+test "the base holds a report for each line, and a receipt is for the line that was heard" {
+  var base = Base.new()
+  position = Position.first(Heading { size: 9, age_ms: 0, checksum: 0 })
+  routine = Piece {
+    subject: 1,
+    urgency: :routine,
+    tag: 1,
+    position,
+    is_superseded: false,
+    bytes: "soft",
+  }
+
+  urgent = Piece { ..routine, subject: 2, urgency: :urgent, bytes: "CL" }
+  expect base.receipt_for(frames.piece(7, routine), 1s)
+    == :receipt(:routine, Receipt { tag: 1, count: 4 }, 300)
+  expect base.receipt_for(frames.hello(7, :urgent, 300), 2s)
+    == :receipt(:urgent, Receipt { tag: 0, count: 0 }, 300)
+  expect base.receipt_for(frames.piece(7, urgent), 3s)
+    == :receipt(:urgent, Receipt { tag: 1, count: 2 }, 300)
+  expect base.receipt_for(frames.hello(7, :routine, 300), 4s)
+    == :receipt(:routine, Receipt { tag: 1, count: 4 }, 300)
 }

@@ -1,15 +1,18 @@
-// The four frames, as bytes. A frame's first byte has its kind in the top two bits. Numbers are
-// LEB128, so one below 128 takes a byte, and checks are big-endian.
+// The four frames, as bytes. A frame's first byte has its kind in the top bits, and only a probe is
+// one byte long. Numbers are LEB128, so one below 128 takes a byte, and checks are big-endian.
 //
 //   probe    00 101101                                 base:  "Can anyone hear me?"
-//   hello    01 llllll  strip  CRC-16                  strip: "I have a report."
-//   receipt  10 0ttttt  strip  count  level  CRC-16    base:  "I hold this much of it."
-//   piece    11 sttttt  00000bbb  strip  offset        strip: "Here's some more."
+//   hello    0u llllll  strip  CRC-16                  strip: "I have a report."
+//   receipt  10 uttttt  strip  count  level  CRC-16    base:  "I hold this much of it."
+//   piece    11 sttttt  0000ubbb  strip  offset        strip: "Here's some more."
 //              [heading]  bytes  CRC-32C
 //
 // t is the report's tag, b is its subject, and s says that it's superseded. Only the piece at
 // offset 0 has a heading, which is the report's size, its age in milliseconds and the CRC-32 of its
 // whole body.
+//
+// u says that the frame is about the strip's urgent line, and not its routine one. The base holds a
+// report for each line, and a receipt is for the line of the frame that it answers.
 //
 // Each end has its own noise, so a hello and a receipt say how strongly the frame that they answer
 // was heard. l is in decibels, and a receipt's level is a byte of half decibels. Both round down.
@@ -28,10 +31,14 @@ pub type StripId = u16
 pub type Subject = Int where 0 <= it < subject_count
 pub const subject_count = 8
 
-// Tells a report from the one that the base held before it. No report is given the tag 0.
+// A strip has a line of reports for each urgency.
+pub type Urgency = routine | urgent
+
+// Tells a report from the one that the base held before it in its line. No report has the tag 0.
 pub type Tag = Int where 0 <= it <= 31
 
-// What the base holds for a strip: the first `count` bytes of the report with this tag.
+// What the base holds for one of a strip's lines: the first `count` bytes of the report with this
+// tag.
 pub data Receipt { tag: Tag, count: Size }
 
 // `age_ms` is the report's age as this frame begins to be sent.
@@ -40,18 +47,30 @@ pub data Heading { size: Size, age_ms: Size, checksum: u32 }
 pub type Position = first(Heading) | later(Offset)
 pub type Offset = Size where it > 0
 
-pub data Piece { subject: Subject, tag: Tag, position: Position, is_superseded: Bool, bytes: [u8] }
+pub data Piece {
+  subject: Subject,
+  urgency: Urgency,
+  tag: Tag,
+  position: Position,
+  is_superseded: Bool,
+  bytes: [u8],
+}
 
-pub type FromStrip = hello(StripId, Level) | piece(StripId, Piece)
-pub type FromBase = probe | receipt(Receipt, Level)
+pub type FromStrip = hello(StripId, Urgency, Level) | piece(StripId, Piece)
+pub type FromBase = probe | receipt(Urgency, Receipt, Level)
 
 const probe_byte: u8 = 0b00_101101
-const hello_kind: u8 = 0b01_000000
 const receipt_kind: u8 = 0b10_000000
 const piece_kind: u8 = 0b11_000000
 const superseded_bit: u8 = 0b00_100000
 const tag_bits: u8 = 0b00_011111
 const level_bits: u8 = 0b00_111111
+const subject_bits: u8 = 0b0000_0111
+
+// Where each frame has its u.
+const urgent_hello: u8 = 0b01_000000
+const urgent_receipt: u8 = 0b00_100000
+const urgent_piece: u8 = 0b0000_1000
 
 // In tenths of a decibel.
 const hello_level_step = 10
@@ -77,26 +96,28 @@ pub fn probe() -> List<u8> {
   [probe_byte]
 }
 
-pub fn hello(strip: StripId, level: Level) -> List<u8> {
+pub fn hello(strip: StripId, line: Urgency, level: Level) -> List<u8> {
   claim result.size == if strip < 128 { 4 } else if strip < 16_384 { 5 } else { 6 }
-  claim read_from_strip(result) == :hello(strip, in_hello(level))
+  claim read_from_strip(result) == :hello(strip, line, in_hello(level))
 
-  var frame: List<u8> = [hello_kind | u8((level / hello_level_step).clamp(0, level_bits))]
+  var frame: List<u8> = [
+    bit_for(line, urgent_hello) | u8((level / hello_level_step).clamp(0, level_bits)),
+  ]
   leb128.put(edit frame, strip)
   frame.put_be16(crc16(frame))
   frame
 }
 
-pub fn receipt(strip: StripId, held: Receipt, level: Level) -> List<u8> {
+pub fn receipt(strip: StripId, line: Urgency, held: Receipt, level: Level) -> List<u8> {
   claim result.size
-    <= hello(strip, level).size
+    <= hello(strip, line, level).size
       + if held.count < 128 { 2 } else if held.count < 1 << 21 { 4 } else { 10 }
-  claim read_from_base(result, strip) == :receipt(held, in_receipt(level))
+  claim read_from_base(result, strip) == :receipt(line, held, in_receipt(level))
   claim every other: StripId {
     if other != strip { read_from_base(result, other) is none }
   }
 
-  var frame: List<u8> = [receipt_kind | u8(held.tag)]
+  var frame: List<u8> = [receipt_kind | bit_for(line, urgent_receipt) | u8(held.tag)]
   leb128.put(edit frame, strip)
   leb128.put(edit frame, u64(held.count))
   frame.push(u8((level / receipt_level_step).clamp(0, 255)))
@@ -111,7 +132,7 @@ pub fn piece(strip: StripId, part: Piece) -> List<u8> {
   var frame = List<u8>()
   frame.reserve(piece_overhead(strip, part.position) + part.bytes.size)
   frame.push(piece_kind | u8(part.tag) | if part.is_superseded { superseded_bit } else { 0 })
-  frame.push(u8(part.subject))
+  frame.push(bit_for(part.urgency, urgent_piece) | u8(part.subject))
   leb128.put(edit frame, strip)
   put_position(edit frame, part.position)
   frame.extend(part.bytes)
@@ -146,7 +167,7 @@ pub fn piece_overhead(strip: StripId, position: Position) -> Size {
 // Returns none if the frame is damaged, or isn't a base's, or is a receipt for another strip.
 pub fn read_from_base(frame: [u8], strip: StripId) -> FromBase? {
   // A frame that fails its check is no strip's receipt, whatever its number.
-  claim if result is some(:receipt(_, _)) {
+  claim if result is some(:receipt(_, _, _)) {
     frame.size >= 2 and frame.be16(frame.size - 2) == crc16(frame[..frame.size - 2])
   }
 
@@ -159,8 +180,13 @@ pub fn read_from_base(frame: [u8], strip: StripId) -> FromBase? {
     count = input.varint_size()
     level = Level(input.u8()) * receipt_level_step
     is_intact = input.be16() == crc16(try frame.slice(0, frame.size - 2))
-    if first & ~tag_bits != receipt_kind or not is_intact or not input.is_at_end() { return none }
-    FromBase.receipt(Receipt { tag: first & tag_bits, count }, level)
+    is_receipt = first & ~(urgent_receipt | tag_bits) == receipt_kind
+    if not is_receipt or not is_intact or not input.is_at_end() { return none }
+    FromBase.receipt(
+      urgency_in(first, urgent_receipt),
+      Receipt { tag: first & tag_bits, count },
+      level,
+    )
   } catch _ {
     none
   }
@@ -170,7 +196,7 @@ pub fn read_from_base(frame: [u8], strip: StripId) -> FromBase? {
 pub fn read_from_strip(frame: [u8]) -> FromStrip? {
   first = try frame.first()
   {
-    if first & ~level_bits == hello_kind { return read_hello(frame) }
+    if first & ~(urgent_hello | level_bits) == 0 { return read_hello(frame) }
     if first & piece_kind == piece_kind { read_piece(frame) } else { none }
   } catch _ {
     none
@@ -179,10 +205,12 @@ pub fn read_from_strip(frame: [u8]) -> FromStrip? {
 
 fn read_hello(frame: [u8]) -> FromStrip? {
   var input = cursor.new(frame)
-  level = Level(input.u8() & level_bits) * hello_level_step
+  first = input.u8()
+  line = urgency_in(first, urgent_hello)
+  level = Level(first & level_bits) * hello_level_step
   strip = try StripId.of(input.varint())
   is_intact = input.be16() == crc16(try frame.slice(0, frame.size - 2))
-  if is_intact and input.is_at_end() { :hello(strip, level) } else { none }
+  if is_intact and input.is_at_end() { :hello(strip, line, level) } else { none }
 }
 
 fn read_piece(frame: [u8]) -> FromStrip? {
@@ -197,12 +225,14 @@ fn read_piece(frame: [u8]) -> FromStrip? {
 
   var input = cursor.new(checked)
   first = input.u8()
-  subject = try Subject.of(input.u8())
+  second = input.u8()
+  if second & ~(urgent_piece | subject_bits) != 0 { return none }
   strip = try StripId.of(input.varint())
   position = read_position(edit input)
   is_superseded = first & superseded_bit != 0
   :piece(strip, Piece {
-    subject,
+    subject: second & subject_bits,
+    urgency: urgency_in(second, urgent_piece),
     tag: first & tag_bits,
     position,
     is_superseded,
@@ -220,6 +250,14 @@ fn read_position(edit input: cursor.Cursor) -> Position {
   offset = input.varint_size()
   if offset > 0 { return :later(offset) }
   :first(Heading { size: input.varint_size(), age_ms: input.varint_size(), checksum: input.be32() })
+}
+
+fn bit_for(urgency: Urgency, bit: u8) -> u8 {
+  if urgency == :urgent { bit } else { 0 }
+}
+
+fn urgency_in(byte: u8, bit: u8) -> Urgency {
+  if byte & bit != 0 { :urgent } else { :routine }
 }
 
 fn crc16(bytes: [u8]) -> u16 { u16.wrap(ccitt.update_raw(0xffff, bytes)) }
@@ -245,7 +283,10 @@ spec fn is_piece_frame(frame: [u8], strip: StripId, part: Piece) -> Bool {
 
 spec fn unchecked_piece(strip: StripId, part: Piece) -> List<u8> {
   first = piece_kind | u8(part.tag) | if part.is_superseded { superseded_bit } else { 0 }
-  [first, u8(part.subject)] + leb128.encoding(strip) + position_bytes(part.position) + part.bytes
+  [first, bit_for(part.urgency, urgent_piece) | u8(part.subject)]
+    + leb128.encoding(strip)
+    + position_bytes(part.position)
+    + part.bytes
 }
 
 spec fn position_bytes(position: Position) -> List<u8> {

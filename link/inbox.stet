@@ -1,13 +1,14 @@
-// Puts one strip's pieces together at the base.
+// Puts the pieces from one of a strip's lines together at the base.
 
 import crc
-import ./frames { Piece, Receipt, StripId, Subject, Tag }
+import ./frames { Piece, Receipt, StripId, Subject, Tag, Urgency }
 
 // A complete report. `is_superseded` means that its strip has since posted a newer one on the same
 // subject.
 pub type Report {
   pub readonly strip: StripId,
   pub readonly subject: Subject,
+  pub readonly urgency: Urgency,
   pub readonly body: List<u8>,
   pub readonly is_superseded: Bool,
   internal readonly sighting: Sighting,
@@ -21,7 +22,7 @@ pub fn Report.age(self, now: MonotonicTime) -> Duration { @sighting.age + (now -
 
 pub type Inbox { pub readonly assembly: Assembly? = none }
 
-// The strip's latest report, as far as it has come. It's kept once it's complete, since the strip
+// The line's latest report, as far as it has come. It's kept once it's complete, since the strip
 // may have missed the last receipt and ask again.
 pub data Assembly { tag: Tag, size: Size, checksum: u32, sighting: Sighting, bytes: List<u8> }
   where bytes.size <= size
@@ -79,6 +80,7 @@ pub fn Inbox.add(edit self, strip: StripId, piece: Piece, sent_at: MonotonicTime
   Report {
     strip,
     subject: piece.subject,
+    urgency: piece.urgency,
     body: held.bytes,
     is_superseded: piece.is_superseded,
     sighting: held.sighting,
@@ -101,6 +103,7 @@ fn Inbox.fits(self, piece: Piece) -> Bool {
 pub spec fn is_labeled(report: Report, strip: StripId, piece: Piece) -> Bool {
   report.strip == strip
     and report.subject == piece.subject
+    and report.urgency == piece.urgency
     and report.is_superseded == piece.is_superseded
 }
 

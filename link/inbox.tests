@@ -7,7 +7,14 @@ fn Inbox.add_part(edit self, tag: Tag, body: [u8], from: Size, to: Size) -> Repo
   position: frames.Position = if from == 0 { :first(heading) } else { :later(from) }
   @add(
     7,
-    Piece { subject: 0, tag, position, is_superseded: false, bytes: body[from..to] },
+    Piece {
+      subject: 0,
+      urgency: :routine,
+      tag,
+      position,
+      is_superseded: false,
+      bytes: body[from..to],
+    },
     at(1m * from),
   )
 }

@@ -219,6 +219,7 @@ pub fn Transfer.piece(self, time: MonotonicTime, size: Size) -> Piece {
   bytes = @entry.body[@confirmed..@confirmed + size]
   Piece {
     subject: @entry.subject,
+    urgency: :routine,
     tag: @tag,
     position: @position(time),
     is_superseded: @is_superseded,

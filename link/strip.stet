@@ -95,7 +95,7 @@ pub fn Strip.receive(edit self, heard: Reception) -> Transmission? {
   // A probe gets nothing but a hello with the strip's reading. That goes as fast as the trail
   // should allow at the base, or at the slowest rate if one has been missed on this trail.
   claim if result is some(reply) and frames.read_from_base(heard.bytes, @id) is some(:probe) {
-    frames.read_from_strip(reply.bytes) == :hello(@id, frames.in_hello(heard.level))
+    frames.read_from_strip(reply.bytes) == :hello(@id, :routine, frames.in_hello(heard.level))
       and reply.bytes.size <= 6
       and if old @missed_hellos > 0 and (old @tracker).is_same_trail(heard.ended_at) {
         reply.rate == :kbps4
@@ -121,7 +121,7 @@ pub fn Strip.receive(edit self, heard: Reception) -> Transmission? {
   // A piece's whole frame fits the forecast at the base for the moment that it starts, and that
   // forecast takes in both ends' readings from the receipt that it answers.
   claim if result is some(reply)
-      and frames.read_from_base(heard.bytes, @id) is some(:receipt(_, level)) {
+      and frames.read_from_base(heard.bytes, @id) is some(:receipt(_, _, level)) {
     @tracker.latest() == Reading { level: heard.level, at: heard.ended_at }
       and @difference == Int(level) - heard.level
       and @tracker.forecast(Reading { level, at: old @last_sent_at }, reply.starts_at)
@@ -131,8 +131,11 @@ pub fn Strip.receive(edit self, heard: Reception) -> Transmission? {
 
   if heard.is_stale(@tracker.latest()?.at) { return none }
   message = try frames.read_from_base(heard.bytes, @id)
-  if message is :receipt(_, level) { @difference = Int(level) - heard.level }
-  if message is :receipt(_, _) or not @tracker.is_same_trail(heard.ended_at) { @missed_hellos = 0 }
+  if message is :receipt(_, _, level) { @difference = Int(level) - heard.level }
+  if message is :receipt(_, _, _) or not @tracker.is_same_trail(heard.ended_at) {
+    @missed_hellos = 0
+  }
+
   @tracker.add(heard.level, heard.ended_at)
 
   // A report that might expire on its way isn't worth the opening either.
@@ -142,7 +145,7 @@ pub fn Strip.receive(edit self, heard: Reception) -> Transmission? {
   is_answer = @receipt_due.take() is some(due) and heard.ended_at <= due
   reply = try match message {
     :probe => @hello(heard.level, starts_at)
-    :receipt(receipt, level) => if is_answer {
+    :receipt(_, receipt, level) => if is_answer {
       @next_piece(receipt, Reading { level, at: @last_sent_at }, starts_at)
     } else {
       none
@@ -165,7 +168,7 @@ fn Strip.hello(edit self, level: Level, starts_at: MonotonicTime) -> Transmissio
   // it if any does, and its receipt will say how it hears.
   rate = if @missed_hellos > 0 { Rate.kbps4 } else { plan.handshake_rate(level + @difference) }
   @missed_hellos += 1
-  Transmission { bytes: frames.hello(@id, level), rate, starts_at }
+  Transmission { bytes: frames.hello(@id, :routine, level), rate, starts_at }
 }
 
 fn Strip.next_piece(
