@@ -12,7 +12,7 @@
 import crc
 import ./link/base { Base, confirms, held_for, is_fresh }
 import ./link/fade { Reading }
-import ./link/frames { Piece, StripId, Subject }
+import ./link/frames { Piece, StripId, Subject, Urgency }
 import ./link/inbox { Assembly, Report, is_added, is_wanted }
 import ./link/modem { Level, Rate, Reception, Transmission }
 import ./link/outbox { Entry, Transfer }
@@ -120,8 +120,15 @@ pub fn Link.new(id: StripId, subject: Subject) -> Link {
   Link { strip: Strip.new(id), base: Base.new(), subject, history: proof_only(History {}) }
 }
 
-pub fn Link.post(edit self, body: [u8], lifetime: Duration, now: MonotonicTime, subject: Subject) {
-  spec entry = Entry.new(body, subject, now, now + lifetime)
+pub fn Link.post(
+  edit self,
+  body: [u8],
+  lifetime: Duration,
+  now: MonotonicTime,
+  subject: Subject,
+  urgency: Urgency,
+) {
+  spec entry = Entry.new(body, subject, urgency, now, now + lifetime)
 
   // A half-sent report goes on. Any other gives way to a new one, if that's on its subject.
   claim every time: MonotonicTime {
@@ -139,7 +146,7 @@ pub fn Link.post(edit self, body: [u8], lifetime: Duration, now: MonotonicTime, 
   }
 
   @piece = none
-  @strip.post(body, lifetime, now, subject)
+  @strip.post(body, lifetime, now, subject, urgency)
 }
 
 pub fn Link.restart_strip(edit self) {

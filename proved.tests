@@ -3,7 +3,7 @@ import ./link/helpers { at }
 // The proofs would say little if Link's calls couldn't carry a report.
 test "a report crosses a Link in pieces, though one is lost" {
   var link = Link.new(7, 3), shown = List<Report>()
-  link.post("dry ".repeat(20), 1h, at(0s), 3)
+  link.post("dry ".repeat(20), 1h, at(0s), 3, each(Urgency.all))
   for trail in 1..=3 {
     start = at(1m * trail)
     probe = link.probe(start) else panic("no probe")

@@ -4,7 +4,7 @@ pub module
 
 import random
 import ./link/frames
-import ./meteor { Base, Reception, Report, Strip, StripId, Subject, Transmission }
+import ./meteor { Base, Reception, Report, Strip, StripId, Subject, Transmission, Urgency }
 import ./sky { Noise, Sky, Trail }
 
 // A report comes with the time at which the base completed it.
@@ -77,11 +77,12 @@ pub fn Simulation.post(
   body: [u8],
   lifetime: Duration,
   subject: Subject = 0,
+  urgency: Urgency = :routine,
 ) {
   require @sites.has(id)
 
   edit site = @sites[id]
-  site.strip.post(body, lifetime, @now + site.skew, subject)
+  site.strip.post(body, lifetime, @now + site.skew, subject, urgency)
 }
 
 // Lets `duration` pass, or a little more if a frame is on the air, and returns what happened.

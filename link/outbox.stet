@@ -2,14 +2,18 @@
 //
 // The base's receipt is the only source of progress, and every piece answers one. So a lost receipt
 // costs nothing, and a piece can be any size, since receipts count bytes and not pieces.
+//
+// The urgent and the routine line each have their own report under way, and their own receipts and
+// tags. So an interruption leaves the routine line just as it was.
 
 import crc
-import ./frames { Heading, Piece, Position, Receipt, Subject, Tag, subject_count }
+import ./frames { Heading, Piece, Position, Receipt, Subject, Tag, Urgency, subject_count }
 
 // The checksum is taken when a report is posted, since a strip has only 2 ms to answer a receipt.
 pub type Entry {
   pub readonly body: List<u8>,
   pub readonly subject: Subject,
+  pub readonly urgency: Urgency,
   pub readonly posted_at: MonotonicTime,
   pub readonly expires_at: MonotonicTime,
   checksum: u32,
@@ -19,17 +23,18 @@ pub type Entry {
 pub fn Entry.new(
   body: [u8],
   subject: Subject,
+  urgency: Urgency,
   posted_at: MonotonicTime,
   expires_at: MonotonicTime,
 ) -> Entry {
-  Entry { body: copy body, subject, posted_at, expires_at, checksum: crc.crc32(0, body) }
+  Entry { body: copy body, subject, urgency, posted_at, expires_at, checksum: crc.crc32(0, body) }
 }
 
 // A report that the base may hold part of.
 pub data Transfer { entry: Entry, tag: Tag, confirmed: Size, is_superseded: Bool }
   where confirmed <= entry.body.size
 
-// Where a report stands in line. The lowest number goes first.
+// Where a report stands in its line. The lowest number goes first.
 //
 // A report that replaces an unsent one takes its place. But if the older one's first piece has been
 // aired, only a receipt can say whether it's unsent. Until then, `if_unsent` has its tag.
@@ -38,7 +43,8 @@ data Place { number: Size, if_unsent: Tag? = none }
 const front = Place { number: 0 }
 
 pub type Outbox {
-  pub readonly current: Transfer? = none,
+  // The report that's under way in each line.
+  transfers: [Transfer?; 2] = [none, none],
 
   // The newest report on each subject, if none of it has been sent.
   pub readonly waiting: [Entry?; subject_count] = [none; subject_count],
@@ -52,17 +58,30 @@ pub type Outbox {
   }
 
   // So an older report that goes back to waiting never pushes out a newer one.
-  claim if @current is some(transfer) and @waiting[transfer.entry.subject] is not none {
-    transfer.is_superseded
+  claim every line: Urgency {
+    if @transfers[Int(line)] is some(transfer) {
+      transfer.entry.urgency == line
+        and if @waiting[transfer.entry.subject] is not none { transfer.is_superseded }
+    }
   }
 
 pub fn Outbox.new() -> Outbox { Outbox {} }
 
-pub fn Outbox.is_empty(self) -> Bool { @current is none and @waiting.all(slot => slot is none) }
+pub fn Outbox.current(self, line: Urgency) -> read Transfer? { @transfers[Int(line)] }
+
+// The line that the next piece has to come from, if either has a report.
+pub fn Outbox.next_line(self) -> Urgency? {
+  if @has_any(:urgent) { :urgent } else if @has_any(:routine) { :routine } else { none }
+}
+
+fn Outbox.has_any(self, line: Urgency) -> Bool {
+  @current(line) is not none or @waiting.any(slot => slot?.urgency == line)
+}
 
 // The report on this subject that the base may hold part of.
 pub spec fn Outbox.transfer_on(self, subject: Subject) -> Transfer? {
-  if @current?.entry.subject == subject { @current } else { none }
+  if @transfers[1]?.entry.subject == subject { return @transfers[1] }
+  if @transfers[0]?.entry.subject == subject { @transfers[0] } else { none }
 }
 
 pub spec fn Outbox.outlives(self, time: MonotonicTime) -> Bool {
@@ -73,21 +92,29 @@ pub spec fn Outbox.outlives(self, time: MonotonicTime) -> Bool {
 }
 
 pub fn Outbox.has_live_report(self, time: MonotonicTime) -> Bool {
-  if @waiting.any(slot => slot is some(entry) and time < entry.expires_at) { return true }
-  @current is some(transfer) and time < transfer.entry.expires_at
+  @waiting.any(slot => slot is some(entry) and time < entry.expires_at)
+    or @transfers.any(slot => slot is some(transfer) and time < transfer.entry.expires_at)
 }
 
 pub fn Outbox.post(edit self, take entry: Entry) {
   claim @waiting[entry.subject] == entry
-  claim @current?.entry == (old @current)?.entry
-  claim if @transfer_on(entry.subject) is some(transfer) { transfer.is_superseded }
+
+  // A report that's under way on its subject is superseded, or dropped if only the new one is
+  // urgent.
+  claim @transfer_on(entry.subject)
+    == if (old self).transfer_on(entry.subject) is some(transfer)
+        and (transfer.entry.urgency == :urgent or entry.urgency == :routine) {
+          some(Transfer { ..transfer, is_superseded: true })
+        } else {
+          none
+        }
 
   // Reports on other subjects are left as they were, and where they were.
   claim every other: Subject {
     if other != entry.subject {
-      @waiting[other] == old @waiting[other]
+      @waiting[other] == (old @waiting)[other]
         and @transfer_on(other) == (old self).transfer_on(other)
-        and @places[other] == old @places[other]
+        and @places[other] == (old @places)[other]
     }
   }
 
@@ -98,31 +125,34 @@ pub fn Outbox.post(edit self, take entry: Entry) {
     @places[subject] = Place { number: @last_place, if_unsent: @tag_in_doubt(entry) }
   }
 
-  @waiting[subject] = entry
-  if edit @current is some(transfer) and transfer.entry.subject == subject {
+  for edit slot in @transfers {
+    edit transfer = slot else continue
+    if transfer.entry.subject != subject { continue }
     transfer.is_superseded = true
+    if entry.urgency == :urgent and transfer.entry.urgency == :routine { slot = none }
   }
+
+  @waiting[subject] = entry
 }
 
 fn Entry.may_take_place_of(self, older: Entry) -> Bool {
-  @subject == older.subject and @posted_at < older.expires_at
+  @subject == older.subject and @urgency == older.urgency and @posted_at < older.expires_at
 }
 
 // The tag of the report under way, if it may be unsent and `newer` would then take its place.
 fn Outbox.tag_in_doubt(self, newer: Entry) -> Tag? {
-  transfer = @current else return none
+  transfer = @current(newer.urgency) else return none
   is_in_doubt = transfer.confirmed == 0 and not transfer.is_superseded
   if is_in_doubt and newer.may_take_place_of(transfer.entry) { transfer.tag } else { none }
 }
 
 // Forgets each report that will have expired by `time`.
 pub fn Outbox.drop_expired(edit self, time: MonotonicTime) {
-  claim @current
-    == if old @current is some(transfer) and time < transfer.entry.expires_at {
-      old @current
-    } else {
-      none
-    }
+  claim every subject: Subject {
+    before = (old self).transfer_on(subject)
+    @transfer_on(subject)
+      == if before is some(transfer) and time < transfer.entry.expires_at { before } else { none }
+  }
 
   claim every subject: Subject {
     before = (old @waiting)[subject]
@@ -130,21 +160,26 @@ pub fn Outbox.drop_expired(edit self, time: MonotonicTime) {
       == if before is some(entry) and time < entry.expires_at { before } else { none }
   }
 
-  if @current is some(transfer) and transfer.entry.expires_at <= time { @current = none }
+  for edit slot in @transfers {
+    if slot is some(transfer) and transfer.entry.expires_at <= time { slot = none }
+  }
+
   for edit slot in @waiting {
     if slot is some(entry) and entry.expires_at <= time { slot = none }
   }
 }
 
-// Takes in what the base holds. Afterward `current` is what to send, if there's anything.
-pub fn Outbox.acknowledge(edit self, receipt: Receipt) {
-  for edit place in @places {
+// Takes in what the base holds of a line. If that's then the next line, its `current` is what to
+// send.
+pub fn Outbox.acknowledge(edit self, line: Urgency, receipt: Receipt) {
+  for subject, edit place in @places {
+    if @waiting[subject]?.urgency != line { continue }
     if place.if_unsent.take() is some(tag) and tag != receipt.tag { place = front }
   }
 
-  if @current.take() is some(transfer) {
+  if @transfers[Int(line)].take() is some(transfer) {
     if transfer.is_half_sent(receipt) {
-      @current = Transfer { ..transfer, confirmed: receipt.count }
+      @transfers[Int(line)] = Transfer { ..transfer, confirmed: receipt.count }
       return
     }
 
@@ -155,17 +190,24 @@ pub fn Outbox.acknowledge(edit self, receipt: Receipt) {
     }
   }
 
+  if @next_line() != line { return }
+
   // The tag follows the base's and not our last, so that a strip that has restarted can't reuse
   // the tag of a report that the base still holds.
-  entry = @take_first() else return
-  @current = Transfer { entry, tag: receipt.tag % 31 + 1, confirmed: 0, is_superseded: false }
+  entry = @take_first(line) else return
+  @transfers[Int(line)] = Transfer {
+    entry,
+    tag: receipt.tag % 31 + 1,
+    confirmed: 0,
+    is_superseded: false,
+  }
 }
 
-// Removes the waiting report that's nearest the front.
-fn Outbox.take_first(edit self) -> Entry? {
+// Removes the waiting report that's nearest the front of a line.
+fn Outbox.take_first(edit self, line: Urgency) -> Entry? {
   var first: Subject? = none
   for subject in 0..subject_count {
-    if @waiting[subject] is none { continue }
+    if @waiting[subject]?.urgency != line { continue }
     if first is some(other) and @places[other].number <= @places[subject].number { continue }
     first = subject
   }
@@ -175,13 +217,13 @@ fn Outbox.take_first(edit self) -> Entry? {
 
 // Call this if a receipt isn't answered with a piece. A report that hasn't begun goes back to
 // waiting, where a newer one can replace it without asking the base.
-pub fn Outbox.postpone(edit self) {
-  transfer = @current.take() else return
+pub fn Outbox.postpone(edit self, line: Urgency) {
+  transfer = @transfers[Int(line)].take() else return
   if transfer.confirmed == 0 and not transfer.is_superseded {
     subject = transfer.entry.subject
     @waiting[subject] = transfer.entry
   } else {
-    @current = transfer
+    @transfers[Int(line)] = transfer
   }
 }
 
@@ -219,7 +261,7 @@ pub fn Transfer.piece(self, time: MonotonicTime, size: Size) -> Piece {
   bytes = @entry.body[@confirmed..@confirmed + size]
   Piece {
     subject: @entry.subject,
-    urgency: :routine,
+    urgency: @entry.urgency,
     tag: @tag,
     position: @position(time),
     is_superseded: @is_superseded,
@@ -232,6 +274,7 @@ pub spec fn Transfer.is_next(self, piece: Piece, time: MonotonicTime) -> Bool {
   end = @confirmed + piece.bytes.size
   piece.tag == @tag
     and piece.subject == @entry.subject
+    and piece.urgency == @entry.urgency
     and piece.is_superseded == @is_superseded
     and piece.position.offset() == @confirmed
     and end <= @entry.body.size

@@ -2,7 +2,7 @@
 
 import random
 import ./fade { Reading, Tracker }
-import ./frames { Receipt, StripId, Subject }
+import ./frames { StripId, Subject, Urgency }
 import ./modem { Level, Rate, Reception, Transmission, max_path_delay, turnaround }
 import ./outbox { Entry, Outbox }
 import ./plan { Difference }
@@ -32,21 +32,24 @@ pub fn Strip.new(id: StripId) -> Strip {
 }
 
 // Queues a report, which is worth sending until `lifetime` has passed. It replaces an older one on
-// the same subject, unless the base already holds part of that.
+// the same subject, unless the base already holds part of that. An urgent report goes before every
+// routine one, and replaces even a half-sent routine one on its subject.
 pub fn Strip.post(
   edit self,
   body: [u8],
   lifetime: Duration,
   now: MonotonicTime,
   subject: Subject = 0,
+  urgency: Urgency = :routine,
 ) {
   claim @outbox.waiting[subject] is some(entry)
     and entry.body == body
+    and entry.urgency == urgency
     and entry.posted_at == now
     and entry.expires_at == now + lifetime
   claim @tracker == old @tracker
 
-  @outbox.post(Entry.new(body, subject, now, now + lifetime))
+  @outbox.post(Entry.new(body, subject, urgency, now, now + lifetime))
 }
 
 // Whether there's a report that hasn't expired, and that isn't known to have arrived.
@@ -72,10 +75,10 @@ pub fn Strip.receive(edit self, heard: Reception) -> Transmission? {
   claim if result is some(reply) {
     horizon = reply.starts_at + 120ms + 7ms
     reply.starts_at == heard.ended_at + 2ms
-      and not @outbox.is_empty()
-      and (if @outbox.current is some(transfer) { horizon < transfer.entry.expires_at })
+      and @outbox.next_line() is not none
       and every subject: Subject {
-        if @outbox.waiting[subject] is some(entry) { horizon < entry.expires_at }
+        (if @outbox.transfer_on(subject) is some(transfer) { horizon < transfer.entry.expires_at })
+          and (if @outbox.waiting[subject] is some(entry) { horizon < entry.expires_at })
       }
   }
 
@@ -95,7 +98,8 @@ pub fn Strip.receive(edit self, heard: Reception) -> Transmission? {
   // A probe gets nothing but a hello with the strip's reading. That goes as fast as the trail
   // should allow at the base, or at the slowest rate if one has been missed on this trail.
   claim if result is some(reply) and frames.read_from_base(heard.bytes, @id) is some(:probe) {
-    frames.read_from_strip(reply.bytes) == :hello(@id, :routine, frames.in_hello(heard.level))
+    @outbox.next_line() is some(line)
+      and frames.read_from_strip(reply.bytes) == :hello(@id, line, frames.in_hello(heard.level))
       and reply.bytes.size <= 6
       and if old @missed_hellos > 0 and (old @tracker).is_same_trail(heard.ended_at) {
         reply.rate == :kbps4
@@ -121,7 +125,8 @@ pub fn Strip.receive(edit self, heard: Reception) -> Transmission? {
   // A piece's whole frame fits the forecast at the base for the moment that it starts, and that
   // forecast takes in both ends' readings from the receipt that it answers.
   claim if result is some(reply)
-      and frames.read_from_base(heard.bytes, @id) is some(:receipt(_, _, level)) {
+      and frames.read_from_base(heard.bytes, @id) is some(:receipt(line, _, level))
+      and @outbox.next_line() == line {
     @tracker.latest() == Reading { level: heard.level, at: heard.ended_at }
       and @difference == Int(level) - heard.level
       and @tracker.forecast(Reading { level, at: old @last_sent_at }, reply.starts_at)
@@ -145,10 +150,16 @@ pub fn Strip.receive(edit self, heard: Reception) -> Transmission? {
   is_answer = @receipt_due.take() is some(due) and heard.ended_at <= due
   reply = try match message {
     :probe => @hello(heard.level, starts_at)
-    :receipt(_, receipt, level) => if is_answer {
-      @next_piece(receipt, Reading { level, at: @last_sent_at }, starts_at)
-    } else {
-      none
+    :receipt(line, receipt, level) => {
+      if not is_answer { return none }
+      @outbox.acknowledge(line, receipt)
+
+      // Every piece answers a receipt for its own line, so changing lines takes a hello.
+      if @outbox.next_line() == line {
+        @next_piece(line, Reading { level, at: @last_sent_at }, starts_at)
+      } else {
+        @hello(heard.level, starts_at)
+      }
     }
   }
 
@@ -158,7 +169,7 @@ pub fn Strip.receive(edit self, heard: Reception) -> Transmission? {
 }
 
 fn Strip.hello(edit self, level: Level, starts_at: MonotonicTime) -> Transmission? {
-  if @outbox.is_empty() { return none }
+  line = try @outbox.next_line()
 
   // A neighbor may be answering the same probes, so each miss makes this strip likelier to hold
   // back.
@@ -168,24 +179,28 @@ fn Strip.hello(edit self, level: Level, starts_at: MonotonicTime) -> Transmissio
   // it if any does, and its receipt will say how it hears.
   rate = if @missed_hellos > 0 { Rate.kbps4 } else { plan.handshake_rate(level + @difference) }
   @missed_hellos += 1
-  Transmission { bytes: frames.hello(@id, :routine, level), rate, starts_at }
+  Transmission { bytes: frames.hello(@id, line, level), rate, starts_at }
 }
 
 fn Strip.next_piece(
   edit self,
-  receipt: Receipt,
+  line: Urgency,
   at_base: Reading,
   starts_at: MonotonicTime,
 ) -> Transmission? {
-  @outbox.acknowledge(receipt)
-  piece = @fit_piece(at_base, starts_at)
-  if piece is none { @outbox.postpone() }
+  piece = @fit_piece(line, at_base, starts_at)
+  if piece is none { @outbox.postpone(line) }
   piece
 }
 
-fn Strip.fit_piece(self, at_base: Reading, starts_at: MonotonicTime) -> Transmission? {
+fn Strip.fit_piece(
+  self,
+  line: Urgency,
+  at_base: Reading,
+  starts_at: MonotonicTime,
+) -> Transmission? {
   // No piece's smallest frame is over 33 bytes.
-  claim if @outbox.current is some(transfer)
+  claim if @outbox.current(line) is some(transfer)
       and transfer.entry.posted_at <= starts_at
       and @tracker.forecast(at_base, starts_at) is some(forecast)
       and any rate: Rate { plan.is_safe(forecast, rate, 33) } {
@@ -193,13 +208,13 @@ fn Strip.fit_piece(self, at_base: Reading, starts_at: MonotonicTime) -> Transmis
   }
 
   claim if result is some(sent) {
-    @outbox.current is some(transfer)
+    @outbox.current(line) is some(transfer)
       and frames.read_from_strip(sent.bytes) is some(:piece(id, piece))
       and id == @id
       and transfer.is_next(piece, starts_at)
   }
 
-  transfer = @outbox.current else return none
+  transfer = @outbox.current(line) else return none
 
   // If a report was posted while this receipt sat in the host's queue, the moment has passed.
   if starts_at < transfer.entry.posted_at { return none }
