@@ -1,45 +1,102 @@
 // These watch the air and the pilot's screen, and judge what they see by the rules in NOTES.md.
 
 type Place = near | far | farthest
-type Step = post(Place, u8, Lifetime) | wait(u8) | restart(Place) | noise(Place?, Decibels)
+
+type Step =
+  | post(Place, Topic, Urgency, u8, Lifetime)
+  | wait(u8)
+  | restart(Place)
+  | noise(Place?, Decibels)
+
+type Topic = Int where 0 <= it <= 2  // With only three, posts often share a subject.
 type Decibels = Int where 0 <= it <= 10
 type Lifetime = brief | long
 
 fn Place.id(self) -> StripId { [u16(1), 200, 65_535][Int(self)] }
 
 // What an observer knows of one report. `received` counts the bytes that reached the base, and
-// `was_unsent` says that none had when a newer one was posted.
+// `was_unsent` says that none had when a newer one was posted on its subject.
 data Posted {
   body: List<u8>,
+  subject: Subject,
+  urgency: Urgency,
   at: MonotonicTime,
   expires_at: MonotonicTime,
   received: Int = 0,
   was_unsent: Bool = false,
+  is_superseded: Bool = false,
   was_aired: Bool = false,
   is_shown: Bool = false,
 }
 
-type Observer { simulation: Simulation, posts: Map<StripId, List<Posted>> = Map() }
+type Observer {
+  simulation: Simulation,
+  posts: Map<StripId, List<Posted>> = Map(),
+
+  // The serial numbers of the reports that each strip ought to send. Each line is in order.
+  queues: Map<StripId, List<Int>> = Map(),
+}
 
 // Each byte of a report is its serial number, so that any piece says which report it's from.
-fn Observer.post(edit self, id: StripId, size: Size, lifetime: Duration) {
+fn Observer.post(
+  edit self,
+  id: StripId,
+  size: Size,
+  lifetime: Duration,
+  subject: Subject = 0,
+  urgency: Urgency = :routine,
+) {
+  now = @simulation.now
   edit posts = @posts.get_or_insert(id, [])
   for edit older in posts {
+    if older.subject != subject { continue }
+    older.is_superseded = true
     if older.received == 0 { older.was_unsent = true }
   }
 
+  edit queue = @queues.get_or_insert(id, [])
+  place = queue.find_where(serial => {
+    older = posts[serial]
+    older.was_unsent and older.urgency == urgency and now < older.expires_at
+  })
+
+  queue.insert(place else queue.size, posts.size)
   body = List.filled(size, u8(posts.size))
-  posts.push(Posted { body, at: @simulation.now, expires_at: @simulation.now + lifetime })
-  @simulation.post(id, body, lifetime)
+  posts.push(Posted { body, subject, urgency, at: now, expires_at: now + lifetime })
+  queue.retain(serial => {
+    post = posts[serial]
+    is_overruled = post.subject == subject and post.urgency == :routine and urgency == :urgent
+    not post.was_unsent and not is_overruled
+  })
+
+  @simulation.post(id, body, lifetime, subject, urgency)
+}
+
+fn Observer.restart(edit self, id: StripId, take sky: Sky) {
+  @simulation.add_strip(id, sky)
+  @queues[id] = []
 }
 
 fn Observer.watch(edit self, duration: Duration) {
   for event in @simulation.run(duration) {
     match event {
-      :frame(crossing) => if crossing.direction == :to_base { @check_frame(crossing) }
+      :frame(crossing) => if crossing.direction == :to_base {
+        @check_frame(crossing)
+      } else {
+        @give_up(crossing)
+      }
       :report(report, time) => @check_report(report, time)
     }
   }
+}
+
+// When a strip is spoken to, it gives up what would expire within 127 ms of its answer.
+fn Observer.give_up(edit self, crossing: Crossing) {
+  heard = crossing.heard else return
+  if frames.read_from_base(heard.bytes, crossing.strip) is none { return }
+  edit queue = @queues.get(crossing.strip) else return
+  posts = @posts.get(crossing.strip) else return
+  queue.retain(serial => heard.ended_at + 2ms + 127ms < posts[serial].expires_at)
 }
 
 fn Observer.check_frame(edit self, crossing: Crossing) {
@@ -51,6 +108,10 @@ fn Observer.check_frame(edit self, crossing: Crossing) {
   )
 
   some(:piece(_, piece)) = frames.read_from_strip(crossing.sent.bytes) else return
+  queue = @queues[crossing.strip]
+  next = queue.first_where(serial => posts[serial].urgency == :urgent) else queue[0]
+  expect piece.bytes[0] == next
+
   edit post = posts[piece.bytes[0]]
   expect not post.was_unsent and crossing.sent.ends_at() < post.expires_at
   expect piece.position.offset() == post.received
@@ -61,11 +122,14 @@ fn Observer.check_frame(edit self, crossing: Crossing) {
 fn Observer.check_report(edit self, report: Report, time: MonotonicTime) {
   edit posts = @posts[report.strip]
   serial = Int(report.body[0])
-  expect posts[serial..].all(post => not post.is_shown)
+  expect posts[serial..].all(post => post.subject != report.subject or not post.is_shown)
   edit post = posts[serial]
   expect report.body == post.body and post.received == post.body.size and time < post.expires_at
   expect 0ms <= report.age(time) - (time - post.at) < 8ms
+  expect report.subject == post.subject and report.urgency == post.urgency
+  expect report.is_superseded == post.is_superseded
   post.is_shown = true
+  @queues[report.strip].retain(other => other != serial)
 }
 
 type Steps = List<Step> where it.size <= 30
@@ -81,25 +145,54 @@ test "the rules hold whatever three strips post, and however the sky and the noi
 
   for step in steps {
     match step {
-      :post(place, size, lifetime) =>
-        observer.post(place.id(), 1 + Int(size) * 8, if lifetime == :brief { 4s } else { 1h })
+      :post(place, subject, urgency, size, lifetime) => observer.post(
+        place.id(),
+        1 + Int(size) * 8,
+        if lifetime == :brief { 4s } else { 1h },
+        subject,
+        urgency,
+      )
       :wait(tenths) => observer.watch(100ms * (tenths % 64))
-      :restart(place) =>
-        observer.simulation.add_strip(place.id(), Sky.new(Int(seed) - Int(place), 3s))
+      :restart(place) => observer.restart(place.id(), Sky.new(Int(seed) - Int(place), 3s))
       :noise(some(place), decibels) =>
         observer.simulation.set_strip_noise(place.id(), F64(decibels))
       :noise(none, decibels) => observer.simulation.set_base_noise(F64(decibels))
     }
   }
 
-  // Whatever went before, each strip's last word gets through.
-  for place in Place.all { observer.post(place.id(), 100, 1h) }
-  for _ in 0..60 {
-    observer.watch(10s)
-    if observer.posts.all((_, posts) => posts.last()?.is_shown == true) { break }
+  // Whatever went before, each strip's last word on each subject gets through.
+  for place in Place.all {
+    for subject in 0..3 { observer.post(place.id(), 100, 1h, subject) }
   }
 
-  expect observer.posts.all((_, posts) => posts.last()?.is_shown == true)
+  for _ in 0..120 {
+    observer.watch(10s)
+    if observer.has_shown_last(3) { break }
+  }
+
+  expect observer.has_shown_last(3)
+}
+
+fn Observer.has_shown_last(self, count: Size) -> Bool {
+  @posts.all((_, posts) => posts.last_items(count).all(post => post.is_shown))
+}
+
+// Posts come faster than this strip can send them, and often in the middle of a trail. The noise
+// loses enough pieces and receipts to leave it unsure of what has arrived.
+test "the rules hold for a busy strip that posts on every subject" {
+  for seed in 0..100 {
+    var observer = Observer { simulation: Simulation.new(seed) }, rng = random.new(seed)
+    observer.simulation.add_strip(7, Sky.new(seed, 200ms))
+    observer.simulation.set_strip_noise(7, F64(seed % 5))
+    for _ in 0..250 {
+      urgency: Urgency = if rng.below(4) == 0 { :urgent } else { :routine }
+      lifetime = if rng.below(3) == 0 { 1ms * rng.below(3_000) } else { 1h }
+      observer.post(7, 1 + rng.below(150), lifetime, rng.below(1 + seed % 8), urgency)
+      observer.watch(1ms * rng.below(600))
+    }
+
+    expect observer.posts[7].any(post => post.is_shown)
+  }
 }
 
 test "the rules hold over a long day, in which tags come round several times" {

@@ -1,7 +1,7 @@
 // Checks how many reports arrive, and how soon, over weeks of simulated trails.
 
 import meteor { StripId }
-import ../simulation { Simulation }
+import ../simulation { Event, Simulation }
 import ../sky { Noise, Sky }
 
 // Extra noise, which lasts for the first `hours` of each day.
@@ -88,4 +88,44 @@ test "a wind report never wipes out the runway note of two minutes earlier" {
 
     expect subjects == [1, 2]
   }
+}
+
+fn is_piece_arrival(event: Event) -> Bool {
+  event is :frame(frame) and frame.kind() == :piece and frame.is_intact()
+}
+
+// Posts a closure, and returns how long it takes to be shown.
+fn closure_wait(take simulation: Simulation) -> Duration {
+  simulation.post(7, "CLOSED: moose and calf at midfield", 6h, 2, :urgent)
+  for _ in 0..360 {
+    for event in simulation.run(1m) {
+      if event is :report(report, time) and report.subject == 2 { return report.age(time) }
+    }
+  }
+
+  panic("the closure never arrived")
+}
+
+test "a closure waits at most a fifth longer behind a half-sent note than it does alone" {
+  set_time_limit(120s)
+  var behind = List<Duration>(), alone = List<Duration>()
+  for seed in 0..2_000 {
+    if behind.size == 1_000 { break }
+    var quiet = Simulation.new(seed)
+    quiet.add_strip(7, Sky.new(seed))
+    var busy = copy quiet
+    busy.post(7, "dry ".repeat(500), 6h, 1)
+
+    // The closure is posted within a second of the note's first piece. A sky that has carried the
+    // whole note by then doesn't count.
+    var events = List<Event>()
+    while not events.any(is_piece_arrival) { events = busy.run(1s) }
+    if events.any(event => event is :report(_, _)) { continue }
+    _ = quiet.run(busy.now - quiet.now)
+    behind.push(closure_wait(busy))
+    alone.push(closure_wait(quiet))
+  }
+
+  expect behind.size == 1_000
+  expect behind.sorted()[500] * 5 <= alone.sorted()[500] * 6
 }
