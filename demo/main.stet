@@ -1,13 +1,22 @@
-// A morning on three remote strips, as the pilot's base hears it. The first report's frames are
-// listed one by one. Give a number as the argument for another sky.
+// A morning on three remote strips, as the pilot's base hears it. The first strip's frames are
+// listed one by one, as a closure interrupts its long note. Give a number as the argument for
+// another sky.
 
-import meteor { Report, StripId }
+import meteor { Report, StripId, Subject, Urgency }
 import ../simulation { Crossing, Event, Simulation }
 import ../sky { Sky }
 
 const strip_names: List<Text> = ["Ptarmigan Creek", "Wolverine Bar", "Kobuk Bend"]
+const subject_names: List<Text> = ["conditions", "closures"]
 
-data Note { minute: Int, strip: StripId, lifetime: Duration, text: Text }
+data Note {
+  minute: Int,
+  strip: StripId,
+  subject: Subject = 0,
+  urgency: Urgency = :routine,
+  lifetime: Duration,
+  text: Text,
+}
 
 const long_note = "Rwy 09/27 gravel, 1400 ft usable. First 200 ft of 09 is soft after "
   + "the thaw, with ruts to 6 in on the north side. Land long and keep left of the orange cones. "
@@ -16,6 +25,14 @@ const long_note = "Rwy 09/27 gravel, 1400 ft usable. First 200 ft of 09 is soft 
 
 const notes: List<Note> = [
   Note { minute: 0, strip: 0, lifetime: 6h, text: long_note },
+  Note {
+    minute: 6,
+    strip: 0,
+    subject: 1,
+    urgency: :urgent,
+    lifetime: 6h,
+    text: "CLOSED: grader on the runway.",
+  },
   Note { minute: 30, strip: 1, lifetime: 2h, text: "Bar is dry and clear." },
   Note { minute: 30, strip: 1, lifetime: 2h, text: "Correction: moose and calf at midfield." },
   Note { minute: 60, strip: 2, lifetime: 5s, text: "Fog is lifting just now." },
@@ -40,9 +57,13 @@ fn main() -> u8 {
   start = simulation.now
   for minute in 0..180 {
     for note in notes.filter(note => note.minute == minute) {
-      simulation.post(note.strip, note.text, note.lifetime)
+      simulation.post(note.strip, note.text, note.lifetime, note.subject, note.urgency)
       name = strip_names[note.strip]
-      say(simulation.now - start, "{name} posts, good for {span(note.lifetime)}: {note.text}")
+      topic = label(note.subject, note.urgency)
+      say(
+        simulation.now - start,
+        "{name} posts {topic}, good for {span(note.lifetime)}: {note.text}",
+      )
     }
 
     print_events(simulation.run(start + 1m * (minute + 1) - simulation.now), start)
@@ -78,7 +99,12 @@ fn describe(frame: Crossing) -> Text {
 fn headline(report: Report, now: MonotonicTime) -> Text {
   warning = if report.is_superseded { ", and a newer one was written" } else { "" }
   name = strip_names[report.strip]
-  "PILOT READS {name}, {span(report.age(now))} old{warning}: {report.body.utf8_lossy()}"
+  topic = label(report.subject, report.urgency)
+  "PILOT READS {name} {topic}, {span(report.age(now))} old{warning}: {report.body.utf8_lossy()}"
+}
+
+fn label(subject: Subject, urgency: Urgency) -> Text {
+  "({subject_names[subject]}, {urgency.name})"
 }
 
 fn span(time: Duration) -> Text {
