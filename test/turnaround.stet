@@ -49,5 +49,8 @@ fn main() -> u8 {
   results.push(pair.is_in_time("a trail that's too weak to go on", 2, 80, false))
   pair.strip.post(body, 24h, pair.now)
   results.push(pair.is_in_time("a superseded piece", 3, 300, true))
+  for subject in 1..8 { pair.strip.post(body, 24h, pair.now, subject, :urgent) }
+  results.push(pair.is_in_time("a trail that's too weak to interrupt", 2, 80, false))
+  results.push(pair.is_in_time("an urgent piece, with a report on every subject", 3, 300, true))
   if results.all(is_in_time => is_in_time) { 0 } else { 1 }
 }
