@@ -52,27 +52,30 @@ pub type Link {
   // age.
   claim if @transfer() is some(transfer) {
     transfer.tag != 0
-      and if held_for(@base, @strip.id, :routine) is some(held) and held.tag == transfer.tag {
-        is_start_of(held, transfer.entry) and @is_true_age(held.sighting.age, held.sighting.at)
-      }
+      and if held_for(@base, @strip.id, transfer.entry.urgency) is some(held)
+          and held.tag == transfer.tag {
+            is_start_of(held, transfer.entry) and @is_true_age(held.sighting.age, held.sighting.at)
+          }
   }
 
   // A receipt confirms just what the base holds, and gives its reading.
   claim if @receipt is some(sent) {
-    frames.read_from_base(sent.bytes, @strip.id) is some(:receipt(_, receipt, level))
+    frames.read_from_base(sent.bytes, @strip.id) is some(:receipt(line, receipt, level))
       and level == frames.in_receipt(@history.base_level)
-      and confirms(receipt, held_for(@base, @strip.id, :routine))
+      and confirms(receipt, held_for(@base, @strip.id, line))
   }
 
-  // A piece has the next bytes of the current report, and is the only frame on its way.
+  // A piece has the next bytes of its line's current report, and is the only frame on its way.
   claim if @piece is some(sent) {
     @receipt is none
-      and @transfer() is some(transfer)
       and frames.read_from_strip(sent.bytes) is some(:piece(id, piece))
       and id == @strip.id
+      and outbox_of(@strip).current(piece.urgency) is some(transfer)
       and transfer.is_next(piece, sent.starts_at)
-      and @held() == (if transfer.confirmed == 0 { none } else { some(transfer.confirmed) })
-      and @held() != transfer.entry.body.size
+      and if piece.subject == @subject {
+        @held() == (if transfer.confirmed == 0 { none } else { some(transfer.confirmed) })
+          and @held() != transfer.entry.body.size
+      }
   }
 
   // The strip holds only reports that were posted, and the one that waits is the newest.
@@ -130,9 +133,13 @@ pub fn Link.post(
 ) {
   spec entry = Entry.new(body, subject, urgency, now, now + lifetime)
 
-  // A half-sent report goes on. Any other gives way to a new one, if that's on its subject.
+  // A report on another subject goes on, and so does a half-sent one, unless only the new one is
+  // urgent. Any other gives way to the new one.
   claim every time: MonotonicTime {
-    if subject != @subject or ((old self).due(time) is some((_, from)) and from > 0) {
+    goes_on = (old self).due(time) is some((older, from))
+      and from > 0
+      and (older.urgency == :urgent or urgency == :routine)
+    if subject != @subject or goes_on {
       @due(time) == (old self).due(time)
     } else {
       @due(time) == if time < entry.expires_at { some((entry, 0)) } else { none }
@@ -166,7 +173,7 @@ pub fn Link.probe(edit self, now: MonotonicTime) -> Transmission? { @base.probe(
 // How many bytes of the strip's current report the base holds, if it has heard of it.
 spec fn Link.held(self) -> Int? {
   transfer = try @transfer()
-  held = try held_for(@base, @strip.id, :routine)
+  held = try held_for(@base, @strip.id, transfer.entry.urgency)
   if held.tag == transfer.tag { held.bytes.size } else { none }
 }
 
@@ -204,7 +211,10 @@ pub fn Link.base_hears(edit self, heard: Reception) {
   spec is_hello =
     frames.read_from_strip(heard.bytes) is some(:hello(id, _, _)) and id == (old @strip).id
 
-  claim held_for(@base, @strip.id, :routine) == held_for(old @base, @strip.id, :routine)
+  claim every line: Urgency {
+    held_for(@base, @strip.id, line) == held_for(old @base, @strip.id, line)
+  }
+
   claim if is_hello and is_fresh(old @base, heard) { @receipt is not none }
 
   response = @base.receive(heard) else return
@@ -222,8 +232,25 @@ fn Arrival.of(self, sent: Transmission) -> Reception {
   Reception { bytes: sent.bytes, rate: sent.rate, level: @level, ended_at: @ended_at }
 }
 
-// The receipt reaches the strip, which may answer with a piece. A frame that's lost changes nothing
-// at either end, so it needs no function here.
+// The piece in this frame, if it has one on the subject.
+spec fn Link.piece_in(self, sent: Transmission) -> Piece? {
+  some(:piece(_, piece)) = frames.read_from_strip(sent.bytes) else return none
+  if piece.subject == @subject { piece } else { none }
+}
+
+// Whether the strip's reports on the other subjects were all posted by `time`.
+spec fn Link.has_others_by(self, time: MonotonicTime) -> Bool {
+  outbox = outbox_of(@strip)
+  every other: Subject {
+    if other != @subject {
+      (if outbox.waiting[other] is some(entry) { entry.posted_at <= time })
+        and (if outbox.transfer_on(other) is some(transfer) { transfer.entry.posted_at <= time })
+    }
+  }
+}
+
+// The receipt reaches the strip, which may answer with a piece, or with a hello for `base_hears`. A
+// frame that's lost changes nothing at either end, so it needs no function here.
 pub fn Link.deliver_receipt(edit self, arrival: Arrival) -> Transmission? {
   spec starts_at = arrival.ended_at + 2ms
   spec horizon = starts_at + 127ms
@@ -236,37 +263,81 @@ pub fn Link.deliver_receipt(edit self, arrival: Arrival) -> Transmission? {
   // No report is lost, or given up before its time.
   claim @due(horizon) == due
 
-  // Whatever the strip sends is a piece of the report that's due, from the first byte that the base
-  // lacks.
-  claim if result is some(sent) {
+  // Whatever the strip sends on the subject is a piece of the report that's due, from the first
+  // byte that the base lacks.
+  claim if result is some(sent) and @piece_in(sent) is some(piece) {
     due is some((entry, from))
-      and frames.read_from_strip(sent.bytes) is some(:piece(_, piece))
       and piece.position.offset() == from
       and @history.posts.get(@current_number()) == entry
       and @piece == sent
   }
 
   // Only the newest report is ever begun, and a piece lands before its report's lifetime is up.
-  claim if result is some(sent) and due is some((entry, from)) {
+  claim if result is some(sent) and @piece_in(sent) is not none and due is some((entry, from)) {
     (from > 0 or @history.posts.last() == entry) and sent.ends_at() + 7ms < entry.expires_at
   }
 
-  // However strongly the strip hears the trail, no piece is too fast for what the base last heard.
-  claim if result is some(sent) { sent.rate.min_level <= @history.base_level }
+  // While an urgent report is due, no piece on any subject is routine.
+  claim if result is some(sent)
+      and frames.read_from_strip(sent.bytes) is some(:piece(_, piece))
+      and due is some((entry, _))
+      and entry.urgency == :urgent {
+    piece.urgency == :urgent
+  }
 
-  // A report that's due does go, if the receipt is on time and there's room for a 33-byte frame.
+  // However strongly the strip hears the trail, no piece is too fast for what the base last heard.
+  claim if result is some(sent) and frames.read_from_strip(sent.bytes) is some(:piece(_, _)) {
+    sent.rate.min_level <= @history.base_level
+  }
+
+  // While a report is due, a receipt is answered if it's on time and there's room for a 33-byte
+  // frame. Strip.receive claims that the answer is a piece, unless the strip has to change lines.
   claim if old @receipt is some(sent)
       and is_on_time(old @strip, arrival.of(sent))
       and due is some((entry, _))
       and entry.posted_at <= starts_at
+      and (old self).has_others_by(starts_at)
       and tracker_of(@strip).forecast(at_base, starts_at) is some(forecast)
       and any rate: Rate { plan.is_safe(forecast, rate, 33) } {
     result is not none
   }
 
   receipt = try @receipt.take()
-  @piece = @strip.receive(arrival.of(receipt))
-  @piece
+  answer = @strip.receive(arrival.of(receipt))
+  spec before = outbox_of(old @strip).on(@subject)
+  spec after = outbox_of(@strip).on(@subject)
+  prove after == before
+    or after == before.live(horizon)
+    or (frames.read_from_base(receipt.bytes, @strip.id) is some(:receipt(line, held, _))
+      and confirms(held, held_for(@base, @strip.id, line))
+      and (after == before.live(horizon).settled(line, held)
+        or (after == before.live(horizon).settled(line, held).begun(held)
+          and after.transfer?.entry.urgency == line)))
+  prove if answer is none
+      and is_on_time(old @strip, arrival.of(receipt))
+      and due is some((entry, _))
+      and frames.read_from_base(receipt.bytes, @strip.id) is some(:receipt(line, _, _)) {
+    after.first(line) is none or after.first(line) == entry
+  }
+
+  prove if answer is none and is_on_time(old @strip, arrival.of(receipt)) and due is not none {
+    outbox_of(@strip).next_line() is not none
+  }
+
+  prove if answer is none
+      and is_on_time(old @strip, arrival.of(receipt))
+      and (old self).has_others_by(starts_at)
+      and frames.read_from_base(receipt.bytes, @strip.id) is some(:receipt(line, _, _)) {
+    every other: Subject {
+      if other != @subject and outbox_of(@strip).on(other).first(line) is some(entry) {
+        entry.posted_at <= starts_at
+      }
+    }
+  }
+
+  sent = try answer
+  if frames.read_from_strip(sent.bytes) is some(:piece(_, _)) { @piece = sent }
+  sent
 }
 
 // The piece reaches the base, which answers with a receipt, and may show a report. Nothing ties the
@@ -280,35 +351,54 @@ pub fn Link.deliver_piece(edit self, arrival: Arrival, path_delay: Duration) -> 
   }
 
   // The base keeps every byte that arrives, and shows the report exactly when the last one does.
-  claim if old @piece is some(sent) and is_fresh(old @base, arrival.of(sent)) {
-    frames.read_from_strip(sent.bytes) is some(:piece(_, piece))
-      and @history.posts.get(@current_number()) is some(post)
+  claim if old @piece is some(sent)
+      and is_fresh(old @base, arrival.of(sent))
+      and @piece_in(sent) is some(piece) {
+    @history.posts.get(@current_number()) is some(post)
       and @held() == piece.position.offset() + piece.bytes.size
       and (result is not none) == (@held() == post.body.size)
       and @receipt is not none
   }
 
+  // A piece on another subject shows nothing on this one, and leaves it where it was.
+  claim if old @piece is some(sent) {
+    (if result is some(report) {
+      (report.subject == @subject) == (@piece_in(sent) is not none)
+    })
+      and if @piece_in(sent) is none {
+        every time: MonotonicTime { @due(time) == (old self).due(time) }
+      }
+  }
+
   // It's shown as this strip posted it, and is newer than the last that was shown.
-  claim if result is some(report) {
+  claim if result is some(report) and report.subject == @subject {
     @history.posts.get(@history.last_shown)?.body == report.body
+      and @history.posts.get(@history.last_shown)?.urgency == report.urgency
       and report.strip == @strip.id
       and report.is_superseded == (@history.last_shown < @history.posts.size - 1)
       and (old self).may_show(@history.last_shown)
   }
 
   // Its age is true whenever it's read, for as long as a Duration can hold it.
-  claim if result is some(report) {
+  claim if result is some(report) and report.subject == @subject {
     every now: MonotonicTime {
       if 0 <= micros(now) - @history.posted_at < 1 << 59 { @is_true_age(report.age(now), now) }
     }
   }
 
   // Once it's been shown, it's no longer due.
-  claim if result is not none {
+  claim if result?.subject == @subject {
     every time: MonotonicTime { @due(time) is none or @due(time)?.0 == @waiting() }
   }
 
   sent = try @piece.take()
+  if frames.read_from_strip(sent.bytes) is some(:piece(_, piece)) and piece.subject != @subject {
+    response = try @base.receive(arrival.of(sent))
+    @history = proof_only(History { ..@history, base_level: arrival.level })
+    @receipt = response.reply
+    return response.report
+  }
+
   spec number = @current_number()
   spec is_first = @held() is none
 
@@ -331,8 +421,8 @@ pub fn Link.deliver_piece(edit self, arrival: Arrival, path_delay: Duration) -> 
         transfer,
         piece,
         sent.starts_at,
-        held_for(old @base, @strip.id, :routine),
-        held_for(@base, @strip.id, :routine),
+        held_for(old @base, @strip.id, piece.urgency),
+        held_for(@base, @strip.id, piece.urgency),
         response.report is not none,
       )
     }

@@ -65,6 +65,12 @@ pub type Outbox {
     }
   }
 
+  // A routine report isn't under way if there's an urgent one on its subject.
+  claim if @transfers[0] is some(routine) {
+    @transfers[1]?.entry.subject != routine.entry.subject
+      and @waiting[routine.entry.subject]?.urgency != :urgent
+  }
+
 pub fn Outbox.new() -> Outbox { Outbox {} }
 
 pub fn Outbox.current(self, line: Urgency) -> read Transfer? { @transfers[Int(line)] }
@@ -84,10 +90,25 @@ pub spec fn Outbox.transfer_on(self, subject: Subject) -> Transfer? {
   if @transfers[0]?.entry.subject == subject { @transfers[0] } else { none }
 }
 
+pub spec fn Outbox.on(self, subject: Subject) -> Holding {
+  Holding { transfer: @transfer_on(subject), waiting: @waiting[subject] }
+}
+
+pub spec fn Outbox.holds(self, entry: Entry) -> Bool {
+  @waiting[entry.subject] == entry or @transfer_on(entry.subject)?.entry == entry
+}
+
 pub spec fn Outbox.outlives(self, time: MonotonicTime) -> Bool {
   any subject: Subject {
     (@waiting[subject] is some(entry) and time < entry.expires_at)
       or (@transfer_on(subject) is some(transfer) and time < transfer.entry.expires_at)
+  }
+}
+
+pub spec fn Outbox.all_outlive(self, time: MonotonicTime) -> Bool {
+  every subject: Subject {
+    (if @waiting[subject] is some(entry) { time < entry.expires_at })
+      and (if @transfer_on(subject) is some(transfer) { time < transfer.entry.expires_at })
   }
 }
 
@@ -148,6 +169,7 @@ fn Outbox.tag_in_doubt(self, newer: Entry) -> Tag? {
 
 // Forgets each report that will have expired by `time`.
 pub fn Outbox.drop_expired(edit self, time: MonotonicTime) {
+  claim @all_outlive(time)
   claim every subject: Subject {
     before = (old self).transfer_on(subject)
     @transfer_on(subject)
@@ -172,11 +194,22 @@ pub fn Outbox.drop_expired(edit self, time: MonotonicTime) {
 // Takes in what the base holds of a line. If that's then the next line, its `current` is what to
 // send.
 pub fn Outbox.acknowledge(edit self, line: Urgency, receipt: Receipt) {
-  for subject, edit place in @places {
-    if @waiting[subject]?.urgency != line { continue }
-    if place.if_unsent.take() is some(tag) and tag != receipt.tag { place = front }
+  claim if @next_line() == line { @current(line) is not none }
+  claim every time: MonotonicTime {
+    if (old self).all_outlive(time) { @all_outlive(time) }
   }
 
+  claim every subject: Subject {
+    settled = (old self).on(subject).settled(line, receipt)
+    @on(subject)
+      == if @next_line() == line and @current(line)?.entry.subject == subject {
+        settled.begun(receipt)
+      } else {
+        settled
+      }
+  }
+
+  @settle_places(line, receipt)
   if @transfers[Int(line)].take() is some(transfer) {
     if transfer.is_half_sent(receipt) {
       @transfers[Int(line)] = Transfer { ..transfer, confirmed: receipt.count }
@@ -203,8 +236,29 @@ pub fn Outbox.acknowledge(edit self, line: Urgency, receipt: Receipt) {
   }
 }
 
+// If the receipt shows that a report was replaced while unsent, moves the newer one to its place.
+fn Outbox.settle_places(edit self, line: Urgency, receipt: Receipt) {
+  claim identical(self, Outbox { ..old self, places: @places })
+
+  for subject, edit place in @places {
+    if @waiting[subject]?.urgency != line { continue }
+    if place.if_unsent.take() is some(tag) and tag != receipt.tag { place = front }
+  }
+}
+
 // Removes the waiting report that's nearest the front of a line.
 fn Outbox.take_first(edit self, line: Urgency) -> Entry? {
+  claim @transfers == old @transfers
+  claim if result is some(entry) {
+    entry.urgency == line and (old @waiting)[entry.subject] == entry and every subject: Subject {
+      before = (old @waiting)[subject]
+      @waiting[subject] == (if subject == entry.subject { none } else { before })
+        and if before?.urgency == line { @places[entry.subject].number <= @places[subject].number }
+    }
+  } else {
+    @waiting == old @waiting and every subject: Subject { @waiting[subject]?.urgency != line }
+  }
+
   var first: Subject? = none
   for subject in 0..subject_count {
     if @waiting[subject]?.urgency != line { continue }
@@ -218,6 +272,23 @@ fn Outbox.take_first(edit self, line: Urgency) -> Entry? {
 // Call this if a receipt isn't answered with a piece. A report that hasn't begun goes back to
 // waiting, where a newer one can replace it without asking the base.
 pub fn Outbox.postpone(edit self, line: Urgency) {
+  claim every time: MonotonicTime {
+    if (old self).all_outlive(time) { @all_outlive(time) }
+  }
+
+  claim every subject: Subject {
+    before = (old self).on(subject)
+    @on(subject)
+      == if before.transfer is some(transfer)
+          and transfer.entry.urgency == line
+          and transfer.confirmed == 0
+          and not transfer.is_superseded {
+            Holding { transfer: none, waiting: transfer.entry }
+          } else {
+            before
+          }
+  }
+
   transfer = @transfers[Int(line)].take() else return
   if transfer.confirmed == 0 and not transfer.is_superseded {
     subject = transfer.entry.subject
@@ -285,4 +356,46 @@ pub spec fn Transfer.is_next(self, piece: Piece, time: MonotonicTime) -> Bool {
         and heading.checksum == crc.crc32(0, @entry.body)
         and 0 <= heading.age_ms * 1_000 - (time - @entry.posted_at).micros() < 1_000
     }
+}
+
+// What a strip holds on one subject. The claims about receipts are in terms of this.
+pub spec data Holding { transfer: Transfer?, waiting: Entry? }
+
+// What's left once the reports that expire by `time` are given up.
+pub spec fn Holding.live(self, time: MonotonicTime) -> Holding {
+  Holding {
+    transfer: if @transfer is some(transfer) and time < transfer.entry.expires_at {
+      @transfer
+    } else {
+      none
+    },
+    waiting: if @waiting is some(entry) and time < entry.expires_at { @waiting } else { none },
+  }
+}
+
+// What's left once a receipt has shown whether a report is half sent, delivered or unsent.
+pub spec fn Holding.settled(self, line: Urgency, receipt: Receipt) -> Holding {
+  transfer = @transfer else return self
+  if transfer.entry.urgency != line { return self }
+  is_held = receipt.tag == transfer.tag
+  if is_held and 0 < receipt.count < transfer.entry.body.size {
+    return Holding { ..self, transfer: Transfer { ..transfer, confirmed: receipt.count } }
+  }
+
+  is_done = (is_held and receipt.count == transfer.entry.body.size) or transfer.is_superseded
+  Holding { transfer: none, waiting: if is_done { @waiting } else { transfer.entry } }
+}
+
+// The same once it's this subject's turn. A half-sent report goes before a waiting one.
+pub spec fn Holding.begun(self, receipt: Receipt) -> Holding {
+  if @transfer is not none { return self }
+  entry = @waiting else return self
+  tag = receipt.tag % 31 + 1
+  Holding { transfer: Transfer { entry, tag, confirmed: 0, is_superseded: false }, waiting: none }
+}
+
+// The report that would go first, unless one is under way in the other line.
+pub spec fn Holding.first(self, line: Urgency) -> Entry? {
+  transfer = @transfer else return @waiting
+  if transfer.entry.urgency == line { transfer.entry } else { none }
 }

@@ -76,17 +76,14 @@ pub fn Strip.receive(edit self, heard: Reception) -> Transmission? {
     horizon = reply.starts_at + 120ms + 7ms
     reply.starts_at == heard.ended_at + 2ms
       and @outbox.next_line() is not none
-      and every subject: Subject {
-        (if @outbox.transfer_on(subject) is some(transfer) { horizon < transfer.entry.expires_at })
-          and (if @outbox.waiting[subject] is some(entry) { horizon < entry.expires_at })
-      }
+      and @outbox.all_outlive(horizon)
   }
 
   // A report that's waiting isn't given up any sooner, even behind a half-sent one.
   claim every subject: Subject {
     if (old @outbox).waiting[subject] is some(entry)
         and heard.ended_at + 2ms + 127ms < entry.expires_at {
-      @outbox.waiting[subject] == entry or @outbox.transfer_on(subject)?.entry == entry
+      @outbox.holds(entry)
     }
   }
 
@@ -122,16 +119,70 @@ pub fn Strip.receive(edit self, heard: Reception) -> Transmission? {
     result is not none
   }
 
-  // A piece's whole frame fits the forecast at the base for the moment that it starts, and that
-  // forecast takes in both ends' readings from the receipt that it answers.
+  // A receipt for the next line gets a piece of it. Its whole frame fits the forecast at the base
+  // for the moment that it starts, and that forecast takes in both ends' readings from the receipt.
+  // A receipt for the other line gets a hello, as fast as the base's reading allows.
   claim if result is some(reply)
-      and frames.read_from_base(heard.bytes, @id) is some(:receipt(line, _, level))
-      and @outbox.next_line() == line {
+      and frames.read_from_base(heard.bytes, @id) is some(:receipt(line, _, level)) {
     @tracker.latest() == Reading { level: heard.level, at: heard.ended_at }
       and @difference == Int(level) - heard.level
-      and @tracker.forecast(Reading { level, at: old @last_sent_at }, reply.starts_at)
-        is some(forecast)
-      and plan.is_safe(forecast, reply.rate, reply.bytes.size)
+      and @outbox.next_line() is some(next)
+      and if next == line {
+        frames.read_from_strip(reply.bytes) is some(:piece(id, piece))
+          and id == @id
+          and @outbox.current(line) is some(transfer)
+          and transfer.is_next(piece, reply.starts_at)
+          and @tracker.forecast(Reading { level, at: old @last_sent_at }, reply.starts_at)
+            is some(forecast)
+          and plan.is_safe(forecast, reply.rate, reply.bytes.size)
+      } else {
+        frames.read_from_strip(reply.bytes) == :hello(@id, next, frames.in_hello(heard.level))
+          and plan.is_handshake_rate(level, reply.rate)
+      }
+  }
+
+  // A receipt that's on time settles its line, and no report is begun but the one that's sent.
+  claim if frames.read_from_base(heard.bytes, @id) is some(:receipt(line, receipt, _))
+      and is_on_time(old self, heard) {
+    every subject: Subject {
+      settled = (old @outbox).on(subject).live(heard.ended_at + 2ms + 127ms).settled(line, receipt)
+      is_sent = result is not none
+        and @outbox.next_line() == line
+        and @outbox.current(line)?.entry.subject == subject
+      @outbox.on(subject) == if is_sent { settled.begun(receipt) } else { settled }
+    }
+  } else {
+    every subject: Subject {
+      before = (old @outbox).on(subject)
+      @outbox.on(subject) == before
+        or @outbox.on(subject) == before.live(heard.ended_at + 2ms + 127ms)
+    }
+  }
+
+  // It's answered if there's a report and room for a 33-byte frame, unless the report whose turn it
+  // is was posted too late.
+  claim if frames.read_from_base(heard.bytes, @id) is some(:receipt(line, _, level)) {
+    starts_at = heard.ended_at + 2ms
+    if not is_on_time(old self, heard) {
+      result is none
+    } else if @outbox.next_line() is not none
+        and (every subject: Subject {
+          if @outbox.on(subject).first(line) is some(entry) { entry.posted_at <= starts_at }
+        })
+        and @tracker.forecast(Reading { level, at: old @last_sent_at }, starts_at) is some(forecast)
+        and any rate: Rate { plan.is_safe(forecast, rate, 33) } {
+      result is not none
+    }
+  }
+
+  // No routine piece goes while the strip holds an urgent report, begun or not.
+  claim if result is some(reply)
+      and frames.read_from_strip(reply.bytes) is some(:piece(_, piece))
+      and piece.urgency == :routine {
+    every subject: Subject {
+      @outbox.waiting[subject]?.urgency != :urgent
+        and @outbox.transfer_on(subject)?.entry.urgency != :urgent
+    }
   }
 
   if heard.is_stale(@tracker.latest()?.at) { return none }
@@ -212,6 +263,9 @@ fn Strip.fit_piece(
       and frames.read_from_strip(sent.bytes) is some(:piece(id, piece))
       and id == @id
       and transfer.is_next(piece, starts_at)
+      and @tracker.forecast(at_base, starts_at) is some(forecast)
+      and plan.is_safe(forecast, sent.rate, sent.bytes.size)
+      and sent.starts_at == starts_at
   }
 
   transfer = @outbox.current(line) else return none
