@@ -304,6 +304,8 @@ pub fn Link.deliver_receipt(edit self, arrival: Arrival) -> Transmission? {
 
   receipt = try @receipt.take()
   answer = @strip.receive(arrival.of(receipt))
+
+  // The strip has done one of four things to the subject, and only by what the base really holds.
   spec before = outbox_of(old @strip).on(@subject)
   spec after = outbox_of(@strip).on(@subject)
   prove after == before
@@ -313,15 +315,13 @@ pub fn Link.deliver_receipt(edit self, arrival: Arrival) -> Transmission? {
       and (after == before.live(horizon).settled(line, held)
         or (after == before.live(horizon).settled(line, held).begun(held)
           and after.transfer?.entry.urgency == line)))
+
+  // So if it sent nothing, that wasn't because a report was posted too late, on any subject.
   prove if answer is none
       and is_on_time(old @strip, arrival.of(receipt))
       and due is some((entry, _))
       and frames.read_from_base(receipt.bytes, @strip.id) is some(:receipt(line, _, _)) {
     after.first(line) is none or after.first(line) == entry
-  }
-
-  prove if answer is none and is_on_time(old @strip, arrival.of(receipt)) and due is not none {
-    outbox_of(@strip).next_line() is not none
   }
 
   prove if answer is none

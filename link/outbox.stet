@@ -43,7 +43,7 @@ data Place { number: Size, if_unsent: Tag? = none }
 const front = Place { number: 0 }
 
 pub type Outbox {
-  // The report that's under way in each line.
+  // The report that's under way in each line, the routine one and then the urgent one.
   transfers: [Transfer?; 2] = [none, none],
 
   // The newest report on each subject, if none of it has been sent.

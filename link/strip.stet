@@ -159,8 +159,8 @@ pub fn Strip.receive(edit self, heard: Reception) -> Transmission? {
     }
   }
 
-  // It's answered if there's a report and room for a 33-byte frame, unless the report whose turn it
-  // is was posted too late.
+  // A late receipt gets no answer. Any other does if there's a report and room for a 33-byte frame,
+  // unless a report was posted after the answer should have started.
   claim if frames.read_from_base(heard.bytes, @id) is some(:receipt(line, _, level)) {
     starts_at = heard.ended_at + 2ms
     if not is_on_time(old self, heard) {
