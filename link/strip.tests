@@ -121,3 +121,13 @@ test "a piece's frame fills the time that the forecast leaves, to the byte" {
   time_left = min(1s * (forecast.level - sent.rate.min_level) / forecast.fade, 120ms)
   expect sent.rate.airtime(sent.bytes.size) <= time_left < sent.rate.airtime(sent.bytes.size + 1)
 }
+
+test "an urgent report doesn't make a strip any quicker to answer a probe" (id: StripId) {
+  var routine = posted(id, 10), urgent = Strip.new(id)
+  urgent.post("CLOSED", 1h, at(0s), urgency: :urgent)
+  for probe in 0..40 {
+    usual = routine.hear_probe(40ms * probe)
+    hurried = urgent.hear_probe(40ms * probe)
+    expect hurried?.starts_at == usual?.starts_at and hurried?.rate == usual?.rate
+  }
+}
