@@ -23,10 +23,10 @@ None.
 - An urgent report replaces a half-sent routine one on its own subject, for good. In every other case, a half-sent report is finished before a newer one on its subject.
 - If the base restarts, a half-sent report that's superseded is given up, and the newer one keeps the place that it had.
 - A strip that finishes a report goes on to the next while the trail lasts. Changing lines costs a hello and a receipt, and doesn't wait for a probe.
-- A report is given up 127 ms before it expires, since a piece of it might not land in time. That includes a half-sent one.
+- A report is given up 127 ms before it expires, since a piece of it might not land in time. That includes a half-sent one. Once it's given up, it has no place to hand on.
 - A report's lifetime isn't sent, so once it's shown, it's for the program to judge it by its age.
 - A report that was replaced doesn't come back if the newer one expires first.
-- If a piece of a report was aired but never confirmed, a strip spends a handshake on learning whether it arrived, even if there's a newer report.
+- If a piece of a report was aired but never confirmed, a strip spends a handshake on learning whether it arrived, even if there's a newer report, unless that's an urgent one that replaces a routine one.
 - The base doesn't probe while an answer may be on its way, even if it's handed a frame late.
 - A strip judges a trail's first hello by how the base heard it last time, and a new strip takes both ends to hear alike. So it can lose a hello when the base has become noisier.
 - A strip whose hellos go unanswered holds back more and more, and sends them at the slowest rate. It starts afresh after a receipt, or after more than 300 ms of silence.

@@ -3,7 +3,7 @@ A link layer that carries short reports from remote airstrips to a base, by radi
 
 Either end may be the noisier, by up to 10 dB, and there's nothing to set. Each station tells the other how strongly it hears, so a frame suits the end that must receive it.
 
-To see a morning's traffic, run `stet run demo/main.stet`. Here a strip steps down as its trail fades:
+To see a morning's traffic, with a closure that interrupts a long note, run `stet run demo/main.stet`. Here a strip steps down as its trail fades:
 
     0:05:38.833    base   probe     1 B at  4 kbit/s, 19.3 dB
     0:05:38.846    strip  hello     4 B at 16 kbit/s, 18.5 dB
@@ -39,19 +39,31 @@ With a modem of your own, `import radio/meteor` and drive the two stations yours
 | Call | What it does |
 |-|-|
 | `Strip.new(id)` | Makes a strip. Each needs its own number, up to 65,535. |
-| `strip.post(body, lifetime, now)` | Queues a report. It replaces an older one, unless the base already holds part of that. |
+| `strip.post(body, lifetime, now, subject, urgency)` | Queues a report. If the last two are left out, it's on subject 0 and `:routine`. |
 | `strip.receive(heard)` | Takes a `Reception` from the modem, and may return a `Transmission` to send. |
-| `strip.has_report(now)` | Says whether a live report is still unconfirmed. |
+| `strip.has_report(now)` | Says whether a live report is still unconfirmed, on any subject. |
 | `Base.new()` | Makes the base. There should be one on a frequency. |
 | `base.probe(now)` | Returns a probe to send, once `base.next_probe_at` has come. |
 | `base.receive(heard)` | May return a `Response`, with a `reply` to send, and a `report` if one is now complete. |
-| `report.age(now)` | Says how long ago the report was posted. If `report.is_superseded`, its strip has written a newer one since. |
+| `report.age(now)` | Says how long ago the report was posted. If `report.is_superseded`, its strip has since posted a newer one on that subject. |
+| `report.subject`, `report.urgency` | Say what it was posted on, and whether it's `:urgent` or `:routine`. |
 
 Send each `Transmission` at its `starts_at`, or not at all. Give each `Reception` the time at which it really ended. A station ignores a frame that began before the last one that it took had ended, so a repeat does no harm.
 
 Give a station a clock that keeps running while it sleeps, or old reports will look fresh. Don't count on `Clock.monotonic()` for that. If you have a counter that does keep running, pass `MonotonicTime.distant_past() + uptime`.
 
 link/modem.stet has what the modem must do, and link/frames.stet has the format.
+
+## Subjects and urgency
+A report has a subject, from 0 to 7, whose meaning is up to you, and it's either urgent or routine. Both a strip and the simulation take them, as in `network.post(7, "CLOSED", 6h, subject: 2, urgency: :urgent)`.
+
+A report replaces an unsent older one only on its own subject. Reports on different subjects may arrive out of the order of posting.
+
+A strip sends all of its urgent reports before any routine one. Within each kind, it finishes a half-sent report and then takes the rest in the order that they came. An urgent report interrupts a half-sent routine one, which later resumes where it stopped. If they share a subject, the routine one is dropped instead. NOTES.md has the exact order.
+
+Urgency orders only a strip's own reports, and gives it no advantage over its neighbors. **Urgent reports can keep routine ones waiting until they expire,** so use them sparingly.
+
+Subjects changed the frames, so update the base and its strips together.
 
 ## Limits
 The link makes no promise for:
@@ -62,15 +74,16 @@ The link makes no promise for:
 
 ## What's proved
 - No frame can make a station overflow or index out of range, short of 2^56 unanswered hellos on one trail. The base has one deliberate panic, for a state that its own test has just ruled out.
-- Between a real `Strip` and a real `Base`, with real frames, after any posts, restarts, lost frames, fades and frames from other stations (proved.stet):
-  - A report is shown exactly when its last byte arrives, as it was posted.
-  - Reports are shown in the order that they were posted, and each only once. A base that has restarted may show the last one again.
+- Between a real `Strip` and a real `Base`, with real frames, after any posts on any subjects, restarts, lost frames, fades and frames from other stations (proved.stet):
+  - A report is shown exactly when its last byte arrives, as it was posted, with its subject and urgency.
+  - Reports on one subject are shown in the order that they were posted, and each only once. A base that has restarted may show the last one on each subject again.
   - The age that's shown is never too young, and is under 8 ms too old, however far apart the two clocks are set.
-  - Each piece starts at the first byte that the base lacks, so nothing that it holds is sent again.
-  - A report of which the base holds nothing gives way to a newer one, and a half-sent one goes on.
+  - Each piece starts at the first byte that the base lacks, so nothing that it holds is sent again, however often a report is interrupted.
+  - A report of which the base holds nothing gives way to a newer one on its subject, and never to one on another. A half-sent one goes on, unless it's routine and an urgent one is posted on its subject.
+  - No piece of a routine report is chosen while an urgent one is due.
   - A piece lands before the lifetime that its caller gave is up. A report that's due isn't given up until 127 ms before then.
   - No piece is too fast for the level at which the base last heard that strip, however strongly the strip hears.
-  - A receipt that's on time gets a piece, if a report was already due and the forecast has room for a 32-byte frame.
+  - A receipt that's on time is answered, if a report is due, none was posted since the receipt came, and the forecast has room for a 33-byte frame. The answer is a piece, or a hello if the strip has to change between urgent and routine.
 - A strip sends nothing unless it has a report, and all that it has will still be live 127 ms after the frame starts. `has_report` says yes exactly when it holds one that hasn't expired.
 - A piece's whole frame ends within 120 ms, and before the strip's forecast for the base drops below what its rate needs. The planner finds such a piece whenever there is one.
 - Each frame reads back as it was written, with a level rounded down to 1 dB in a hello (0 to 63) and 0.5 dB in a receipt (0 to 127.5). A probe is 1 byte, and a hello 4 to 6. A receipt is at most 2 bytes longer than its strip's hello until the base holds 128, and at most 4 until it holds 2 MB.
@@ -89,12 +102,14 @@ The proofs in proved.stet take these for granted:
 ## What's only tested
 - That a receipt's checksum catches any one, two or three wrong bits, so that every strip refuses it.
 - That a station refuses a frame that was meant for it but has one or two wrong bits or the wrong length, and that the bytes are those of the format in link/frames.stet.
+- The order in which waiting reports take their turns, and which of them takes another's place.
+- That urgency gives no advantage over a neighbor, and that a closure's median wait is at most a fifth longer behind a half-sent note than alone.
 - That reports do get through, and how strips take turns when their answers collide.
 - That the stations keep track of uneven noise. On a steady trail, a restart or a change of noise costs one hello at most. Under the simulated sky, 3, 6 or 10 dB at one end loses at most one piece in eight, and the median wait is at most a fifth longer than with that noise at both.
 - That a strip ignores a receipt that's late or that it didn't ask for, and stops answering probes once it has heard that its report arrived.
 - That a strip answers within its 2 ms, even with a report of 64 MB.
 - The forecast of the fade, and the choice of the fastest piece. Seven pieces in eight arrive, or more. No fixed rate and size carries as many bytes. The best of them for short reports does about as well on those, and far worse on long ones.
 
-simulation.tests checks the first five rules in NOTES.md from outside, by watching the air as the noise changes. The sky is a simple model, and nothing here has been tried on a real radio.
+simulation.tests checks rules 1 to 5 and 10 in NOTES.md, and the order of reports, from outside, by watching the air as the noise changes. The sky is a simple model, and nothing here has been tried on a real radio.
 
-bench/main.stet simulates a month of 20 strips that each post 200 bytes an hour, with a trail a minute, in about 9 seconds. Every report arrives, half of them within 163 seconds and 99% within 15 minutes.
+bench/main.stet simulates a month of 20 strips that each post 200 bytes an hour, with a trail a minute, in about 9 seconds. Every report arrives, half of them within 164 seconds and 99% within 15 minutes.
