@@ -14,16 +14,21 @@ None.
 8. A receipt that was meant for one strip, intact or with up to three wrong bits, never changes what another strip sends or gives up.
 9. Rates and piece sizes suit the trail as it's heard by the station that must receive the frame, with no setting. Either end may be the noisier by up to 10 dB, and that may vary by strip and by hour. A station that knows nothing yet of the other end may lose a few frames finding out. Rules 1 to 3 hold however uneven the noise.
 10. A strip never chooses a piece of a routine report while it has an urgent one to send.
+11. A hurried report is shown with its true age, counted from when it was posted, and hurrying never makes it last longer.
+12. Hurrying one subject never drops a report on another, or changes the order of the reports on the other subjects.
 
 ## Other rules
 - A report is unsent while the base holds none of it.
-- Within a strip's urgent line or its routine one, a half-sent report is finished first, and the rest go in the order in which they joined. So an urgent report can expire behind a long urgent one.
-- A report joins the back of its line, unless it replaces a live, unsent one in the same line, and then it takes that one's place. If the older one's first piece was aired but never confirmed, the line's next receipt settles which it was.
+- Within a strip's urgent line or its routine one, a half-sent report is finished first, and the rest go in the order in which they joined. So an urgent report can expire behind a long urgent one. The exception is a report that was hurried when it was already half sent, which waits for its turn.
+- A report joins the back of its line, unless it replaces a live, unsent one in the same line, and then it takes that one's place. If the older one's first piece was aired but never confirmed, a receipt settles which it was.
 - An urgent report interrupts a half-sent routine one on another subject, from the next piece that the strip chooses. The routine one resumes at the first byte that the base lacks.
 - An urgent report replaces a half-sent routine one on its own subject, for good. In every other case, a half-sent report is finished before a newer one on its subject.
+- Hurrying a subject makes its newest report urgent, at the back of the urgent line. That replaces an older, half-sent routine one on the subject, as an urgent post would. A report that's already urgent keeps its place, and a later one has the urgency that it's posted with.
+- Hurrying answers yes if the subject's newest report is live and unconfirmed. Otherwise it answers no and changes nothing, even if an older one on the subject is still being sent.
+- A half-sent report that's hurried resumes at the first byte that the base lacks, and is shown as urgent. If its last piece had already been sent and arrives, it's shown just once, as routine, though the answer was yes.
 - If the base restarts, a half-sent report that's superseded is given up, and the newer one keeps the place that it had.
 - A strip that finishes a report goes on to the next while the trail lasts. Changing lines costs a hello and a receipt, and doesn't wait for a probe.
-- A report is given up 127 ms before it expires, since a piece of it might not land in time. That includes a half-sent one. Once it's given up, it has no place to hand on.
+- A report is given up 127 ms before it expires, since a piece of it might not land in time. That includes a half-sent one, and happens when the strip next hears the base. Once it's given up, it has no place to hand on, and can't be hurried.
 - A report's lifetime isn't sent, so once it's shown, it's for the program to judge it by its age.
 - A report that was replaced doesn't come back if the newer one expires first.
 - If a piece of a report was aired but never confirmed, a strip spends a handshake on learning whether it arrived, even if there's a newer report, unless that's an urgent one that replaces a routine one.
