@@ -79,9 +79,7 @@ pub fn Base.receive(edit self, heard: Reception) -> Response? {
 
   // A receipt gives the base's reading and confirms just what it holds of the line that it was
   // asked about, and a report is shown only if that's all of it.
-  claim if result is some(response)
-      and frames.read_from_strip(heard.bytes)
-        is some(:hello(strip, line, _) | :piece(strip, frames.Piece { urgency: line, .. })) {
+  claim if result is some(response) and asked_about(heard.bytes) is some((strip, line)) {
     frames.read_from_base(response.reply.bytes, strip)
         is some(:receipt(receipt_line, receipt, level))
       and receipt_line == line
@@ -97,9 +95,9 @@ pub fn Base.receive(edit self, heard: Reception) -> Response? {
   // A piece is added to the report in its own strip's line, if it's the one that comes next.
   claim if result is some(response)
       and frames.read_from_strip(heard.bytes) is some(:piece(strip, piece)) {
-    before = held_for(old self, strip, piece.urgency)
+    before = held_for(old self, strip, piece.line())
     (if is_wanted(piece, before) {
-      is_added(piece, before, held_for(self, strip, piece.urgency), response.report is not none)
+      is_added(piece, before, held_for(self, strip, piece.line()), response.report is not none)
     }) and if response.report is some(report) { is_labeled(report, strip, piece) }
   }
 
@@ -114,7 +112,7 @@ pub fn Base.receive(edit self, heard: Reception) -> Response? {
     :piece(strip, piece) => {
       // The path's length is unknown. Taking the longest errs toward a report that looks older.
       sent_at = heard.started_at() - max_path_delay
-      line = piece.urgency
+      line = piece.line()
       report = @inboxes.get_or_insert((strip, line), Inbox.new()).add(strip, piece, sent_at)
       Response { reply: @answer(strip, line, heard), report }
     }
@@ -138,6 +136,14 @@ fn Base.answer(edit self, strip: StripId, line: Urgency, heard: Reception) -> Tr
   // If the frame sat in the host's queue, then a later probe may already be awaiting its answer.
   @next_probe_at = max(@next_probe_at, reply.answer_due(plan.max_piece_time) + turnaround)
   reply
+}
+
+// The strip that sent a frame, and the line that it's about.
+spec fn asked_about(frame: [u8]) -> (StripId, Urgency)? {
+  match try frames.read_from_strip(frame) {
+    :hello(strip, line, _) => (strip, line)
+    :piece(strip, piece) => (strip, piece.line())
+  }
 }
 
 // When the base may speak again, if the answer to `sent` can be on the air for `airtime`. A path

@@ -1,3 +1,4 @@
+import crc
 import ./frames { Heading, Piece, Position }
 import ./helpers { at }
 import ./modem { Level }
@@ -98,4 +99,36 @@ test "the base holds a report for each line, and a receipt is for the line that 
     == :receipt(:urgent, Receipt { tag: 1, count: 2 }, 300)
   expect base.receipt_for(frames.hello(7, :routine, 300), 4s)
     == :receipt(:routine, Receipt { tag: 1, count: 4 }, 300)
+}
+
+test "a hurried piece goes on in the routine line, and its report is shown as urgent" {
+  var base = Base.new()
+  routine = Piece {
+    subject: 1,
+    urgency: :routine,
+    tag: 1,
+    position: :first(Heading { size: 9, age_ms: 0, checksum: crc.crc32(0, "soft snow") }),
+    is_superseded: false,
+    bytes: "soft",
+  }
+
+  urgent = Piece { ..routine, subject: 2, urgency: :urgent, bytes: "CLOS" }
+  _ = base.receipt_for(frames.piece(7, routine), 1s)
+  _ = base.receipt_for(frames.piece(7, urgent), 2s)
+
+  rest = Piece {
+    ..routine,
+    urgency: :urgent,
+    position: :later(4),
+    bytes: " snow",
+    is_hurried: true,
+  }
+
+  heard = Reception { bytes: frames.piece(7, rest), rate: :kbps4, level: 300, ended_at: at(3s) }
+  response = base.receive(heard) else panic("no receipt")
+  expect response.report?.body == "soft snow".bytes and response.report?.urgency == :urgent
+  expect frames.read_from_base(response.reply.bytes, 7)
+    == :receipt(:routine, Receipt { tag: 1, count: 9 }, 300)
+  expect base.receipt_for(frames.hello(7, :urgent, 300), 4s)
+    == :receipt(:urgent, Receipt { tag: 1, count: 4 }, 300)
 }

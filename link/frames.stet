@@ -4,7 +4,7 @@
 //   probe    00 101101                                 base:  "Can anyone hear me?"
 //   hello    0u llllll  strip  CRC-16                  strip: "I have a report."
 //   receipt  10 uttttt  strip  count  level  CRC-16    base:  "I hold this much of it."
-//   piece    11 sttttt  0000ubbb  strip  offset        strip: "Here's some more."
+//   piece    11 sttttt  000hubbb  strip  offset        strip: "Here's some more."
 //              [heading]  bytes  CRC-32C
 //
 // t is the report's tag, b is its subject, and s says that it's superseded. Only the piece at
@@ -13,6 +13,9 @@
 //
 // u says that the frame is about the strip's urgent line, and not its routine one. The base holds a
 // report for each line, and a receipt is for the line of the frame that it answers.
+//
+// h says that the report was hurried after it had begun. Its piece has u, since it's now urgent,
+// but is about the routine line, where the base holds the rest of it.
 //
 // Each end has its own noise, so a hello and a receipt say how strongly the frame that they answer
 // was heard. l is in decibels, and a receipt's level is a byte of half decibels. Both round down.
@@ -54,6 +57,7 @@ pub data Piece {
   position: Position,
   is_superseded: Bool,
   bytes: [u8],
+  is_hurried: Bool = false,
 }
 
 pub type FromStrip = hello(StripId, Urgency, Level) | piece(StripId, Piece)
@@ -66,6 +70,7 @@ const superseded_bit: u8 = 0b00_100000
 const tag_bits: u8 = 0b00_011111
 const level_bits: u8 = 0b00_111111
 const subject_bits: u8 = 0b0000_0111
+const hurried_bit: u8 = 0b0001_0000
 
 // Where each frame has its u.
 const urgent_hello: u8 = 0b01_000000
@@ -86,6 +91,11 @@ pub fn Position.offset(self) -> Size {
     :first(_) => 0
     :later(offset) => offset
   }
+}
+
+// The line in which the base holds the piece's report.
+pub fn Piece.line(self) -> Urgency {
+  if @is_hurried { :routine } else { @urgency }
 }
 
 // A probe has no check, since mistaking noise for one only costs a hello.
@@ -132,7 +142,8 @@ pub fn piece(strip: StripId, part: Piece) -> List<u8> {
   var frame = List<u8>()
   frame.reserve(piece_overhead(strip, part.position) + part.bytes.size)
   frame.push(piece_kind | u8(part.tag) | if part.is_superseded { superseded_bit } else { 0 })
-  frame.push(bit_for(part.urgency, urgent_piece) | u8(part.subject))
+  hurried = if part.is_hurried { hurried_bit } else { 0 }
+  frame.push(hurried | bit_for(part.urgency, urgent_piece) | u8(part.subject))
   leb128.put(edit frame, strip)
   put_position(edit frame, part.position)
   frame.extend(part.bytes)
@@ -226,7 +237,7 @@ fn read_piece(frame: [u8]) -> FromStrip? {
   var input = cursor.new(checked)
   first = input.u8()
   second = input.u8()
-  if second & ~(urgent_piece | subject_bits) != 0 { return none }
+  if second & ~(hurried_bit | urgent_piece | subject_bits) != 0 { return none }
   strip = try StripId.of(input.varint())
   position = read_position(edit input)
   is_superseded = first & superseded_bit != 0
@@ -237,6 +248,7 @@ fn read_piece(frame: [u8]) -> FromStrip? {
     position,
     is_superseded,
     bytes: input.rest,
+    is_hurried: second & hurried_bit != 0,
   })
 }
 
@@ -283,7 +295,8 @@ spec fn is_piece_frame(frame: [u8], strip: StripId, part: Piece) -> Bool {
 
 spec fn unchecked_piece(strip: StripId, part: Piece) -> List<u8> {
   first = piece_kind | u8(part.tag) | if part.is_superseded { superseded_bit } else { 0 }
-  [first, bit_for(part.urgency, urgent_piece) | u8(part.subject)]
+  hurried = if part.is_hurried { hurried_bit } else { 0 }
+  [first, hurried | bit_for(part.urgency, urgent_piece) | u8(part.subject)]
     + leb128.encoding(strip)
     + position_bytes(part.position)
     + part.bytes

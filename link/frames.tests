@@ -24,6 +24,20 @@ test "the format, with checks worked out by another program" {
     == [0xe3, 0x0d, 7, 0, 0xac, 2, 5, 1, 2, 3, 4, 'i', 'c', 'e', 0x40, 0x2d, 0x14, 0x12]
 }
 
+test "a hurried piece spends a spare bit, with a check worked out by another program" {
+  part = Piece {
+    subject: 5,
+    urgency: :urgent,
+    tag: 3,
+    position: :later(40),
+    is_superseded: false,
+    bytes: "ice",
+    is_hurried: true,
+  }
+
+  expect piece(7, part) == [0xc3, 0x1d, 7, 40, 'i', 'c', 'e', 0xa3, 0x47, 0xc6, 0x4a]
+}
+
 test "a whole handshake takes 11 bytes, or 17 for the last strip and a long report" {
   line = each(Urgency.all)
   expect probe().size
@@ -65,8 +79,9 @@ test "a piece reads back, and has the size that was planned for" (
   position: Position,
   is_superseded: Bool,
   bytes: List<u8>,
+  is_hurried: Bool,
 ) {
-  part = Piece { subject, urgency, tag, position, is_superseded, bytes }
+  part = Piece { subject, urgency, tag, position, is_superseded, bytes, is_hurried }
   frame = piece(strip, part)
   expect read_from_strip(frame) == :piece(strip, part)
   expect frame.size == piece_overhead(strip, position) + bytes.size
