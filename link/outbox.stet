@@ -5,6 +5,10 @@
 //
 // The urgent and the routine line each have their own report under way, and their own receipts and
 // tags. So an interruption leaves the routine line just as it was.
+//
+// A report that's hurried while it's under way takes a place in the urgent line, but goes on with
+// the routine line's receipts, since that's where the base holds its bytes. No routine report needs
+// them until it's done.
 
 import crc
 import ./frames { Heading, Piece, Position, Receipt, Subject, Tag, Urgency, subject_count }
@@ -30,9 +34,19 @@ pub fn Entry.new(
   Entry { body: copy body, subject, urgency, posted_at, expires_at, checksum: crc.crc32(0, body) }
 }
 
-// A report that the base may hold part of.
-pub data Transfer { entry: Entry, tag: Tag, confirmed: Size, is_superseded: Bool }
-  where confirmed <= entry.body.size
+// A report that the base may hold part of. `is_hurried` means that it began as a routine one.
+pub data Transfer {
+  entry: Entry,
+  tag: Tag,
+  confirmed: Size,
+  is_superseded: Bool,
+  is_hurried: Bool = false,
+} where confirmed <= entry.body.size
+
+// The line in which the base holds it.
+pub fn Transfer.line(self) -> Urgency {
+  if @is_hurried { :routine } else { @entry.urgency }
+}
 
 // Where a report stands in its line. The lowest number goes first.
 //
@@ -52,6 +66,10 @@ pub type Outbox {
   // The place of the newest report on each subject.
   places: [Place; subject_count] = [front; subject_count],
   last_place: Size = 0,
+
+  // The place of the last report that was hurried while under way. It's kept apart, since a newer
+  // one may be posted on its subject.
+  hurried_place: Size = 0,
 }
   claim every subject: Subject {
     if @waiting[subject] is some(entry) { entry.subject == subject }
@@ -60,7 +78,7 @@ pub type Outbox {
   // So an older report that goes back to waiting never pushes out a newer one.
   claim every line: Urgency {
     if @transfers[Int(line)] is some(transfer) {
-      transfer.entry.urgency == line
+      transfer.line() == line
         and if @waiting[transfer.entry.subject] is not none { transfer.is_superseded }
     }
   }
@@ -75,13 +93,24 @@ pub fn Outbox.new() -> Outbox { Outbox {} }
 
 pub fn Outbox.current(self, line: Urgency) -> read Transfer? { @transfers[Int(line)] }
 
-// The line that the next piece has to come from, if either has a report.
+// The line whose receipt the next piece has to answer, if there's a report.
 pub fn Outbox.next_line(self) -> Urgency? {
+  if @is_hurried_first() { return :routine }
   if @has_any(:urgent) { :urgent } else if @has_any(:routine) { :routine } else { none }
 }
 
 fn Outbox.has_any(self, line: Urgency) -> Bool {
   @current(line) is not none or @waiting.any(slot => slot?.urgency == line)
+}
+
+// Whether the front of the urgent line is a report that's under way in the routine one.
+fn Outbox.is_hurried_first(self) -> Bool {
+  if @current(:routine)?.is_hurried != true or @current(:urgent) is not none { return false }
+  for subject, place in @places {
+    if @waiting[subject]?.urgency == :urgent and place.number < @hurried_place { return false }
+  }
+
+  true
 }
 
 // The report on this subject that the base may hold part of.
@@ -154,6 +183,39 @@ pub fn Outbox.post(edit self, take entry: Entry) {
   }
 
   @waiting[subject] = entry
+}
+
+// Makes the newest report on a subject urgent. Returns false if that has expired or is gone.
+pub fn Outbox.hurry(edit self, subject: Subject, now: MonotonicTime) -> Bool {
+  newest = @newest(subject) else return false
+  if newest.expires_at <= now { return false }
+  if newest.urgency == :urgent { return true }
+
+  @last_place += 1
+  @places[subject] = Place { number: @last_place }
+  if edit @waiting[subject] is some(entry) {
+    entry.urgency = :urgent
+    if @transfers[0] is some(older) and older.entry.subject == subject and not older.is_hurried {
+      @transfers[0] = none
+    }
+  } else if edit @transfers[0] is some(transfer) {
+    transfer.entry.urgency = :urgent
+    transfer.is_hurried = true
+    @hurried_place = @last_place
+  }
+
+  true
+}
+
+// The last report that was posted on a subject, if it's still held.
+fn Outbox.newest(self, subject: Subject) -> read Entry? {
+  if @waiting[subject] is some(entry) { return entry }
+  for slot in @transfers {
+    transfer = slot else continue
+    if transfer.entry.subject == subject and not transfer.is_superseded { return transfer.entry }
+  }
+
+  none
 }
 
 fn Entry.may_take_place_of(self, older: Entry) -> Bool {
@@ -280,7 +342,7 @@ pub fn Outbox.postpone(edit self, line: Urgency) {
     before = (old self).on(subject)
     @on(subject)
       == if before.transfer is some(transfer)
-          and transfer.entry.urgency == line
+          and transfer.line() == line
           and transfer.confirmed == 0
           and not transfer.is_superseded {
             Holding { transfer: none, waiting: transfer.entry }
@@ -337,6 +399,7 @@ pub fn Transfer.piece(self, time: MonotonicTime, size: Size) -> Piece {
     position: @position(time),
     is_superseded: @is_superseded,
     bytes,
+    is_hurried: @is_hurried,
   }
 }
 
@@ -347,6 +410,7 @@ pub spec fn Transfer.is_next(self, piece: Piece, time: MonotonicTime) -> Bool {
     and piece.subject == @entry.subject
     and piece.urgency == @entry.urgency
     and piece.is_superseded == @is_superseded
+    and piece.is_hurried == @is_hurried
     and piece.position.offset() == @confirmed
     and end <= @entry.body.size
     and piece.bytes == @entry.body[@confirmed..end]
@@ -376,7 +440,7 @@ pub spec fn Holding.live(self, time: MonotonicTime) -> Holding {
 // What's left once a receipt has shown whether a report is half sent, delivered or unsent.
 pub spec fn Holding.settled(self, line: Urgency, receipt: Receipt) -> Holding {
   transfer = @transfer else return self
-  if transfer.entry.urgency != line { return self }
+  if transfer.line() != line { return self }
   is_held = receipt.tag == transfer.tag
   if is_held and 0 < receipt.count < transfer.entry.body.size {
     return Holding { ..self, transfer: Transfer { ..transfer, confirmed: receipt.count } }
@@ -397,5 +461,5 @@ pub spec fn Holding.begun(self, receipt: Receipt) -> Holding {
 // The report that would go first, unless one is under way in the other line.
 pub spec fn Holding.first(self, line: Urgency) -> Entry? {
   transfer = @transfer else return @waiting
-  if transfer.entry.urgency == line { transfer.entry } else { none }
+  if transfer.line() == line { transfer.entry } else { none }
 }

@@ -52,6 +52,14 @@ pub fn Strip.post(
   @outbox.post(Entry.new(body, subject, urgency, now, now + lifetime))
 }
 
+// Makes the newest report on a subject urgent, at the back of the urgent line unless it's already
+// in it. It's still the same report, and goes on from any bytes that the base holds. Returns false,
+// and changes nothing, if there's no such report or it has expired, been given up or been
+// confirmed.
+pub fn Strip.hurry(edit self, subject: Subject, now: MonotonicTime) -> Bool {
+  @outbox.hurry(subject, now)
+}
+
 // Whether there's a report that hasn't expired, and that isn't known to have arrived.
 pub fn Strip.has_report(self, now: MonotonicTime) -> Bool {
   claim result == @outbox.outlives(now)
