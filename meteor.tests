@@ -879,3 +879,41 @@ test "a half-sent report that was hurried keeps its place when a newer one is po
   expect pair.texts() == [long_note, "fog", "ice"] and pair.carried(1) == long_note + "ice"
   expect pair.urgencies() == [:urgent, :urgent, newer] and pair.superseded() == [true, false, false]
 }
+
+// The long note's first piece has been aired, with no receipt yet, and it's hurried between two
+// urgent reports. Then an urgent one is posted on its subject.
+fn hurried_in_doubt(is_lost: Bool, lifetime: Duration) -> Pair {
+  var pair = Pair {}
+  pair.post(long_note, lifetime, 1)
+  pair.trail(if is_lost { 3 } else { 4 })
+  pair.post("before", 6h, 2, :urgent)
+  expect pair.hurry(1)
+  pair.post("after", 6h, 3, :urgent)
+  pair.post("ice", 6h, 1, :urgent)
+  pair
+}
+
+test "a report takes the place of a hurried one whose piece was lost, even if that then expires" {
+  var pair = hurried_in_doubt(true, each(6h, 90s))
+  pair.trail(99)
+  expect pair.texts() == ["before", "ice", "after"]
+}
+
+test "it joins the back of the urgent line if that piece arrived" {
+  is_expired = each(false, true)
+  var pair = hurried_in_doubt(false, if is_expired { 90s } else { 6h })
+  pair.trail(99)
+  expect pair.texts()
+    == if is_expired { ["before", "after", "ice"] } else { ["before", long_note, "after", "ice"] }
+}
+
+test "a hurried report doesn't pass one that's heir to an earlier place" {
+  is_lost = each(false, true)
+  var pair = half_sent()
+  pair.post("fog", 90s, 2, :urgent)
+  pair.trail(if is_lost { 3 } else { 4 })
+  expect pair.hurry(1)
+  pair.post("ice", 6h, 2, :urgent)
+  pair.trail(99)
+  expect pair.texts() == if is_lost { ["ice", long_note] } else { ["fog", long_note, "ice"] }
+}

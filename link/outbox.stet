@@ -51,8 +51,13 @@ pub fn Transfer.line(self) -> Urgency {
 // Where a report stands in its line. The lowest number goes first.
 //
 // A report that replaces an unsent one takes its place. But if the older one's first piece has been
-// aired, only a receipt can say whether it's unsent. Until then, `if_unsent` has its tag.
-data Place { number: Size, if_unsent: Tag? = none }
+// aired, only a receipt can say whether it's unsent. Until then, it's in `if_unsent`.
+data Place { number: Size, if_unsent: Doubt? = none }
+
+// The older report's line at the base, its tag, and the number of the place that it would hand on.
+data Doubt { line: Urgency, tag: Tag, number: Size }
+
+fn Place.earliest(self) -> Size { @if_unsent?.number else @number }
 
 const front = Place { number: 0 }
 
@@ -103,14 +108,18 @@ fn Outbox.has_any(self, line: Urgency) -> Bool {
   @current(line) is not none or @waiting.any(slot => slot?.urgency == line)
 }
 
-// Whether the front of the urgent line is a report that's under way in the routine one.
+// Whether the front of the urgent line needs a routine receipt. That's so for a report that was
+// hurried while under way, and for one that may take its place, even once it has expired.
 fn Outbox.is_hurried_first(self) -> Bool {
-  if @current(:routine)?.is_hurried != true or @current(:urgent) is not none { return false }
+  if @current(:urgent) is not none { return false }
+  var needs_receipt = @current(:routine)?.is_hurried == true
   for subject, place in @places {
-    if @waiting[subject]?.urgency == :urgent and place.number < @hurried_place { return false }
+    if @waiting[subject]?.urgency != :urgent { continue }
+    if place.earliest() < @hurried_place { return false }
+    if place.if_unsent?.line == :routine { needs_receipt = true }
   }
 
-  true
+  needs_receipt
 }
 
 // The report on this subject that the base may hold part of.
@@ -172,7 +181,7 @@ pub fn Outbox.post(edit self, take entry: Entry) {
   keeps_place = @waiting[subject] is some(older) and entry.may_take_place_of(older)
   if not keeps_place {
     @last_place += 1
-    @places[subject] = Place { number: @last_place, if_unsent: @tag_in_doubt(entry) }
+    @places[subject] = Place { number: @last_place, if_unsent: @doubt_for(entry) }
   }
 
   for edit slot in @transfers {
@@ -222,11 +231,18 @@ fn Entry.may_take_place_of(self, older: Entry) -> Bool {
   @subject == older.subject and @urgency == older.urgency and @posted_at < older.expires_at
 }
 
-// The tag of the report under way, if it may be unsent and `newer` would then take its place.
-fn Outbox.tag_in_doubt(self, newer: Entry) -> Tag? {
-  transfer = @current(newer.urgency) else return none
-  is_in_doubt = transfer.confirmed == 0 and not transfer.is_superseded
-  if is_in_doubt and newer.may_take_place_of(transfer.entry) { transfer.tag } else { none }
+// The report under way, if it may be unsent and `newer` would then take its place.
+fn Outbox.doubt_for(self, newer: Entry) -> Doubt? {
+  for slot in @transfers {
+    transfer = slot else continue
+    is_in_doubt = transfer.confirmed == 0 and not transfer.is_superseded
+    if is_in_doubt and newer.may_take_place_of(transfer.entry) {
+      number = if transfer.is_hurried { @hurried_place } else { front.number }
+      return Doubt { line: transfer.line(), tag: transfer.tag, number }
+    }
+  }
+
+  none
 }
 
 // Forgets each report that will have expired by `time`.
@@ -302,9 +318,11 @@ pub fn Outbox.acknowledge(edit self, line: Urgency, receipt: Receipt) {
 fn Outbox.settle_places(edit self, line: Urgency, receipt: Receipt) {
   claim identical(self, Outbox { ..old self, places: @places })
 
-  for subject, edit place in @places {
-    if @waiting[subject]?.urgency != line { continue }
-    if place.if_unsent.take() is some(tag) and tag != receipt.tag { place = front }
+  for edit place in @places {
+    if place.if_unsent?.line != line { continue }
+    if place.if_unsent.take() is some(doubt) and doubt.tag != receipt.tag {
+      place.number = doubt.number
+    }
   }
 }
 
