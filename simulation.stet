@@ -85,6 +85,14 @@ pub fn Simulation.post(
   site.strip.post(body, lifetime, @now + site.skew, subject, urgency)
 }
 
+// Hurries a subject at a strip that has been added, and returns the strip's answer.
+pub fn Simulation.hurry(edit self, id: StripId, subject: Subject) -> Bool {
+  require @sites.has(id)
+
+  edit site = @sites[id]
+  site.strip.hurry(subject, @now + site.skew)
+}
+
 // Lets `duration` pass, or a little more if a frame is on the air, and returns what happened.
 pub fn Simulation.run(edit self, duration: Duration) -> List<Event> {
   end = @now + duration

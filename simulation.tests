@@ -4,6 +4,7 @@ type Place = near | far | farthest
 
 type Step =
   | post(Place, Topic, Urgency, u8, Lifetime)
+  | hurry(Place, Topic)
   | wait(u8)
   | restart(Place)
   | noise(Place?, Decibels)
@@ -15,7 +16,8 @@ type Lifetime = brief | long
 fn Place.id(self) -> StripId { [u16(1), 200, 65_535][Int(self)] }
 
 // What an observer knows of one report. `received` counts the bytes that reached the base, and
-// `was_unsent` says that none had when a newer one was posted on its subject.
+// `was_unsent` says that none had when a newer one was posted on its subject. `line` is the one
+// that its last piece was about.
 data Posted {
   body: List<u8>,
   subject: Subject,
@@ -26,6 +28,7 @@ data Posted {
   was_unsent: Bool = false,
   is_superseded: Bool = false,
   was_aired: Bool = false,
+  line: Urgency? = none,
   is_shown: Bool = false,
 }
 
@@ -35,6 +38,9 @@ type Observer {
 
   // The serial numbers of the reports that each strip ought to send. Each line is in order.
   queues: Map<StripId, List<Int>> = Map(),
+
+  // Those of the newest report on each subject, until its strip gives it up or hears that it came.
+  unconfirmed: Map<StripId, List<Int>> = Map(),
 }
 
 // Each byte of a report is its serial number, so that any piece says which report it's from.
@@ -61,6 +67,10 @@ fn Observer.post(
   })
 
   queue.insert(place else queue.size, posts.size)
+  edit unconfirmed = @unconfirmed.get_or_insert(id, [])
+  unconfirmed.retain(serial => posts[serial].subject != subject)
+  unconfirmed.push(posts.size)
+
   body = List.filled(size, u8(posts.size))
   posts.push(Posted { body, subject, urgency, at: now, expires_at: now + lifetime })
   queue.retain(serial => {
@@ -72,9 +82,27 @@ fn Observer.post(
   @simulation.post(id, body, lifetime, subject, urgency)
 }
 
+fn Observer.hurry(edit self, id: StripId, subject: Subject) {
+  answer = @simulation.hurry(id, subject)
+  edit posts = @posts.get_or_insert(id, [])
+  live = @unconfirmed.get_or_insert(id, []).filter(
+    serial => posts[serial].subject == subject and @simulation.now < posts[serial].expires_at
+  )
+
+  expect answer == not live.is_empty()
+  [newest] = live else return
+  if posts[newest].urgency == :urgent { return }
+
+  edit queue = @queues[id]
+  queue.retain(serial => posts[serial].subject != subject or posts[serial].urgency == :urgent)
+  posts[newest].urgency = :urgent
+  if not posts[newest].is_shown { queue.push(newest) }
+}
+
 fn Observer.restart(edit self, id: StripId, take sky: Sky) {
   @simulation.add_strip(id, sky)
   @queues[id] = []
+  @unconfirmed[id] = []
 }
 
 fn Observer.watch(edit self, duration: Duration) {
@@ -90,13 +118,20 @@ fn Observer.watch(edit self, duration: Duration) {
   }
 }
 
-// When a strip is spoken to, it gives up what would expire within 127 ms of its answer.
+// When a strip is spoken to, it gives up what would expire within 127 ms of its answer. A receipt
+// also confirms a report that was shown from its line.
 fn Observer.give_up(edit self, crossing: Crossing) {
   heard = crossing.heard else return
-  if frames.read_from_base(heard.bytes, crossing.strip) is none { return }
+  message = frames.read_from_base(heard.bytes, crossing.strip) else return
   edit queue = @queues.get(crossing.strip) else return
   posts = @posts.get(crossing.strip) else return
-  queue.retain(serial => heard.ended_at + 2ms + 127ms < posts[serial].expires_at)
+  horizon = heard.ended_at + 2ms + 127ms
+  queue.retain(serial => horizon < posts[serial].expires_at)
+  @unconfirmed[crossing.strip].retain(serial => {
+    post = posts[serial]
+    is_confirmed = message is :receipt(line, _, _) and post.is_shown and post.line == line
+    horizon < post.expires_at and not is_confirmed
+  })
 }
 
 fn Observer.check_frame(edit self, crossing: Crossing) {
@@ -116,6 +151,7 @@ fn Observer.check_frame(edit self, crossing: Crossing) {
   expect not post.was_unsent and crossing.sent.ends_at() < post.expires_at
   expect piece.position.offset() == post.received
   post.was_aired = true
+  post.line = piece.line()
   if crossing.is_intact() { post.received += piece.bytes.size }
 }
 
@@ -134,7 +170,7 @@ fn Observer.check_report(edit self, report: Report, time: MonotonicTime) {
 
 type Steps = List<Step> where it.size <= 30
 
-test "the rules hold whatever three strips post, and however the sky and the noise behave" (
+test "the rules hold whatever three strips post or hurry, and however the sky and the noise behave" (
   seed: u16,
   steps: Steps,
 ) {
@@ -152,6 +188,7 @@ test "the rules hold whatever three strips post, and however the sky and the noi
         subject,
         urgency,
       )
+      :hurry(place, subject) => observer.hurry(place.id(), subject)
       :wait(tenths) => observer.watch(100ms * (tenths % 64))
       :restart(place) => observer.restart(place.id(), Sky.new(Int(seed) - Int(place), 3s))
       :noise(some(place), decibels) =>
@@ -179,7 +216,9 @@ fn Observer.has_shown_last(self, count: Size) -> Bool {
 
 // Posts come faster than this strip can send them, and often in the middle of a trail. The noise
 // loses enough pieces and receipts to leave it unsure of what has arrived.
-test "the rules hold for a busy strip that posts on every subject" {
+test "the rules hold for a busy strip that posts on every subject, and that may hurry them" {
+  set_time_limit(120s)
+  does_hurry = each(false, true)
   for seed in 0..100 {
     var observer = Observer { simulation: Simulation.new(seed) }, rng = random.new(seed)
     observer.simulation.add_strip(7, Sky.new(seed, 200ms))
@@ -189,6 +228,10 @@ test "the rules hold for a busy strip that posts on every subject" {
       lifetime = if rng.below(3) == 0 { 1ms * rng.below(3_000) } else { 1h }
       observer.post(7, 1 + rng.below(150), lifetime, rng.below(1 + seed % 8), urgency)
       observer.watch(1ms * rng.below(600))
+      while does_hurry and rng.below(2) == 0 {
+        observer.hurry(7, rng.below(1 + seed % 8))
+        if rng.below(2) == 0 { observer.watch(1ms * rng.below(300)) }
+      }
     }
 
     expect observer.posts[7].any(post => post.is_shown)

@@ -129,3 +129,21 @@ test "a closure waits at most a fifth longer behind a half-sent note than it doe
   expect behind.size == 1_000
   expect behind.sorted()[500] * 5 <= alone.sorted()[500] * 6
 }
+
+test "a note that's hurried as it's posted arrives just when an urgent one does" {
+  set_time_limit(120s)
+  for seed in 0..100 {
+    var hurried = Simulation.new(seed)
+    hurried.add_strip(7, Sky.new(seed))
+    hurried.post(7, "dry ".repeat(500), 6h, 1)
+    var urgent = copy hurried
+    urgent.post(7, "ice ".repeat(30), 6h, 2, :urgent)
+    hurried.post(7, "ice ".repeat(30), 6h, 2)
+    expect hurried.hurry(7, 2)
+
+    // Every frame is the same too.
+    events = hurried.run(6h)
+    expect events == urgent.run(6h)
+    expect events.count(event => event is :report(_, _)) == 2
+  }
+}
