@@ -1,13 +1,14 @@
 // This file is only here for its proofs. It joins a real strip to a real base, by the calls that a
 // user makes and with real frames between them. It shows what holds after any series of posts,
-// restarts, lost frames and other stations' frames, however each trail fades.
+// hurries, restarts, lost frames and other stations' frames, however each trail fades.
 //
-// The proofs follow one subject, which can be any, while the strip posts on all of them.
+// The proofs follow one subject, which can be any, while the strip posts and hurries on all of
+// them.
 //
 // It takes for granted that no other strip has this one's number, and that a piece or a receipt
-// arrives intact and before any later frame or restart, or else is lost or refused. Posting while a
-// piece is on its way is the same as posting just after it lands, so it's left out. So are frames
-// that come again, since each station claims that a stale frame changes nothing.
+// arrives intact and before any later frame or restart, or else is lost or refused. Posting or
+// hurrying while a piece is on its way is the same as doing so just after it lands, so it's left
+// out. So are frames that come again, since each station claims that a stale frame changes nothing.
 
 import crc
 import ./link/base { Base, confirms, held_for, is_fresh }
@@ -21,7 +22,8 @@ import ./link/strip { Strip, is_on_time, last_sent_at, outbox_of, tracker_of }
 
 // What has happened so far on the subject, which neither station keeps.
 spec data History {
-  // Every report, as its caller gave it. A report's number is its place in this list.
+  // Every report, as its caller gave it, or urgent if it has been hurried. A report's number is its
+  // place in this list.
   posts: List<Entry> = [],
 
   // The report that was under way when the newest was posted.
@@ -52,7 +54,7 @@ pub type Link {
   // age.
   claim if @transfer() is some(transfer) {
     transfer.tag != 0
-      and if held_for(@base, @strip.id, transfer.entry.urgency) is some(held)
+      and if held_for(@base, @strip.id, transfer.line()) is some(held)
           and held.tag == transfer.tag {
             is_start_of(held, transfer.entry) and @is_true_age(held.sighting.age, held.sighting.at)
           }
@@ -70,7 +72,7 @@ pub type Link {
     @receipt is none
       and frames.read_from_strip(sent.bytes) is some(:piece(id, piece))
       and id == @strip.id
-      and outbox_of(@strip).current(piece.urgency) is some(transfer)
+      and outbox_of(@strip).current(piece.line()) is some(transfer)
       and transfer.is_next(piece, sent.starts_at)
       and if piece.subject == @subject {
         @held() == (if transfer.confirmed == 0 { none } else { some(transfer.confirmed) })
@@ -156,6 +158,54 @@ pub fn Link.post(
   @strip.post(body, lifetime, now, subject, urgency)
 }
 
+pub fn Link.hurry(edit self, subject: Subject, now: MonotonicTime) -> Bool {
+  // The newest report can be hurried for as long as it's due, and not once it has expired.
+  claim if subject == @subject {
+    newest = (old @history).posts.last()
+    (if (old self).due(now) is not none and (old self).transfer()?.is_superseded != true { result })
+      and if result { newest is some(entry) and now < entry.expires_at }
+  }
+
+  // A report on another subject goes on, and so does an older, half-sent one that's urgent. An
+  // older routine one gives way. The hurried one goes on from the same byte, and expires when it
+  // would have.
+  claim every time: MonotonicTime {
+    before = (old self).due(time)
+    if result and subject == @subject and before is some((entry, from)) {
+      is_older = from > 0 and (old self).transfer()?.is_superseded == true
+      @history.posts.last() is some(newest)
+        and newest.urgency == :urgent
+        and @due(time)
+          == if not is_older {
+            some((newest, from))
+          } else if entry.urgency == :urgent {
+            before
+          } else if time < newest.expires_at {
+            some((newest, 0))
+          } else {
+            none
+          }
+    } else {
+      @due(time) == before
+    }
+  }
+
+  @piece = none
+  is_hurried = @strip.hurry(subject, now)
+  if is_hurried and subject == @subject {
+    @history = proof_only(History { ..@history, posts: with_last_urgent(@history.posts) })
+  }
+
+  is_hurried
+}
+
+// The words, the time of posting and the expiry stay as the caller gave them.
+spec fn with_last_urgent(posts: [Entry]) -> [Entry] {
+  last = posts.last() else return posts
+  posts[..posts.size - 1]
+    + [Entry.new(last.body, last.subject, :urgent, last.posted_at, last.expires_at)]
+}
+
 pub fn Link.restart_strip(edit self) {
   @strip = Strip.new(@strip.id)
   @piece = none
@@ -173,7 +223,7 @@ pub fn Link.probe(edit self, now: MonotonicTime) -> Transmission? { @base.probe(
 // How many bytes of the strip's current report the base holds, if it has heard of it.
 spec fn Link.held(self) -> Int? {
   transfer = try @transfer()
-  held = try held_for(@base, @strip.id, transfer.entry.urgency)
+  held = try held_for(@base, @strip.id, transfer.line())
   if held.tag == transfer.tag { held.bytes.size } else { none }
 }
 
@@ -314,7 +364,7 @@ pub fn Link.deliver_receipt(edit self, arrival: Arrival) -> Transmission? {
       and confirms(held, held_for(@base, @strip.id, line))
       and (after == before.live(horizon).settled(line, held)
         or (after == before.live(horizon).settled(line, held).begun(held)
-          and after.transfer?.entry.urgency == line)))
+          and after.transfer?.line() == line)))
 
   // So if it sent nothing, that wasn't because a report was posted too late, on any subject.
   prove if answer is none
@@ -421,8 +471,8 @@ pub fn Link.deliver_piece(edit self, arrival: Arrival, path_delay: Duration) -> 
         transfer,
         piece,
         sent.starts_at,
-        held_for(old @base, @strip.id, piece.urgency),
-        held_for(@base, @strip.id, piece.urgency),
+        held_for(old @base, @strip.id, piece.line()),
+        held_for(@base, @strip.id, piece.line()),
         response.report is not none,
       )
     }

@@ -84,14 +84,22 @@ pub type Outbox {
   claim every line: Urgency {
     if @transfers[Int(line)] is some(transfer) {
       transfer.line() == line
+        and (if transfer.is_hurried { transfer.entry.urgency == :urgent })
         and if @waiting[transfer.entry.subject] is not none { transfer.is_superseded }
     }
   }
 
-  // A routine report isn't under way if there's an urgent one on its subject.
-  claim if @transfers[0] is some(routine) {
-    @transfers[1]?.entry.subject != routine.entry.subject
-      and @waiting[routine.entry.subject]?.urgency != :urgent
+  // A routine report isn't under way if there's an urgent one on its subject, and a hurried one is
+  // ahead of any newer one. So the two lines never have one subject under way.
+  claim @hurried_place <= @last_place
+  claim if @transfers[0] is some(transfer) {
+    subject = transfer.entry.subject
+    @transfers[1]?.entry.subject != subject
+      and if transfer.is_hurried {
+        @hurried_place <= min(@places[subject].number, @places[subject].earliest())
+      } else {
+        @waiting[subject]?.urgency != :urgent
+      }
   }
 
 pub fn Outbox.new() -> Outbox { Outbox {} }
@@ -111,12 +119,27 @@ fn Outbox.has_any(self, line: Urgency) -> Bool {
 // Whether the front of the urgent line needs a routine receipt. That's so for a report that was
 // hurried while under way, and for one that may take its place, even once it has expired.
 fn Outbox.is_hurried_first(self) -> Bool {
+  claim result
+    == (@current(:urgent) is none
+      and (every subject: Subject {
+        if @waiting[subject]?.urgency == :urgent {
+          @places[subject].if_unsent?.line == :routine
+            or @hurried_place <= @places[subject].earliest()
+        }
+      })
+      and (@current(:routine)?.is_hurried == true or any subject: Subject {
+        @waiting[subject]?.urgency == :urgent and @places[subject].if_unsent?.line == :routine
+      }))
+
   if @current(:urgent) is not none { return false }
   var needs_receipt = @current(:routine)?.is_hurried == true
   for subject, place in @places {
     if @waiting[subject]?.urgency != :urgent { continue }
-    if place.earliest() < @hurried_place { return false }
-    if place.if_unsent?.line == :routine { needs_receipt = true }
+    if place.if_unsent?.line == :routine {
+      needs_receipt = true
+    } else if place.earliest() < @hurried_place {
+      return false
+    }
   }
 
   needs_receipt
@@ -196,6 +219,24 @@ pub fn Outbox.post(edit self, take entry: Entry) {
 
 // Makes the newest report on a subject urgent. Returns false if that has expired or is gone.
 pub fn Outbox.hurry(edit self, subject: Subject, now: MonotonicTime) -> Bool {
+  spec before = (old self).on(subject)
+
+  claim result == (before.newest() is some(entry) and now < entry.expires_at)
+  claim if result and before.newest()?.urgency == :routine {
+    @on(subject) == before.hurried()
+  } else {
+    identical(self, old self)
+  }
+
+  // Reports on other subjects are left as they were, and where they were.
+  claim every other: Subject {
+    if other != subject {
+      @on(other) == (old self).on(other)
+        and @places[other] == (old @places)[other]
+        and if @transfer_on(other)?.is_hurried == true { @hurried_place == old @hurried_place }
+    }
+  }
+
   newest = @newest(subject) else return false
   if newest.expires_at <= now { return false }
   if newest.urgency == :urgent { return true }
@@ -273,6 +314,12 @@ pub fn Outbox.drop_expired(edit self, time: MonotonicTime) {
 // send.
 pub fn Outbox.acknowledge(edit self, line: Urgency, receipt: Receipt) {
   claim if @next_line() == line { @current(line) is not none }
+
+  // A routine report is only next if there's no urgent one.
+  claim if @next_line() == line and @current(line)?.entry.urgency == :routine {
+    @current(:urgent) is none and every subject: Subject { @waiting[subject]?.urgency != :urgent }
+  }
+
   claim every time: MonotonicTime {
     if (old self).all_outlive(time) { @all_outlive(time) }
   }
@@ -317,6 +364,15 @@ pub fn Outbox.acknowledge(edit self, line: Urgency, receipt: Receipt) {
 // If the receipt shows that a report was replaced while unsent, moves the newer one to its place.
 fn Outbox.settle_places(edit self, line: Urgency, receipt: Receipt) {
   claim identical(self, Outbox { ..old self, places: @places })
+  claim every subject: Subject {
+    before = (old @places)[subject]
+    @places[subject]
+      == if before.if_unsent is some(doubt) and doubt.line == line {
+        Place { number: if doubt.tag == receipt.tag { before.number } else { doubt.number } }
+      } else {
+        before
+      }
+  }
 
   for edit place in @places {
     if place.if_unsent?.line != line { continue }
@@ -442,6 +498,26 @@ pub spec fn Transfer.is_next(self, piece: Piece, time: MonotonicTime) -> Bool {
 
 // What a strip holds on one subject. The claims about receipts are in terms of this.
 pub spec data Holding { transfer: Transfer?, waiting: Entry? }
+
+// The last report that was posted, unless it has been given up or confirmed.
+pub spec fn Holding.newest(self) -> Entry? {
+  if @waiting is not none or @transfer?.is_superseded == true { @waiting } else { @transfer?.entry }
+}
+
+// What's held once the newest report has gone from routine to urgent. An older routine one is
+// dropped, and nothing else changes.
+pub spec fn Holding.hurried(self) -> Holding {
+  if @waiting is some(entry) {
+    return Holding {
+      transfer: if @transfer?.entry.urgency == :urgent { @transfer } else { none },
+      waiting: Entry { ..entry, urgency: :urgent },
+    }
+  }
+
+  transfer = @transfer else return self
+  entry = Entry { ..transfer.entry, urgency: :urgent }
+  Holding { transfer: Transfer { ..transfer, entry, is_hurried: true }, waiting: none }
+}
 
 // What's left once the reports that expire by `time` are given up.
 pub spec fn Holding.live(self, time: MonotonicTime) -> Holding {

@@ -57,6 +57,21 @@ pub fn Strip.post(
 // and changes nothing, if there's no such report or it has expired, been given up or been
 // confirmed.
 pub fn Strip.hurry(edit self, subject: Subject, now: MonotonicTime) -> Bool {
+  spec before = (old @outbox).on(subject)
+
+  claim result == (before.newest() is some(entry) and now < entry.expires_at)
+  claim if result and before.newest()?.urgency == :routine {
+    @outbox.on(subject) == before.hurried()
+      and identical(self, Strip { ..old self, outbox: @outbox })
+  } else {
+    identical(self, old self)
+  }
+
+  // No report lasts any longer than it would have.
+  claim every time: MonotonicTime {
+    if @outbox.outlives(time) { (old @outbox).outlives(time) }
+  }
+
   @outbox.hurry(subject, now)
 }
 
