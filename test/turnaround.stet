@@ -52,5 +52,11 @@ fn main() -> u8 {
   for subject in 1..8 { pair.strip.post(body, 24h, pair.now, subject, :urgent) }
   results.push(pair.is_in_time("a trail that's too weak to interrupt", 2, 80, false))
   results.push(pair.is_in_time("an urgent piece, with a report on every subject", 3, 300, true))
+
+  pair.strip = Strip.new(7)
+  pair.strip.post(body, 24h, pair.now)
+  _ = pair.trail(3, 300)
+  results.push(pair.strip.hurry(0, pair.now))
+  results.push(pair.is_in_time("a piece of a report that was hurried half sent", 3, 300, true))
   if results.all(is_in_time => is_in_time) { 0 } else { 1 }
 }
