@@ -40,6 +40,7 @@ With a modem of your own, `import radio/meteor` and drive the two stations yours
 |-|-|
 | `Strip.new(id)` | Makes a strip. Each needs its own number, up to 65,535. |
 | `strip.post(body, lifetime, now, subject, urgency)` | Queues a report. If the last two are left out, it's on subject 0 and `:routine`. |
+| `strip.hurry(subject, now)` | Makes the newest report on a subject urgent, and says whether it's live and unconfirmed. |
 | `strip.receive(heard)` | Takes a `Reception` from the modem, and may return a `Transmission` to send. |
 | `strip.has_report(now)` | Says whether a live report is still unconfirmed, on any subject. |
 | `Base.new()` | Makes the base. There should be one on a frequency. |
@@ -65,6 +66,15 @@ Urgency orders only a strip's own reports, and gives it no advantage over its ne
 
 Subjects changed the frames, so update the base and its strips together.
 
+## Hurrying a report
+To make a report urgent after it's posted, call `strip.hurry(subject, now)`, or `network.hurry(7, subject)` in the simulation. The newest report on that subject joins the back of the urgent line, and is then an urgent report like any other. So it replaces an older, half-sent routine one on its subject. If it's already urgent, it keeps its place. A later report on the subject has the urgency that it's posted with.
+
+It's still the same report, with the same words, age and expiry. If it's half sent, it waits for its turn and then resumes where it stopped. If its last piece has already gone, it may still be shown as routine.
+
+The answer is `true` if the subject's newest report is live and unconfirmed, even if it was already urgent. If that has expired, been given up or been confirmed, or there's none, the answer is `false` and nothing changes.
+
+No frame grows, but a report that's hurried half sent uses a bit that was spare. An older base refuses those pieces, which holds up that strip until the report expires, so update the base first.
+
 ## Limits
 The link makes no promise for:
 - A frame with more than three wrong bits. Checksums catch nearly all of those, but worse damage can pass any check. A receipt that passes can make a strip send a report again, or drop one.
@@ -74,17 +84,19 @@ The link makes no promise for:
 
 ## What's proved
 - No frame can make a station overflow or index out of range, short of 2^56 unanswered hellos on one trail. The base has one deliberate panic, for a state that its own test has just ruled out.
-- Between a real `Strip` and a real `Base`, with real frames, after any posts on any subjects, restarts, lost frames, fades and frames from other stations (proved.stet):
-  - A report is shown exactly when its last byte arrives, as it was posted, with its subject and urgency.
+- Between a real `Strip` and a real `Base`, with real frames, after any posts and hurries on any subjects, restarts, lost frames, fades and frames from other stations (proved.stet):
+  - A report is shown exactly when its last byte arrives, as it was posted, with its subject and urgency. If it was hurried before its last piece was sent, it's shown as urgent.
   - Reports on one subject are shown in the order that they were posted, and each only once. A base that has restarted may show the last one on each subject again.
-  - The age that's shown is never too young, and is under 8 ms too old, however far apart the two clocks are set.
-  - Each piece starts at the first byte that the base lacks, so nothing that it holds is sent again, however often a report is interrupted.
-  - A report of which the base holds nothing gives way to a newer one on its subject, and never to one on another. A half-sent one goes on, unless it's routine and an urgent one is posted on its subject.
+  - The age that's shown is never too young, and is under 8 ms too old, however far apart the two clocks are set. It counts from the posting, even if the report was hurried.
+  - Each piece starts at the first byte that the base lacks, so nothing that it holds is sent again, however often a report is interrupted, and even if it's hurried.
+  - A report of which the base holds nothing gives way to a newer one on its subject, and never to one on another. A half-sent one goes on, unless it's routine and a newer one on its subject is posted as urgent or hurried.
+  - Hurrying a report doesn't change when it expires, and never drops a report on another subject.
   - No piece of a routine report is chosen while an urgent one is due.
   - A piece lands before the lifetime that its caller gave is up. A report that's due isn't given up until 127 ms before then.
   - No piece is too fast for the level at which the base last heard that strip, however strongly the strip hears.
-  - A receipt that's on time is answered, if a report is due, none was posted since the receipt came, and the forecast has room for a 33-byte frame. The answer is a piece, or a hello if the strip has to change between urgent and routine.
+  - A receipt that's on time is answered, if a report is due, none was posted since the receipt came, and the forecast has room for a 33-byte frame. The answer is a piece, or a hello if the strip has to change lines.
 - A strip sends nothing unless it has a report, and all that it has will still be live 127 ms after the frame starts. `has_report` says yes exactly when it holds one that hasn't expired.
+- `hurry` says yes exactly when the strip still holds the subject's newest report and that hasn't expired. If it says no, or the report was already urgent, nothing changes.
 - A piece's whole frame ends within 120 ms, and before the strip's forecast for the base drops below what its rate needs. The planner finds such a piece whenever there is one.
 - Each frame reads back as it was written, with a level rounded down to 1 dB in a hello (0 to 63) and 0.5 dB in a receipt (0 to 127.5). A probe is 1 byte, and a hello 4 to 6. A receipt is at most 2 bytes longer than its strip's hello until the base holds 128, and at most 4 until it holds 2 MB.
 - No strip accepts another's intact receipt, or any receipt that fails its checksum.
@@ -102,7 +114,8 @@ The proofs in proved.stet take these for granted:
 ## What's only tested
 - That a receipt's checksum catches any one, two or three wrong bits, so that every strip refuses it.
 - That a station refuses a frame that was meant for it but has one or two wrong bits or the wrong length, and that the bytes are those of the format in link/frames.stet.
-- The order in which waiting reports take their turns, and which of them takes another's place.
+- The order in which waiting reports take their turns, and which of them takes another's place. That includes a hurried report's turn, and that the other subjects keep their order.
+- That a note which is hurried as it's posted arrives just when an urgent one would.
 - That urgency gives no advantage over a neighbor, and that a closure's median wait is at most a fifth longer behind a half-sent note than alone.
 - That reports do get through, and how strips take turns when their answers collide.
 - That the stations keep track of uneven noise. On a steady trail, a restart or a change of noise costs one hello at most. Under the simulated sky, 3, 6 or 10 dB at one end loses at most one piece in eight, and the median wait is at most a fifth longer than with that noise at both.
@@ -110,6 +123,6 @@ The proofs in proved.stet take these for granted:
 - That a strip answers within its 2 ms, even with a report of 64 MB.
 - The forecast of the fade, and the choice of the fastest piece. Seven pieces in eight arrive, or more. No fixed rate and size carries as many bytes. The best of them for short reports does about as well on those, and far worse on long ones.
 
-simulation.tests checks rules 1 to 5 and 10 in NOTES.md, and the order of reports, from outside, by watching the air as the noise changes. The sky is a simple model, and nothing here has been tried on a real radio.
+simulation.tests checks rules 1 to 5 and 10 to 12 in NOTES.md, and the order of reports, from outside, by watching the air as the noise changes. The sky is a simple model, and nothing here has been tried on a real radio.
 
 bench/main.stet simulates a month of 20 strips that each post 200 bytes an hour, with a trail a minute, in about 9 seconds. Every report arrives, half of them within 164 seconds and 99% within 15 minutes.
