@@ -89,27 +89,28 @@ The link makes no promise for:
   - Reports on one subject are shown in the order that they were posted, and each only once. A base that has restarted may show the last one on each subject again.
   - The age that's shown is never too young, and is under 8 ms too old, however far apart the two clocks are set. It counts from the posting, even if the report was hurried.
   - Each piece starts at the first byte that the base lacks, so nothing that it holds is sent again, however often a report is interrupted, and even if it's hurried.
-  - A report of which the base holds nothing gives way to a newer one on its subject, and never to one on another. A half-sent one goes on, unless it's routine and a newer one on its subject is posted as urgent or hurried.
+  - A report of which the base holds nothing gives way to a newer one on its subject, and never to one on another. A half-sent one gives way to that newer one in just two cases: it's routine and the newer one is urgent or hurried, or the base restarts.
+  - Otherwise, a strip keeps a report until it has arrived or is within 127 ms of expiring. A strip that restarts loses all of its reports.
   - Hurrying a report doesn't change when it expires, and never drops a report on another subject.
-  - No piece of a routine report is chosen while an urgent one is due.
-  - A piece lands before the lifetime that its caller gave is up. A report that's due isn't given up until 127 ms before then.
+  - No piece of a routine report is chosen while the strip has an urgent one to send.
+  - A piece lands before its report expires.
   - No piece is too fast for the level at which the base last heard that strip, however strongly the strip hears.
-  - A receipt that's on time is answered, if a report is due, none was posted since the receipt came, and the forecast has room for a 33-byte frame. The answer is a piece, or a hello if the strip has to change lines.
-- A strip sends nothing unless it has a report, and all that it has will still be live 127 ms after the frame starts. `has_report` says yes exactly when it holds one that hasn't expired.
+  - A strip with something to send answers a receipt that's on time, if its forecast has room for a 33-byte frame and nothing was posted after the receipt came. The answer is a piece, or a hello to change between its urgent and routine lines.
+- A strip sends a frame only if it has a report that will still be live 127 ms after the frame starts. `has_report` says yes exactly when it holds one that hasn't expired.
 - `hurry` says yes exactly when the strip still holds the subject's newest report and that hasn't expired. If it says no, or the report was already urgent, nothing changes.
 - A piece's whole frame ends within 120 ms, and before the strip's forecast for the base drops below what its rate needs. The planner finds such a piece whenever there is one.
-- Each frame reads back as it was written, with a level rounded down to 1 dB in a hello (0 to 63) and 0.5 dB in a receipt (0 to 127.5). A probe is 1 byte, and a hello 4 to 6. A receipt is at most 2 bytes longer than its strip's hello until the base holds 128, and at most 4 until it holds 2 MB.
+- Each frame reads back as it was written, with a level rounded down to 1 dB in a hello (0 to 63) and 0.5 dB in a receipt (0 to 127.5). A probe is 1 byte, and a hello 4 to 6. A receipt is at most 2 bytes longer than its strip's hello while the base holds under 128 bytes of the report, and at most 4 longer under 2 MB.
 - No strip accepts another's intact receipt, or any receipt that fails its checksum.
-- A hello or a receipt goes at the fastest rate that leaves 3 dB in hand, or the slowest if none does. That's judged by the sender's reading, plus the difference that it has noted between the two ends. A hello that follows a missed one on the same trail goes at the slowest rate.
+- A hello or a receipt goes at the fastest rate that leaves 3 dB in hand, or the slowest if none does. That's judged by the sender's reading, plus the difference that it has noted between the two ends. If a strip answers a probe and gets no receipt, its next hello on that trail goes at the slowest rate.
 - A strip with a report that it may still send answers the first probe after more than 300 ms of silence. The base answers every sound hello or piece that isn't a repeat or out of order.
-- A frame that a station is handed again, or after a later one, gets no answer and changes nothing, unless the station has restarted since.
-- The base doesn't probe until the slowest answer has had time to arrive, and waits no longer than that.
+- A frame that a station is handed again, or after a later one that it took, gets no answer and changes nothing, unless the station has restarted since.
+- The base doesn't probe until the slowest answer has had time to arrive, and waits no longer than that. This covers only probes: its receipt for one strip can still drown another's piece (bug 1 in REVIEWS.md).
 
 The proofs in proved.stet take these for granted:
 - No two strips have one number.
 - A piece or a receipt arrives intact, before any later frame or restart, or else it's lost or refused. Apart from that, a report's size and checksum are checked before it's shown, every time.
 - Another strip's receipt isn't so damaged that it passes as this one's, which takes four wrong bits or more.
-- For the age, a frame starts on time, its path takes at most 7 ms, and the clocks run at the same speed. Any drift is added to the error, so a strip's clock that runs slow makes a report look fresher.
+- For ages and expiry, a frame starts on time, its path takes at most 7 ms, its `Reception` has the time at which it really ended, and the clocks run at the same speed. Any drift is added to the age's error, so a strip's clock that runs slow makes a report look fresher.
 
 ## What's only tested
 - That a receipt's checksum catches any one, two or three wrong bits, so that every strip refuses it.
@@ -117,11 +118,11 @@ The proofs in proved.stet take these for granted:
 - The order in which waiting reports take their turns, and which of them takes another's place. That includes a hurried report's turn, and that the other subjects keep their order.
 - That a note which is hurried as it's posted arrives just when an urgent one would.
 - That urgency gives no advantage over a neighbor, and that a closure's median wait is at most a fifth longer behind a half-sent note than alone.
-- That reports do get through, and how strips take turns when their answers collide.
+- That reports do get through, and how strips take turns when their hellos collide. A near strip and a far one under the same trails may not take turns (bug 1 in REVIEWS.md).
 - That the stations keep track of uneven noise. On a steady trail, a restart or a change of noise costs one hello at most. Under the simulated sky, 3, 6 or 10 dB at one end loses at most one piece in eight, and the median wait is at most a fifth longer than with that noise at both.
 - That a strip ignores a receipt that's late or that it didn't ask for, and stops answering probes once it has heard that its report arrived.
 - That a strip answers within its 2 ms, even with a report of 64 MB.
-- The forecast of the fade, and the choice of the fastest piece. Seven pieces in eight arrive, or more. No fixed rate and size carries as many bytes. The best of them for short reports does about as well on those, and far worse on long ones.
+- The forecast of the fade, and the choice of the fastest piece. For one strip, with trails that are seconds apart or more, at least seven pieces in eight arrive. No fixed rate and size carries as many bytes. The best of them for short reports does about as well on those, and far worse on long ones.
 
 simulation.tests checks rules 1 to 5 and 10 to 12 in NOTES.md, and the order of reports, from outside, by watching the air as the noise changes. The sky is a simple model, and nothing here has been tried on a real radio.
 
