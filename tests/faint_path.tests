@@ -1,0 +1,74 @@
+// A strip hears the base faintly between trails, though the noisier base can't hear the strip.
+
+import meteor { Base, Reception, Strip, StripId, Transmission }
+import random
+import ../link/helpers as clock { at }
+import ../sky { Noise, Sky, Trail }
+import ./helpers { Air, site }
+
+test "a closure is shown on the first good trail, after a minute of a faint path" {
+  base_noise = each(30, 60, 100)
+  for id in 0..50 {
+    var air = Air.new([site(id, floor: 90)], base_noise)
+    air.post(0, "CLOSED", 2h)
+    air.trail(250)
+    expect air.has_shown_all()
+  }
+}
+
+test "a strip answers at most one probe in ten while there's only the faint path" {
+  var air = Air.new([site(7, floor: 90)], base_noise: 60)
+  air.post(0, "CLOSED", 2h)
+  air.wait(1h)
+  expect air.probes == 100_000 and air.sites[0].hellos <= 10_000
+}
+
+// A simulated sky, over a path that may never drop below 9 dB.
+type Route { sky: Sky, has_floor: Bool, rng: random.Rng }
+
+fn Route.carry(edit self, sent: Transmission, noise: Noise = 0.0) -> Reception? {
+  var trail = @sky.trail_at(sent.starts_at)
+  if @has_floor and trail.strength(sent.starts_at) < 9.0 {
+    trail = Trail { ..trail, starts_at: sent.starts_at, peak: 9.0, fade: 1.0, hold: 0s }
+  }
+
+  trail.carry(sent, edit @rng, noise)
+}
+
+// How long a two-hour closure takes to be shown, or none if it expires.
+fn closure_wait(seed: Int, base_noise: Noise, has_floor: Bool) -> Duration? {
+  var route = Route { sky: Sky.new(seed), has_floor, rng: random.new(seed) }
+  var base = Base.new(), strip = Strip.new(StripId(seed % 128)), now = at(0s)
+  strip.post("CLOSED", 2h, now, urgency: :urgent)
+  while now < at(2h) {
+    if not has_floor {
+      now = max(now, route.sky.trail_at(now).starts_at - 1us * route.rng.below(36_000))
+    }
+
+    var sent = base.probe(now) else panic("no probe")
+    loop {
+      answer = strip.receive(route.carry(sent) else break) else break
+      heard = route.carry(answer, base_noise) else break
+      response = base.receive(heard) else break
+      if response.report is some(report) { return report.age(heard.ended_at) }
+      sent = response.reply
+    }
+
+    now = base.next_probe_at
+  }
+
+  none
+}
+
+fn median_wait(base_noise: Noise, has_floor: Bool) -> Duration {
+  waits = List.filled_by(200, seed => closure_wait(seed, base_noise, has_floor))
+  expect waits.count(wait => wait is none) == 0
+  waits.filter_map(wait => wait).sorted()[100]
+}
+
+test "under 200 skies, a faint path loses no closure, and adds at most a fifth to its wait" {
+  set_time_limit(120s)
+  base_noise = each(6.0, 10.0)
+  expect median_wait(base_noise, has_floor: true) * 5
+    <= median_wait(base_noise, has_floor: false) * 6
+}
