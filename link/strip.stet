@@ -136,9 +136,13 @@ pub fn Strip.receive(edit self, heard: Reception) -> Transmission? {
   }
 
   // A strip that has a report never holds back on a fresh opening, whatever happened on the last.
+  // That's one that follows a silence, or that's 3 dB stronger than what it last heard.
   claim if frames.read_from_base(heard.bytes, @id) is some(:probe)
       and (old @outbox).outlives(heard.ended_at + 2ms + 127ms)
-      and (if (old @tracker).latest() is some(reading) { heard.ended_at - reading.at > 300ms }) {
+      and (if (old @tracker).latest() is some(reading) {
+        heard.ended_at - reading.at > 300ms
+          or (heard.level >= reading.level + 30 and not heard.is_stale(reading.at))
+      }) {
     result is not none
   }
 

@@ -23,6 +23,42 @@ test "a strip answers at most one probe in ten while there's only the faint path
   expect air.probes == 100_000 and air.sites[0].hellos <= 10_000
 }
 
+// A spell in which the path is too faint for the base, by so many tenths of a decibel.
+data Spell { shortfall: Shortfall, seconds: Seconds }
+type Shortfall = Int where 1 <= it <= 100
+type Seconds = Int where 1 <= it <= 60
+type Spells = List<Spell> where it.size <= 4
+type GoodLevel = Int where 110 <= it <= 400
+type BaseNoise = Int where 1 <= it <= 100
+
+test "whatever faint path came before, a good trail is used, even if it builds up slowly" (
+  id: StripId,
+  base_noise: BaseNoise,
+  spells: Spells,
+  at_base: GoodLevel,
+) {
+  var air = Air.new([site(id, floor: 80)], base_noise)
+  air.post(0, "CLOSED", 2h)
+  air.wait(1m)
+  for spell in spells {
+    air.open(1s * spell.seconds, 80 + base_noise - spell.shortfall)
+  }
+
+  if each(false, true) {
+    for level in 80..at_base + base_noise by 10 { air.open(36ms, level) }
+  }
+
+  air.open(1s, at_base + base_noise)
+  expect air.has_shown_all()
+}
+
+test "neighbors that share a faint path still take turns on the trails" {
+  var air = Air.new(List.filled_by(each(2, 6), id => site(id, floor: 90)), each(30, 60, 100))
+  for index in 0..air.sites.size { air.post(index, "CLOSED", 2h) }
+  for _ in 0..3 { air.trail(250) }
+  expect air.has_shown_all()
+}
+
 // A simulated sky, over a path that may never drop below 9 dB.
 type Route { sky: Sky, has_floor: Bool, rng: random.Rng }
 

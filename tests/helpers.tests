@@ -1,6 +1,7 @@
-// A half-duplex channel that times every frame over each strip's own path, which Simulation doesn't.
-// Levels are read exactly. A frame is carried only if it's strong enough for its rate as the sender
-// finishes it, and if its receiver is neither hearing another, nor sending, nor about to.
+// A half-duplex channel that times every frame over each strip's own path, which Simulation
+// doesn't. Levels are read exactly. A frame is carried only if it's strong enough for its rate as
+// the sender finishes it, and if its receiver is neither hearing another, nor sending, nor about
+// to.
 
 import meteor { Base, Level, Reception, Strip, StripId, Subject, Transmission }
 import ../link/frames
