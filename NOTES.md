@@ -16,6 +16,7 @@ None.
 10. A strip never chooses a piece of a routine report while it has an urgent one to send.
 11. A hurried report is shown with its true age, counted from when it was posted, and hurrying never makes it last longer.
 12. Hurrying one subject never drops a report on another, or changes the order of the reports on the other subjects.
+13. A faint path between trails doesn't keep a strip's report from getting through on good trails.
 
 ## Other rules
 - A report is unsent while the base holds none of it.
@@ -34,6 +35,7 @@ None.
 - If a piece of a report was aired but never confirmed, a strip spends a handshake on learning whether it arrived, even if there's a newer report, unless that's an urgent one that replaces a routine one.
 - The base doesn't probe while an answer may be on its way, even if it's handed a frame late.
 - A strip judges a trail's first hello by how the base heard it last time, and a new strip takes both ends to hear alike. So it can lose a hello when the base has become noisier.
-- A strip whose hellos go unanswered holds back more and more, and sends them at the slowest rate. It starts afresh after a receipt, or after more than 300 ms of silence.
+- A strip whose hellos go unanswered holds back more and more, and sends them at the slowest rate. It starts afresh after a receipt, or on a new trail.
+- A strip takes a probe for a new trail after more than 300 ms of silence, or if it's at least 3 dB stronger than the weakest that it has heard on this trail since its last hello, counting the frame which that answered.
 - Stations keep everything in memory. A strip that restarts loses its reports, and a base that restarts may be sent the last one on each subject again.
 - A report is any bytes, of any size, and may be empty. For one of several megabytes, the base may be too late with a receipt or two, which only costs another handshake.

@@ -23,8 +23,16 @@ pub type Strip {
 
   // How many hellos in a row the base has missed on this trail.
   missed_hellos: Size = 0,
+
+  // The weakest that it has heard the base since its last hello, or since this trail began.
+  faintest: Level = 0,
   rng: random.Rng,
 }
+  claim if @tracker.latest() is some(reading) { @faintest <= reading.level }
+
+// A path may stay faintly open between trails, so that no silence marks the next one. A probe
+// that's this much stronger does, which is well beyond what a modem's meter wavers by.
+const new_trail_rise = 30
 
 // Each strip that a base can hear needs a number of its own. Those below 128 save a byte a frame.
 pub fn Strip.new(id: StripId) -> Strip {
@@ -121,7 +129,7 @@ pub fn Strip.receive(edit self, heard: Reception) -> Transmission? {
     @outbox.next_line() is some(line)
       and frames.read_from_strip(reply.bytes) == :hello(@id, line, frames.in_hello(heard.level))
       and reply.bytes.size <= 6
-      and if old @missed_hellos > 0 and (old @tracker).is_same_trail(heard.ended_at) {
+      and if old @missed_hellos > 0 and not (old self).is_new_trail(heard) {
         reply.rate == :kbps4
       } else {
         plan.is_handshake_rate(heard.level + old @difference, reply.rate)
@@ -131,7 +139,7 @@ pub fn Strip.receive(edit self, heard: Reception) -> Transmission? {
   // A hello counts as missed until a receipt comes or the trail ends.
   claim if frames.read_from_base(heard.bytes, @id) is some(:probe)
       and not heard.is_stale((old @tracker).latest()?.at) {
-    before = if (old @tracker).is_same_trail(heard.ended_at) { old @missed_hellos } else { 0 }
+    before = if (old self).is_new_trail(heard) { 0 } else { old @missed_hellos }
     @missed_hellos == before + if result is none { 0 } else { 1 }
   }
 
@@ -214,11 +222,17 @@ pub fn Strip.receive(edit self, heard: Reception) -> Transmission? {
 
   if heard.is_stale(@tracker.latest()?.at) { return none }
   message = try frames.read_from_base(heard.bytes, @id)
-  if message is :receipt(_, _, level) { @difference = Int(level) - heard.level }
-  if message is :receipt(_, _, _) or not @tracker.is_same_trail(heard.ended_at) {
+  if message is :receipt(_, _, level) {
+    @difference = Int(level) - heard.level
+    @missed_hellos = 0
+  } else if @is_new_trail(heard) {
+    // A faint path's readings would hide this trail's fade.
+    @tracker = Tracker.new()
+    @faintest = heard.level
     @missed_hellos = 0
   }
 
+  @faintest = min(@faintest, heard.level)
   @tracker.add(heard.level, heard.ended_at)
 
   // A report that might expire on its way isn't worth the opening either.
@@ -246,7 +260,20 @@ pub fn Strip.receive(edit self, heard: Reception) -> Transmission? {
   reply
 }
 
+fn Strip.is_new_trail(self, probe: Reception) -> Bool {
+  claim result
+    == if @tracker.latest() is some(reading) {
+      probe.ended_at - reading.at > 300ms or probe.level >= @faintest + 30
+    } else {
+      true
+    }
+
+  not @tracker.is_same_trail(probe.ended_at) or Int(probe.level) - @faintest >= new_trail_rise
+}
+
 fn Strip.hello(edit self, level: Level, starts_at: MonotonicTime) -> Transmission? {
+  proved require @tracker.latest()?.level == level
+
   line = try @outbox.next_line()
 
   // A neighbor may be answering the same probes, so each miss makes this strip likelier to hold
@@ -257,6 +284,7 @@ fn Strip.hello(edit self, level: Level, starts_at: MonotonicTime) -> Transmissio
   // it if any does, and its receipt will say how it hears.
   rate = if @missed_hellos > 0 { Rate.kbps4 } else { plan.handshake_rate(level + @difference) }
   @missed_hellos += 1
+  @faintest = level
   Transmission { bytes: frames.hello(@id, line, level), rate, starts_at }
 }
 

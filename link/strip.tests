@@ -65,6 +65,24 @@ test "a strip holds back more as its hellos are missed, but never on a fresh ope
   }
 }
 
+test "a strip holds back on a faint path, though its meter wavers" {
+  var strip = posted(7, 10), rng = random.new(1), hellos = 0
+  for probe in 0..20_000 {
+    level = Level((90.0 + 5.0 * rng.normal()).round().to_int() else panic("no level"))
+    if strip.hear_probe(36ms * probe, level) is not none { hellos += 1 }
+  }
+
+  expect hellos <= 2_000
+}
+
+test "a trail that follows a faint path gets the same hello and piece as one that follows silence" {
+  var faint = posted(7, 5_000), silent = posted(7, 5_000)
+  for probe in 0..1_000 { _ = faint.hear_probe(36ms * probe, 90) }
+  expect faint.hear_probe(36s, 250) == silent.hear_probe(36s, 250)
+  piece = silent.hear_receipt(nothing, 36s + 20ms, 235, 240) else panic("no piece")
+  expect faint.hear_receipt(nothing, 36s + 20ms, 235, 240) == piece
+}
+
 test "a strip stops holding back once the base has heard it" (id: StripId) {
   var strip = posted(id, 5_000)
   for round in 0..20 {
