@@ -9,12 +9,19 @@ fn valley(paths: [Duration], size: Size) -> Air {
   air
 }
 
-fn Air.expect_shown_within(take self, trails: Int, peak: Int, fade: Int = 0) {
+// This is more than six hours of trails can carry, so no test waits for it.
+const endless_size = 3_000_000
+
+fn Air.waiting(self) -> Int {
+  @sites.sum(place => place.unshown.count(posted => posted.body.size < endless_size))
+}
+
+fn Air.expect_shown_within(take self, trails: Int, level: Int) {
   for _ in 0..trails {
-    if not @has_shown_all() { @trail(peak, fade) }
+    if @waiting() > 0 { @trail(level) }
   }
 
-  expect @has_shown_all()
+  expect @waiting() == 0
 }
 
 test "two strips get through within three trails, over any two paths" {
@@ -37,4 +44,58 @@ test "a strip that goes silent after its hello leaves the rest of the trail to i
   for index in 0..2 { air.post(index, "x".repeat(200)) }
   air.trail(250)
   expect air.sites[0].hellos == 1 and air.sites[1].unshown.is_empty()
+}
+
+type Micros = Int where 0 <= it <= 7_000
+type Paths = List<Micros> where 2 <= it.size <= 6
+type GoodLevel = Int where 150 <= it <= 400
+
+test "up to six strips get through, over any paths" (paths: Paths, level: GoodLevel, size: u8) {
+  valley(paths.map(micros => 1us * micros), size).expect_shown_within(paths.size + 1, level)
+}
+
+// A far strip's hello can land on a near one's first piece, and these trails allow no second try.
+test "two strips get through on brief trails, over any two paths" {
+  var air = valley([1ms * each(0..=7), 1ms * each(0..=7)], 200)
+  level = each(180, 250)
+  for _ in 0..15 {
+    air.wait(1m)
+    air.open(140ms, level)
+  }
+
+  expect air.has_shown_all()
+}
+
+// Each strip has a closure, and the first few have an endless report behind theirs.
+fn busy_valley(paths: [Duration], busy: Size) -> Air {
+  var air = valley(paths, 6)
+  for index in 0..busy {
+    air.post(index, List.filled(endless_size, u8(0)), subject: 1)
+  }
+
+  air
+}
+
+test "a busy strip doesn't shut out its neighbor, over any two paths" {
+  set_time_limit(120s)
+  level = each(150, 250)
+  busy_valley([1ms * each(0..=7), 1ms * each(0..=7)], 1).expect_shown_within(8, level)
+}
+
+test "nor do five busy strips that are each nearer than the next" {
+  busy_valley([0us, 1_400us, 2_800us, 4_200us, 5_600us, 7ms], 5).expect_shown_within(20, 250)
+}
+
+test "nor does a busy strip shut out two far ones whose hellos drown each other" {
+  far = each(4ms, 7ms)
+  busy_valley([2ms, far, far], 1).expect_shown_within(60, 250)
+}
+
+test "no closure expires behind busy neighbors, over any paths" (
+  paths: Paths,
+  level: GoodLevel,
+  busy: u8,
+) {
+  set_time_limit(120s)
+  busy_valley(paths.map(micros => 1us * micros), busy % paths.size).expect_shown_within(350, level)
 }
