@@ -16,7 +16,7 @@ None.
 10. A strip never chooses a piece of a routine report while it has an urgent one to send.
 11. A hurried report is shown with its true age, counted from when it was posted, and hurrying never makes it last longer.
 12. Hurrying one subject never drops a report on another, or changes the order of the reports on the other subjects.
-13. A faint path between trails doesn't keep a strip's report from getting through on good trails.
+13. Neither a faint path between trails nor a neighbor's distance keeps a strip's report from getting through on good trails.
 
 ## Other rules
 - A report is unsent while the base holds none of it.

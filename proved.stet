@@ -11,7 +11,7 @@
 // out. So are frames that come again, since each station claims that a stale frame changes nothing.
 
 import crc
-import ./link/base { Base, confirms, held_for, is_fresh }
+import ./link/base { Base, confirms, held_for, is_fresh, is_out_of_turn }
 import ./link/fade { Reading }
 import ./link/frames { Piece, StripId, Subject, Urgency }
 import ./link/inbox { Assembly, Report, is_added, is_wanted }
@@ -265,7 +265,9 @@ pub fn Link.base_hears(edit self, heard: Reception) {
     held_for(@base, @strip.id, line) == held_for(old @base, @strip.id, line)
   }
 
-  claim if is_hello and is_fresh(old @base, heard) { @receipt is not none }
+  claim if is_hello and is_fresh(old @base, heard) and not is_out_of_turn(old @base, heard) {
+    @receipt is not none
+  }
 
   response = @base.receive(heard) else return
   if frames.read_from_strip(heard.bytes) is some(:hello(id, _, _)) and id == @strip.id {

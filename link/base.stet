@@ -1,9 +1,10 @@
-// The station that the pilot reads. It probes for openings, and answers whichever strip it hears.
+// The station that the pilot reads. It probes for openings, and answers one strip at a time.
 
 import ./frames { Receipt, StripId, Urgency }
 import ./inbox { Assembly, Inbox, Report, is_added, is_labeled, is_wanted }
 import ./modem { Rate, Reception, Transmission, max_path_delay, turnaround }
 import ./plan { Difference }
+import ./turns { Turn, Turns }
 
 pub type Base {
   // Each line has its own, so an urgent report doesn't push out a half-sent routine one.
@@ -11,6 +12,7 @@ pub type Base {
 
   // How much more strongly each strip hears than the base does, as of its last hello.
   differences: Map<StripId, Difference> = Map(),
+  turns: Turns = Turns.new(),
 
   // When the last frame that it answered ended.
   last_heard_at: MonotonicTime? = none,
@@ -27,7 +29,7 @@ pub fn Base.new() -> Base { Base {} }
 // Returns a probe to send now, or none if it's before `next_probe_at`.
 pub fn Base.probe(edit self, now: MonotonicTime) -> Transmission? {
   claim (result is none) == (now < old @next_probe_at)
-  claim @last_heard_at == old @last_heard_at
+  claim @last_heard_at == old @last_heard_at and identical(@turns, old @turns)
 
   // The air is left free for the longest hello, whose 6 bytes take 14 ms at the slowest rate.
   claim if result is some(probe) {
@@ -45,14 +47,17 @@ pub fn Base.probe(edit self, now: MonotonicTime) -> Transmission? {
   probe
 }
 
-// Takes a frame from the modem. Returns none if it's damaged or stale, or isn't from a strip.
+// Takes a frame from the modem. Returns none if it's damaged or stale, isn't from a strip, or is a
+// hello that has to wait its turn.
 pub fn Base.receive(edit self, heard: Reception) -> Response? {
   // A frame that gets no answer changes nothing, and one that does is stale from then on.
   claim if result is none { identical(self, old self) } else { @last_heard_at == heard.ended_at }
 
-  // A strip's sound, fresh frame gets a short receipt at once.
+  // A strip's sound, fresh frame gets a short receipt at once, unless it's a hello out of turn.
   claim (result is none)
-    == (frames.read_from_strip(heard.bytes) is none or heard.is_stale(old @last_heard_at))
+    == (frames.read_from_strip(heard.bytes) is none
+      or heard.is_stale(old @last_heard_at)
+      or is_out_of_turn(old self, heard))
   claim if result?.reply is some(reply) {
     reply.starts_at == heard.ended_at + 2ms and reply.bytes.size <= 16
   }
@@ -75,6 +80,14 @@ pub fn Base.receive(edit self, heard: Reception) -> Response? {
       max(old @next_probe_at, free_at(reply, 120ms))
     } else {
       old @next_probe_at
+    }
+
+  // That time is the strip's turn, which only another receipt changes.
+  claim @turns.latest
+    == if result?.reply is some(reply) and asked_about(heard.bytes) is some((strip, _)) {
+      some(Turn { strip, until: free_at(reply, 120ms) })
+    } else {
+      (old @turns).latest
     }
 
   // A receipt gives the base's reading and confirms just what it holds of the line that it was
@@ -103,6 +116,7 @@ pub fn Base.receive(edit self, heard: Reception) -> Response? {
 
   if heard.is_stale(@last_heard_at) { return none }
   message = try frames.read_from_strip(heard.bytes)
+  if message is :hello(strip, _, _) and not @turns.admits(strip, heard.ended_at) { return none }
   @last_heard_at = heard.ended_at
   match message {
     :hello(strip, line, level) => {
@@ -133,8 +147,11 @@ fn Base.answer(edit self, strip: StripId, line: Urgency, heard: Reception) -> Tr
     starts_at: heard.ended_at + turnaround,
   }
 
+  until = reply.answer_due(plan.max_piece_time) + turnaround
+  @turns.grant(Turn { strip, until })
+
   // If the frame sat in the host's queue, then a later probe may already be awaiting its answer.
-  @next_probe_at = max(@next_probe_at, reply.answer_due(plan.max_piece_time) + turnaround)
+  @next_probe_at = max(@next_probe_at, until)
   reply
 }
 
@@ -159,6 +176,14 @@ pub spec fn held_for(base: Base, strip: StripId, line: Urgency) -> Assembly? {
 
 pub spec fn is_fresh(base: Base, heard: Reception) -> Bool {
   not heard.is_stale(base.last_heard_at)
+}
+
+// Whether the frame is a hello that came while another strip's piece might be on its way.
+pub spec fn is_out_of_turn(base: Base, heard: Reception) -> Bool {
+  frames.read_from_strip(heard.bytes) is some(:hello(strip, _, _))
+    and base.turns.latest is some(turn)
+    and turn.strip != strip
+    and heard.ended_at < turn.until
 }
 
 pub spec fn confirms(receipt: Receipt, assembly: Assembly?) -> Bool {

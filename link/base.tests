@@ -40,17 +40,25 @@ test "a frame that sat in the host's queue doesn't cut short the wait for anothe
   base.expect_quiet(probe, 14ms)
 }
 
-test "a hello is answered if it follows another strip's at once, but not if they overlap" {
+test "a strip's hello is answered if it follows its last at once, but not if they overlap" {
   var base = Base.new()
   _ = base.hear_hello(7, 0s, 300)
   overlap = each(0us, 1us)
   ended_at = at(Rate.kbps4.airtime(4) - overlap)
-  heard = Reception { bytes: frames.hello(8, :routine, 300), rate: :kbps4, level: 300, ended_at }
+  heard = Reception { bytes: frames.hello(7, :routine, 300), rate: :kbps4, level: 300, ended_at }
   expect (base.receive(heard) is not none) == (overlap == 0us)
 }
 
 fn Base.receipt_rate(edit self, bytes: [u8], time: Duration, level: Level) -> Rate? {
   @receive(Reception { bytes, rate: :kbps4, level, ended_at: at(time) })?.reply.rate
+}
+
+test "another strip's hello isn't answered until the longest piece has had time to come" {
+  var base = Base.new()
+  receipt = base.hear_hello(7, 0s, 300)
+  free_at = receipt.ends_at() - at(0s) + 7ms + 2ms + 120ms + 7ms + 2ms
+  time = each(10ms, free_at - 1us, free_at)
+  expect (base.receipt_rate(frames.hello(8, :routine, 300), time, 300) is none) == (time < free_at)
 }
 
 test "each strip's receipts suit its own noise as a trail fades" {
