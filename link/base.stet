@@ -6,6 +6,13 @@ import ./modem { Rate, Reception, Transmission, max_path_delay, turnaround }
 import ./plan { Difference }
 import ./turns { Turn, Turns }
 
+// The most by which the slowest hello over the longest path can trail the fastest over the
+// shortest.
+const max_receipt_delay = 25_500us
+
+// A trail can lose this much more in that time, in tenths of a decibel.
+const delay_margin = 30
+
 pub type Base {
   // Each line has its own, so an urgent report doesn't push out a half-sent routine one.
   inboxes: Map<(StripId, Urgency), Inbox> = Map(),
@@ -50,23 +57,40 @@ pub fn Base.probe(edit self, now: MonotonicTime) -> Transmission? {
 // Takes a frame from the modem. Returns none if it's damaged or stale, isn't from a strip, or is a
 // hello that has to wait its turn.
 pub fn Base.receive(edit self, heard: Reception) -> Response? {
-  // A frame that gets no answer changes nothing, and one that does is stale from then on.
-  claim if result is none { identical(self, old self) } else { @last_heard_at == heard.ended_at }
+  // A stale frame changes nothing, and nor does one that it can't read. Any other is stale from
+  // then on.
+  claim if frames.read_from_strip(heard.bytes) is none or heard.is_stale(old @last_heard_at) {
+    result is none and identical(self, old self)
+  } else {
+    @last_heard_at == heard.ended_at
+  }
 
-  // A strip's sound, fresh frame gets a short receipt at once, unless it's a hello out of turn.
+  // A hello that's left unanswered bears only on whose turn it is.
+  claim if result is none {
+    identical(self, Base { ..old self, turns: @turns, last_heard_at: @last_heard_at })
+  }
+
+  // A strip's sound, fresh frame gets a receipt, unless it's a hello out of turn.
   claim (result is none)
     == (frames.read_from_strip(heard.bytes) is none
       or heard.is_stale(old @last_heard_at)
       or is_out_of_turn(old self, heard))
+
+  // That's short, and goes at once, unless it waits for the other hellos to a probe.
   claim if result?.reply is some(reply) {
-    reply.starts_at == heard.ended_at + 2ms and reply.bytes.size <= 16
+    reply.bytes.size <= 16
+      and (reply.starts_at == heard.ended_at + 2ms
+        or (frames.read_from_strip(heard.bytes) is some(:hello(_, _, _))
+          and reply.starts_at == old @next_probe_at
+          and heard.ended_at + 2ms < reply.starts_at <= heard.ended_at + 27_500us))
   }
 
   // It goes as fast as the trail allows at the strip. A hello says how strong it is there, and a
-  // piece is judged by how its strip's last hello compared.
+  // piece is judged by how its strip's last hello compared. One that waits keeps 3 dB more in hand.
   claim if result?.reply is some(reply) {
+    margin = if reply.starts_at == heard.ended_at + 2ms { 0 } else { 30 }
     match frames.read_from_strip(heard.bytes) {
-      some(:hello(strip, _, level)) => plan.is_handshake_rate(level, reply.rate)
+      some(:hello(strip, _, level)) => plan.is_handshake_rate(level - margin, reply.rate)
         and @differences.get(strip) == Int(level) - heard.level
       some(:piece(strip, _)) => identical(@differences, old @differences)
         and plan.is_handshake_rate(heard.level + (@differences.get(strip) else 0), reply.rate)
@@ -85,7 +109,7 @@ pub fn Base.receive(edit self, heard: Reception) -> Response? {
   // That time is the strip's turn, which only another receipt changes.
   claim @turns.latest
     == if result?.reply is some(reply) and asked_about(heard.bytes) is some((strip, _)) {
-      some(Turn { strip, until: free_at(reply, 120ms) })
+      some(Turn { strip, from: reply.starts_at, until: free_at(reply, 120ms) })
     } else {
       (old @turns).latest
     }
@@ -116,39 +140,58 @@ pub fn Base.receive(edit self, heard: Reception) -> Response? {
 
   if heard.is_stale(@last_heard_at) { return none }
   message = try frames.read_from_strip(heard.bytes)
-  if message is :hello(strip, _, _) and not @turns.admits(strip, heard.ended_at) { return none }
   @last_heard_at = heard.ended_at
   match message {
     :hello(strip, line, level) => {
+      delay = match try @turns.admit(strip, heard.ended_at) {
+        :at_once => 0s
+        :after_far_hellos => @wait_for_far_hellos(heard)
+      }
+
       @differences[strip] = Int(level) - heard.level
-      Response { reply: @answer(strip, line, heard), report: none }
+      Response { reply: @answer(strip, line, heard, delay), report: none }
     }
     :piece(strip, piece) => {
       // The path's length is unknown. Taking the longest errs toward a report that looks older.
       sent_at = heard.started_at() - max_path_delay
       line = piece.line()
       report = @inboxes.get_or_insert((strip, line), Inbox.new()).add(strip, piece, sent_at)
-      Response { reply: @answer(strip, line, heard), report }
+      Response { reply: @answer(strip, line, heard, 0s), report }
     }
   }
 }
 
+// How much longer than usual a receipt has to wait, until no hello can still be on its way.
+fn Base.wait_for_far_hellos(self, hello: Reception) -> Duration {
+  delay = @next_probe_at - (hello.ended_at + turnaround)
+
+  // Any other hello didn't answer the latest probe.
+  if 0s <= delay <= max_receipt_delay { delay } else { 0s }
+}
+
 // Returns a strip's receipt, and leaves the air free for the piece that may follow it.
-fn Base.answer(edit self, strip: StripId, line: Urgency, heard: Reception) -> Transmission {
+fn Base.answer(
+  edit self,
+  strip: StripId,
+  line: Urgency,
+  heard: Reception,
+  delay: Duration,
+) -> Transmission {
   held = if @inboxes.get((strip, line)) is some(inbox) {
     inbox.receipt()
   } else {
     Inbox.new().receipt()
   }
 
+  margin = if delay > 0s { delay_margin } else { 0 }
   reply = Transmission {
     bytes: frames.receipt(strip, line, held, heard.level),
-    rate: plan.handshake_rate(heard.level + (@differences.get(strip) else 0)),
-    starts_at: heard.ended_at + turnaround,
+    rate: plan.handshake_rate(heard.level + (@differences.get(strip) else 0) - margin),
+    starts_at: heard.ended_at + turnaround + delay,
   }
 
   until = reply.answer_due(plan.max_piece_time) + turnaround
-  @turns.grant(Turn { strip, until })
+  @turns.grant(Turn { strip, from: reply.starts_at, until })
 
   // If the frame sat in the host's queue, then a later probe may already be awaiting its answer.
   @next_probe_at = max(@next_probe_at, until)
@@ -178,11 +221,12 @@ pub spec fn is_fresh(base: Base, heard: Reception) -> Bool {
   not heard.is_stale(base.last_heard_at)
 }
 
-// Whether the frame is a hello that came while another strip's piece might be on its way.
+// Whether the frame is a hello that came while another strip's piece might be on its way, or before
+// its own strip's last receipt had gone.
 pub spec fn is_out_of_turn(base: Base, heard: Reception) -> Bool {
   frames.read_from_strip(heard.bytes) is some(:hello(strip, _, _))
     and base.turns.latest is some(turn)
-    and turn.strip != strip
+    and (turn.strip != strip or heard.ended_at < turn.from)
     and heard.ended_at < turn.until
 }
 

@@ -61,6 +61,39 @@ test "another strip's hello isn't answered until the longest piece has had time 
   expect (base.receipt_rate(frames.hello(8, :routine, 300), time, 300) is none) == (time < free_at)
 }
 
+test "on every third turn of a strip, its receipt waits for the slowest hello, and goes slower" {
+  var base = Base.new()
+  arrival = each(8_500us, 22_500us)
+  for turn in 1..=9 {
+    for id in 7..=8 {
+      start = 1m * turn + 1s * id
+      _ = base.probe(at(start))
+      hello = Reception {
+        bytes: frames.hello(StripId(id), :routine, 250),
+        rate: :kbps64,
+        level: 250,
+        ended_at: at(start + arrival),
+      }
+
+      reply = base.receive(hello)?.reply else panic("no receipt")
+      expect (reply.starts_at - at(start), reply.rate)
+        == if turn % 3 == 0 { (36ms, Rate.kbps32) } else { (arrival + 2ms, Rate.kbps64) }
+    }
+  }
+}
+
+test "no receipt overtakes one that waits, and none waits for a probe that came after its hello" {
+  var base = Base.new()
+  for turn in 1..=2 { _ = base.hear_hello(7, 1s * turn, 300) }
+  _ = base.probe(at(1m))
+  if each(false, true) {
+    expect base.hear_hello(7, 1m + 16ms, 300).starts_at == at(1m + 36ms)
+    expect base.receipt_rate(frames.hello(7, :routine, 300), 1m + 33ms, 300) is none
+  } else {
+    expect base.hear_hello(7, 1m - 10ms, 300).starts_at == at(1m - 8ms)
+  }
+}
+
 test "each strip's receipts suit its own noise as a trail fades" {
   var base = Base.new()
   expect base.receipt_rate(frames.hello(7, :routine, 170), 0s, 230) == :kbps16
