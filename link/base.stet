@@ -156,6 +156,7 @@ pub fn Base.receive(edit self, heard: Reception) -> Response? {
       sent_at = heard.started_at() - max_path_delay
       line = piece.line()
       report = @inboxes.get_or_insert((strip, line), Inbox.new()).add(strip, piece, sent_at)
+      @turns.count_piece(strip, ends_report: report is not none)
       Response { reply: @answer(strip, line, heard, 0s), report }
     }
   }
@@ -221,13 +222,9 @@ pub spec fn is_fresh(base: Base, heard: Reception) -> Bool {
   not heard.is_stale(base.last_heard_at)
 }
 
-// Whether the frame is a hello that came while another strip's piece might be on its way, or before
-// its own strip's last receipt had gone.
 pub spec fn is_out_of_turn(base: Base, heard: Reception) -> Bool {
   frames.read_from_strip(heard.bytes) is some(:hello(strip, _, _))
-    and base.turns.latest is some(turn)
-    and (turn.strip != strip or heard.ended_at < turn.from)
-    and heard.ended_at < turn.until
+    and base.turns.must_wait(strip, heard.ended_at)
 }
 
 pub spec fn confirms(receipt: Receipt, assembly: Assembly?) -> Bool {

@@ -7,35 +7,101 @@
 // A far strip's hello is then lost under a prompt receipt, or lands on the piece. Always waiting
 // for it would waste too much of a lone strip's trail, so the base waits on just some of a strip's
 // turns.
+//
+// The nearest strip would still win every trail. So one that's in a neighbor's way has to give way
+// on its next few: its first hello goes unanswered, as if it had collided, and it holds back at
+// random.
 
 import ./frames { StripId }
 
 const turns_per_wait = 3
+const trails_to_give = 3
+
+// Far strips whose hellos drown each other are never heard behind a near one, so it also gives way
+// once for this many pieces. That's rare, since it costs a lone strip too.
+const pieces_per_trial = 100
+
+// A hello that comes this soon after one that gave way is taken to be on the same trail.
+const retry_time = 300ms
 
 // A turn runs from the start of the strip's latest receipt.
 pub data Turn { strip: StripId, from: MonotonicTime, until: MonotonicTime }
 
 pub type Answer = at_once | after_far_hellos
 
+// `turns` counts toward a strip's next wait, and `pieces` toward its next trial.
+data Standing { turns: Size = 0, pieces: Size = 0, trails_owed: Size = 0 }
+
 pub type Turns {
   pub readonly latest: Turn? = none,
+  standings: Map<StripId, Standing> = Map(),
 
-  // How many turns in a row each strip has begun with no wait.
-  prompt_turns: Map<StripId, Size> = Map(),
+  // The strips that have given way on this trail, and when.
+  gave_way: Map<StripId, MonotonicTime> = Map(),
 }
 
 pub fn Turns.new() -> Turns { Turns {} }
 
 // Says when to answer a hello that ended at `time`, or returns none to leave it unanswered.
 pub fn Turns.admit(edit self, strip: StripId, time: MonotonicTime) -> Answer? {
-  if @latest is some(turn) and time < turn.until {
-    // A receipt that overtook the strip's last would leave that one out of date when it came.
-    return if turn.strip == strip and turn.from <= time { :at_once } else { none }
+  claim (result is none) == (old self).must_wait(strip, time)
+  claim @latest == old @latest
+
+  // Giving way costs a strip just the one hello.
+  claim if result is none and not @is_taken(time) {
+    every later: MonotonicTime {
+      if time <= later and later - time <= 300ms { not @must_wait(strip, later) }
+    }
   }
 
-  count = ((@prompt_turns.get(strip) else 0) + 1) % turns_per_wait
-  @prompt_turns[strip] = count
-  if count == 0 { :after_far_hellos } else { :at_once }
+  if @latest is some(turn) and time < turn.until {
+    if turn.strip != strip {
+      @standings.get_or_insert(turn.strip, Standing {}).trails_owed = trails_to_give
+      return none
+    }
+
+    // A receipt that overtook the strip's last would leave that one out of date when it came.
+    return if turn.from <= time { :at_once } else { none }
+  }
+
+  @gave_way.retain((_, then) => time - then <= retry_time)
+  edit own = @standings.get_or_insert(strip, Standing {})
+  if own.trails_owed > 0 and not @gave_way.has(strip) {
+    own.trails_owed -= 1
+    @gave_way[strip] = time
+    return none
+  }
+
+  own.turns = (own.turns + 1) % turns_per_wait
+  if own.turns == 0 { :after_far_hellos } else { :at_once }
+}
+
+pub fn Turns.count_piece(edit self, strip: StripId, ends_report: Bool) {
+  // If it has made use of a turn that a neighbor gave up, then each is in the other's way.
+  for neighbor, _ in @gave_way {
+    if neighbor == strip { continue }
+    for id in [strip, neighbor] {
+      @standings.get_or_insert(id, Standing {}).trails_owed = trails_to_give
+    }
+  }
+
+  edit own = @standings.get_or_insert(strip, Standing {})
+
+  // Its next report may come hours later, when the neighbors are long done.
+  if ends_report { own.trails_owed = min(own.trails_owed, 1) }
+  own.pieces = (own.pieces + 1) % pieces_per_trial
+  if own.pieces == 0 { own.trails_owed = max(own.trails_owed, 1) }
 }
 
 pub fn Turns.grant(edit self, turn: Turn) { @latest = turn }
+
+spec fn Turns.is_taken(self, time: MonotonicTime) -> Bool {
+  @latest is some(turn) and time < turn.until
+}
+
+// Whether it's another strip's turn, or this one's receipt has yet to go, or it has to give way.
+pub spec fn Turns.must_wait(self, strip: StripId, time: MonotonicTime) -> Bool {
+  if @latest is some(turn) and time < turn.until { return turn.strip != strip or time < turn.from }
+  (@standings.get(strip)?.trails_owed else 0) > 0
+    and not (@gave_way.get(strip) is some(then) and time - then <= 300ms)
+}

@@ -16,9 +16,9 @@ fn Air.waiting(self) -> Int {
   @sites.sum(place => place.unshown.count(posted => posted.body.size < endless_size))
 }
 
-fn Air.expect_shown_within(take self, trails: Int, level: Int) {
+fn Air.expect_shown_within(take self, trails: Int, level: Int, fade: Int = 0) {
   for _ in 0..trails {
-    if @waiting() > 0 { @trail(level) }
+    if @waiting() > 0 { @trail(level, fade) }
   }
 
   expect @waiting() == 0
@@ -64,6 +64,11 @@ test "two strips get through on brief trails, over any two paths" {
   }
 
   expect air.has_shown_all()
+}
+
+test "giving way doesn't use up every trail, if they're too weak for a piece after a second probe" {
+  valley([2ms, each(5ms, 7ms)], 400)
+    .expect_shown_within(350, each(170, 175), fade: each(700, 800, 900))
 }
 
 // Each strip has a closure, and the first few have an endless report behind theirs.
