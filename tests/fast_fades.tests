@@ -1,5 +1,6 @@
 // Trails that are all alike, and fade as fast as the simulated sky's fastest.
 
+import meteor { StripId }
 import ./helpers { Air, site }
 
 test "200 bytes get through within 15 trails that fade at up to 120 dB a second" {
@@ -7,5 +8,26 @@ test "200 bytes get through within 15 trails that fade at up to 120 dB a second"
   var air = Air.new([site(7)])
   air.post(0, "x".repeat(200))
   for _ in 0..15 { air.trail(peak, fade) }
+  expect air.has_shown_all()
+}
+
+type Micros = Int where 0 <= it <= 7_000
+type BaseNoise = Int where -100 <= it <= 100
+
+test "no report stalls on a fade of up to 120 dB a second, whatever the path and the noise" (
+  id: StripId,
+  path: Micros,
+  base_noise: BaseNoise,
+  nudge: u8,
+) {
+  // This is at the noisier end.
+  peak = 10 * each(22, 25, 28, 32, 40) + Int(nudge) % 30
+  fade = each(600, 900, 1_200) - Int(nudge)
+  var air = Air.new([site(id, 1us * path)], base_noise)
+  air.post(0, "x".repeat(1_000))
+  for _ in 0..350 {
+    if not air.has_shown_all() { air.trail(peak + max(base_noise, 0), fade) }
+  }
+
   expect air.has_shown_all()
 }
