@@ -34,6 +34,7 @@ None.
 - A report that was replaced doesn't come back if the newer one expires first.
 - If a piece of a report was aired but never confirmed, a strip spends a handshake on learning whether it arrived, even if there's a newer report, unless that's an urgent one that replaces a routine one.
 - A strip's turn runs from its first receipt until the longest piece has had time to follow its latest. A hello to change lines is part of the same turn, and a piece is answered whoever's turn it is.
+- A strip takes a piece as lost if a receipt says just what the one before that piece did. It then plans for a fade of 120 dB a second, until its forecast is under 80. If no piece would fit that, it goes by its forecast.
 - The base doesn't probe while an answer may be on its way, even if it's handed a frame late.
 - A strip judges a trail's first hello by how the base heard it last time, and a new strip takes both ends to hear alike. So it can lose a hello when the base has become noisier.
 - A strip whose hellos go unanswered holds back more and more, and sends them at the slowest rate. It starts afresh after a receipt, or on a new trail.

@@ -15,6 +15,9 @@ pub type FadeRate = u16
 // A trail's strength at the base at some time, and how fast it should be assumed to fall.
 pub data Forecast { level: Level, fade: FadeRate }
 
+// The fastest fade that the link has to suit.
+const max_fade: FadeRate = 1_200
+
 // Only a few are kept, so that the line follows a large trail that holds steady and then drops.
 const max_readings = 5
 
@@ -79,5 +82,23 @@ pub fn Tracker.forecast(self, at_base: Reading, time: MonotonicTime) -> Forecast
   Forecast {
     level: Level(max(at_base.level - drop, -32_768)),
     fade: FadeRate(cautious_fade.round().to_int_clamped(0, 65_535)),
+  }
+}
+
+// A handshake's forecast is pulled toward a typical fade, so from 80 dB a second it may be too
+// hopeful.
+pub fn Forecast.is_fast(self) -> Bool { @fade >= 800 }
+
+// The forecast for `time` if the trail has faded at 120 dB a second since the base's reading, and
+// goes on so.
+pub fn Forecast.at_worst(self, at_base: Reading, time: MonotonicTime) -> Forecast {
+  claim result.level <= @level and result.fade >= @fade
+
+  // The reading and the drop are each rounded to a tenth of a decibel, which mustn't tip the
+  // balance.
+  drop = (time - at_base.at) * max_fade / 1s + 2
+  Forecast {
+    level: Level((at_base.level - drop).clamp(-32_768, @level)),
+    fade: max(@fade, max_fade),
   }
 }

@@ -2,7 +2,7 @@
 
 import random
 import ./fade { Reading, Tracker }
-import ./frames { StripId, Subject, Urgency }
+import ./frames { Receipt, StripId, Subject, Urgency }
 import ./modem { Level, Rate, Reception, Transmission, max_path_delay, turnaround }
 import ./outbox { Entry, Outbox }
 import ./plan { Difference }
@@ -20,6 +20,12 @@ pub type Strip {
 
   // When the last frame that it sent ended, which is when the base took the reading in its receipt.
   last_sent_at: MonotonicTime = MonotonicTime.distant_past(),
+
+  // The receipt that its last piece answered. If the next says the same, then that piece was lost.
+  last_answered: (Urgency, Receipt)? = none,
+
+  // Whether a piece was lost, and the fade has looked fast for every one since.
+  is_wary: Bool = false,
 
   // How many hellos in a row the base has missed on this trail.
   missed_hellos: Size = 0,
@@ -248,7 +254,7 @@ pub fn Strip.receive(edit self, heard: Reception) -> Transmission? {
 
       // Every piece answers a receipt for its own line, so changing lines takes a hello.
       if @outbox.next_line() == line {
-        @next_piece(line, Reading { level, at: @last_sent_at }, starts_at)
+        @next_piece(line, receipt, Reading { level, at: @last_sent_at }, starts_at)
       } else {
         @hello(heard.level, starts_at)
       }
@@ -291,11 +297,14 @@ fn Strip.hello(edit self, level: Level, starts_at: MonotonicTime) -> Transmissio
 fn Strip.next_piece(
   edit self,
   line: Urgency,
+  receipt: Receipt,
   at_base: Reading,
   starts_at: MonotonicTime,
 ) -> Transmission? {
+  @is_wary = (@is_wary or @last_answered == (line, receipt))
+    and @tracker.forecast(at_base, starts_at)?.is_fast() == true
   piece = @fit_piece(line, at_base, starts_at)
-  if piece is none { @outbox.postpone(line) }
+  if piece is none { @outbox.postpone(line) } else { @last_answered = (line, receipt) }
   piece
 }
 
@@ -330,7 +339,15 @@ fn Strip.fit_piece(
 
   overhead = frames.piece_overhead(@id, transfer.position(starts_at))
   forecast = try @tracker.forecast(at_base, starts_at)
-  chosen = try plan.best_piece(forecast, overhead, transfer.bytes_left())
+  var chosen = try plan.best_piece(forecast, overhead, transfer.bytes_left())
+
+  // The forecast that lost a piece would lose it again on a trail like the last. But if the worst
+  // fade leaves no room for one, then the forecast is the only hope.
+  if @is_wary {
+    worst = forecast.at_worst(at_base, starts_at)
+    chosen = plan.best_piece(worst, overhead, transfer.bytes_left()) else chosen
+  }
+
   bytes = frames.piece(@id, transfer.piece(starts_at, chosen.size))
   Transmission { bytes, rate: chosen.rate, starts_at }
 }

@@ -140,6 +140,27 @@ test "a piece's frame fills the time that the forecast leaves, to the byte" {
   expect sent.rate.airtime(sent.bytes.size) <= time_left < sent.rate.airtime(sent.bytes.size + 1)
 }
 
+// Shakes hands on a new trail that loses `drop` in 20 ms, and returns the size of the piece's
+// frame.
+fn Strip.piece_size(edit self, time: Duration, count: Size, level: Level, drop: Level) -> Size {
+  _ = @hear_probe(time, level + drop)
+  held = if count == 0 { nothing } else { Receipt { tag: 1, count } }
+  @hear_receipt(held, time + 20ms, level, level)?.bytes.size else panic("no piece")
+}
+
+test "after a lost piece, a strip sends smaller ones for as long as its trails fade fast" {
+  var strip = posted(7, 5_000)
+  _ = strip.piece_size(1m, 0, 250, 20)
+  usual = strip.piece_size(2m, 200, 250, 20)
+  smaller = strip.piece_size(3m, 200, 250, 20)
+  expect smaller < usual and strip.piece_size(4m, 300, 250, 20) == smaller
+
+  // This trail has room for a piece only by the usual forecast.
+  expect strip.piece_size(5m, 400, 125, 20) > 0
+  _ = strip.piece_size(6m, 401, 250, 0)
+  expect strip.piece_size(7m, 500, 250, 20) == usual
+}
+
 test "an urgent report doesn't make a strip any quicker to answer a probe" (id: StripId) {
   var routine = posted(id, 10), urgent = Strip.new(id)
   urgent.post("CLOSED", 1h, at(0s), urgency: :urgent)
