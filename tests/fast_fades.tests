@@ -31,3 +31,12 @@ test "no report stalls on a fade of up to 120 dB a second, whatever the path and
 
   expect air.has_shown_all()
 }
+
+// These leave no time for a piece after a second hello, so the first has to suit the base.
+test "nor does a report stall on weaker trails, where a fade could pass for noise at the strip" {
+  var air = Air.new([site(each(7, 65_535), each(1ms, 4ms, 7ms))])
+  (peak, fade) = (each(190, 200, 210, 215), each(950, 1_200))
+  air.post(0, "x".repeat(200))
+  for _ in 0..100 { air.trail(peak, fade) }
+  expect air.has_shown_all()
+}
