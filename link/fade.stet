@@ -52,6 +52,18 @@ pub fn Tracker.add(edit self, level: Level, time: MonotonicTime) {
   @readings.push(Reading { level, at: time })
 }
 
+// The level at `time`, if that's between the latest reading and `next`, or else the level of
+// `next`.
+pub fn Tracker.level_at(self, time: MonotonicTime, next: Reading) -> Level {
+  spec before = @latest()?.level else next.level
+  claim min(before, next.level) <= result <= max(before, next.level)
+
+  last = @latest() else return next.level
+  if time < last.at or next.at <= time { return next.level }
+  drop = Int(last.level) - next.level
+  Level(next.level + (next.at - time) * drop / (next.at - last.at))
+}
+
 // Carries the base's reading forward to `time`. Returns none if no trail is open then.
 pub fn Tracker.forecast(self, at_base: Reading, time: MonotonicTime) -> Forecast? {
   // However strongly the strip hears a trail, it expects no more than the base heard.

@@ -25,6 +25,11 @@ test "the level is the base's, less what the trail has lost since, and never mor
   expect tracked(fade, [0, 100, 200]).forecast(at_base, at(200ms))?.level == Level(level)
 }
 
+test "the level between two readings is on the line that joins them" {
+  (ms, level) = each((-1, 260), (0, 300), (10, 290), (40, 260), (50, 260))
+  expect tracked(0, [0]).level_at(at(1ms * ms), Reading { level: 260, at: at(40ms) }) == level
+}
+
 test "the handshake alone tells a fast fade from a slow one" {
   slow = tracked(100, [0, 20]).at_ms(20)
   fast = tracked(1_500, [0, 20]).at_ms(20)

@@ -165,8 +165,9 @@ pub fn Strip.receive(edit self, heard: Reception) -> Transmission? {
   // A receipt for the other line gets a hello, as fast as the base's reading allows.
   claim if result is some(reply)
       and frames.read_from_base(heard.bytes, @id) is some(:receipt(line, _, level)) {
-    @tracker.latest() == Reading { level: heard.level, at: heard.ended_at }
-      and @difference == Int(level) - heard.level
+    own = Reading { level: heard.level, at: heard.ended_at }
+    @tracker.latest() == own
+      and @difference == Int(level) - (old @tracker).level_at(old @last_sent_at, own)
       and @outbox.next_line() is some(next)
       and if next == line {
         frames.read_from_strip(reply.bytes) is some(:piece(id, piece))
@@ -229,7 +230,9 @@ pub fn Strip.receive(edit self, heard: Reception) -> Transmission? {
   if heard.is_stale(@tracker.latest()?.at) { return none }
   message = try frames.read_from_base(heard.bytes, @id)
   if message is :receipt(_, _, level) {
-    @difference = Int(level) - heard.level
+    // The trail has faded since the base took its reading, and that's no difference between them.
+    @difference = Int(level)
+      - @tracker.level_at(@last_sent_at, Reading { level: heard.level, at: heard.ended_at })
     @missed_hellos = 0
   } else if @is_new_trail(heard) {
     // A faint path's readings would hide this trail's fade.
