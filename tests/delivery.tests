@@ -11,12 +11,22 @@ data Outcome { arrived: Int, median_wait: Duration, pieces: Int, lost: Int }
 
 // There's a strip under each sky, and it posts 200 bytes an hour, to last an hour.
 fn outcome(skies: [Sky], hours: Size, noise: Schedule = Schedule {}) -> Outcome {
-  var simulation = Simulation.new(1), waits = List<Duration>(), pieces = 0, lost = 0
+  var simulation = Simulation.new(1)
   for id, sky in skies { simulation.add_strip(StripId(id), sky) }
+  hourly_outcome(simulation, skies.size, hours, noise)
+}
+
+fn hourly_outcome(
+  take simulation: Simulation,
+  strips: Size,
+  hours: Size,
+  noise: Schedule = Schedule {},
+) -> Outcome {
+  var waits = List<Duration>(), pieces = 0, lost = 0
   for hour in 0..hours {
     is_noisy = hour % 24 < noise.hours
     simulation.set_base_noise(if is_noisy { noise.at_base } else { 0.0 })
-    for id in 0..skies.size {
+    for id in 0..strips {
       simulation.set_strip_noise(StripId(id), if is_noisy { noise.at_strips } else { 0.0 })
       simulation.post(StripId(id), "x".repeat(200), 1h)
     }
@@ -34,7 +44,7 @@ fn outcome(skies: [Sky], hours: Size, noise: Schedule = Schedule {}) -> Outcome 
 
   // A report that never arrived counts as a long wait.
   arrived = waits.size
-  waits.grow_to(hours * skies.size, 1h)
+  waits.grow_to(hours * strips, 1h)
   waits.sort()
   Outcome { arrived, median_wait: waits[waits.size / 2], pieces, lost }
 }
@@ -71,6 +81,24 @@ test "every report of the benchmark's month arrives, and half of them within 170
 test "six strips under one sky get 99% of their reports through" {
   set_time_limit(120s)
   expect outcome(List.filled(6, Sky.new(1)), 400).arrived * 100 >= 6 * 400 * 99
+}
+
+test "ten strips under one sky wait as long if they're added or restarted a minute apart" {
+  set_time_limit(120s)
+  together = outcome(List.filled(10, Sky.new(5)), 300).median_wait
+  for is_restart in [false, true] {
+    var simulation = Simulation.new(1)
+    if is_restart {
+      for id in 0..10 { simulation.add_strip(StripId(id), Sky.new(5)) }
+    }
+
+    for id in 0..10 {
+      simulation.add_strip(StripId(id), Sky.new(5))
+      _ = simulation.run(1m)
+    }
+
+    expect together * 4 <= hourly_outcome(simulation, 10, 300).median_wait * 5 <= together * 6
+  }
 }
 
 test "a wind report never wipes out the runway note of two minutes earlier" {
