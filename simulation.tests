@@ -299,3 +299,27 @@ test "each end hears through its own noise, which can change between runs and ou
   simulation.set_strip_noise(1, 10.0)
   expect simulation.measured_noise(sky) == [0.0, 10.0, 3.0]
 }
+
+// A strip is added or restarted, after so many tenths of a second.
+data Arrival { place: Place, wait: u8 }
+type Arrivals = List<Arrival> where it.size <= 8
+
+test "whenever a strip is added, its trails are those of a sky that began with the simulation" (
+  seed: u16,
+  arrivals: Arrivals,
+) {
+  gap = each(0s, 3s, 1m)
+  var simulation = Simulation.new(1), sky = Sky.new(seed, gap), events = List<Event>()
+  _ = sky.trail_at(simulation.now)
+  for arrival in arrivals + [Arrival { place: :near, wait: 100 }] {
+    events.append(simulation.run(100ms * arrival.wait))
+    simulation.add_strip(arrival.place.id(), Sky.new(seed, gap))
+  }
+
+  events.append(simulation.run(10s + gap * 10))
+  expect not events.is_empty()
+  for event in events {
+    :frame(probe) = event else panic("nothing was posted")
+    expect probe.strength == sky.trail_at(probe.sent.starts_at).strength(probe.sent.starts_at)
+  }
+}
