@@ -17,6 +17,7 @@ None.
 11. A hurried report is shown with its true age, counted from when it was posted, and hurrying never makes it last longer.
 12. Hurrying one subject never drops a report on another, or changes the order of the reports on the other subjects.
 13. Neither a faint path between trails nor a neighbor's distance keeps a strip's report from getting through on good trails.
+14. Simulated strips whose new skies have one seed and gap share their trails, whenever they're added or restarted.
 
 ## Other rules
 - A report is unsent while the base holds none of it.

@@ -38,6 +38,7 @@ type Site { strip: Strip, sky: Sky, skew: Duration, noise: Noise }
 pub type Simulation {
   // The time on the base's clock.
   pub readonly now: MonotonicTime,
+  started_at: MonotonicTime,
   base: Base,
   base_noise: Noise = 0.0,
   sites: Map<StripId, Site>,
@@ -50,12 +51,14 @@ pub type Simulation {
 pub fn Simulation.new(seed: Int) -> Simulation {
   // Clocks start well inside their range, so that no sum or difference of times is clamped.
   now = MonotonicTime.distant_past() + 24h * 365_000
-  Simulation { now, base: Base.new(), sites: Map(), rng: random.new(seed) }
+  Simulation { now, started_at: now, base: Base.new(), sites: Map(), rng: random.new(seed) }
 }
 
 // Sets up a strip, whose clock is off by as much as a year. Adding it again restarts it, which
-// leaves the noise around it as it was.
+// leaves the noise around it as it was. A new sky's trails are counted from the start of the
+// simulation, and one that has been used keeps its own.
 pub fn Simulation.add_strip(edit self, id: StripId, take sky: Sky) {
+  sky.begin(@started_at)
   skew = 1s * @rng.between(-31_536_000, 31_536_000)
   @sites[id] = Site { strip: Strip.new(id), sky, skew, noise: @sites.get(id)?.noise else 0.0 }
 }

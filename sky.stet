@@ -72,8 +72,10 @@ fn bit_error_rate(strength: F64, rate: Rate) -> F64 {
   min((-energy).exp() / (2.0 * (pi * energy).sqrt()), 0.5)
 }
 
-// An endless series of random trails. Two skies with the same seed have the same trails, as two
-// strips in one valley might.
+// An endless series of random trails, which are counted from the first time that's passed to
+// `trail_at`. Two skies with the same seed and gap have the same trails if they're counted from the
+// same time, as two strips in one valley might. A Simulation counts each new sky's from its own
+// start.
 pub type Sky { rng: random.Rng, mean_gap: Duration, path_delay: Duration, trail: Trail? = none }
 
 // `mean_gap` is the average wait between trails, though many are too weak to be of use.
@@ -83,6 +85,11 @@ pub fn Sky.new(seed: Int, mean_gap: Duration = 1m) -> Sky {
   var rng = random.new(seed)
   path_delay = max_path_delay - 1us * rng.below(5_000)
   Sky { rng, mean_gap, path_delay }
+}
+
+// Counts the trails from `time`, unless they have already begun.
+internal fn Sky.begin(edit self, time: MonotonicTime) {
+  if @trail is none { @trail = @new_trail(time) }
 }
 
 // Returns the trail that's open at `time`, or else the next one. Times mustn't go backward.
