@@ -323,3 +323,23 @@ test "whenever a strip is added, its trails are those of a sky that began with t
     expect probe.strength == sky.trail_at(probe.sent.starts_at).strength(probe.sent.starts_at)
   }
 }
+
+fn crossings_in(events: [Event]) -> List<Crossing> {
+  events.filter_map(event => if event is :frame(frame) { some(frame) } else { none })
+}
+
+test "the receipts that a noisy strip doesn't hear are listed, but not the probes" {
+  var simulation = Simulation.new(1), listed = List<Crossing>()
+  simulation.add_strip(7, Sky.new(77))
+  simulation.set_strip_noise(7, 10.0)
+  for _ in 0..100 {
+    simulation.post(7, "x".repeat(2_000), 6h)
+    listed.append(crossings_in(simulation.run(1h)))
+  }
+
+  arrived = listed.count(frame => frame.direction == :to_base and frame.is_intact())
+  receipts = listed.filter(frame => frame.kind() == :receipt)
+  expect arrived * 99 <= receipts.size * 100 <= arrived * 100
+  expect receipts.any(frame => frame.heard is none)
+  expect listed.all(frame => frame.kind() != :probe or frame.heard is not none)
+}
