@@ -343,3 +343,30 @@ test "the receipts that a noisy strip doesn't hear are listed, but not the probe
   expect receipts.any(frame => frame.heard is none)
   expect listed.all(frame => frame.kind() != :probe or frame.heard is not none)
 }
+
+fn Crossing.is_own_receipt(self) -> Bool {
+  frames.read_from_base(@sent.bytes, @strip) is some(:receipt(_, _, _))
+}
+
+test "a piece's receipt is listed if the trail is open, and no other strip lists it unheard" (
+  seed: u16,
+  noises: [Decibels; 3],
+) {
+  var simulation = Simulation.new(seed), sky = Sky.new(seed, 3s)
+  _ = sky.trail_at(simulation.now)
+  for place in Place.all {
+    simulation.add_strip(place.id(), sky)
+    simulation.set_strip_noise(place.id(), F64(noises[Int(place)]))
+    simulation.post(place.id(), "x".repeat(20_000), 5m)
+  }
+
+  listed = crossings_in(simulation.run(6m))
+  for frame in listed {
+    if frame.direction == :to_strip { expect frame.heard is not none or frame.is_own_receipt() }
+    if frame.kind() == :piece and frame.is_intact() and frame.heard is some(heard) {
+      time = heard.ended_at + 2ms
+      is_listed = listed.any(other => other.sent.starts_at == time and other.is_own_receipt())
+      expect is_listed == (sky.trail_at(time).starts_at <= time)
+    }
+  }
+}
