@@ -13,7 +13,8 @@ pub type Direction = to_strip | to_base
 pub type FrameKind = probe | hello | receipt | piece
 
 // A frame that was sent over a strip's path while a trail was open, with its time on the base's
-// clock. `strength` is the trail's as the frame began, in decibels, without any extra noise.
+// clock. `strength` is the trail's as the frame began, in decibels, without any extra noise. If a
+// strip hears nothing of a frame, it's listed only if it was that strip's own receipt.
 pub data Crossing {
   strip: StripId,
   direction: Direction,
@@ -128,8 +129,12 @@ fn Simulation.exchange(edit self, sent: Transmission, edit events: List<Event>) 
     trail = site.sky.trail_at(@now)
     if trail.starts_at > @now { continue }
     outward = cross(id, :to_strip, sent, trail, site.noise, edit @rng)
+    if outward.heard is not none
+        or frames.read_from_base(sent.bytes, id) is some(:receipt(_, _, _)) {
+      events.push(:frame(outward))
+    }
+
     heard = outward.heard else continue
-    events.push(:frame(outward))
     if site.answer(heard) is some(answer) {
       answers.push(cross(id, :to_base, answer, trail, @base_noise, edit @rng))
     }
