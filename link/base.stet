@@ -21,7 +21,7 @@ pub type Base {
   differences: Map<StripId, Difference> = Map(),
   turns: Turns = Turns.new(),
 
-  // When the last frame that it answered ended.
+  // When the last frame that it could read ended.
   last_heard_at: MonotonicTime? = none,
 
   // Until this time an answer may be on its way, and a probe would drown it.

@@ -53,6 +53,11 @@ pub spec fn is_safe(forecast: Forecast, rate: Rate, frame_size: Int) -> Bool {
   micros <= 120_000 and forecast.fade * micros <= (forecast.level - rate.min_level) * 1_000_000
 }
 
+pub proof fn safe_if_milder(harsh: Forecast, mild: Forecast, rate: Rate, frame_size: Int) {
+  require harsh.level <= mild.level, harsh.fade >= mild.fade, frame_size >= 0
+  claim if is_safe(harsh, rate, frame_size) { is_safe(mild, rate, frame_size) }
+}
+
 // The size of the longest frame that ends while the signal is still strong enough for the rate. It
 // is negative if there's no time even for a preamble.
 fn frame_room(forecast: Forecast, rate: Rate) -> Int {

@@ -250,7 +250,7 @@ pub fn Strip.receive(edit self, heard: Reception) -> Transmission? {
 
   is_answer = @receipt_due.take() is some(due) and heard.ended_at <= due
   reply = try match message {
-    :probe => @hello(heard.level, starts_at)
+    :probe => @hello(heard.level, heard.level + @difference, starts_at)
     :receipt(line, receipt, level) => {
       if not is_answer { return none }
       @outbox.acknowledge(line, receipt)
@@ -259,7 +259,7 @@ pub fn Strip.receive(edit self, heard: Reception) -> Transmission? {
       if @outbox.next_line() == line {
         @next_piece(line, receipt, Reading { level, at: @last_sent_at }, starts_at)
       } else {
-        @hello(heard.level, starts_at)
+        @hello(heard.level, level, starts_at)
       }
     }
   }
@@ -280,7 +280,8 @@ fn Strip.is_new_trail(self, probe: Reception) -> Bool {
   not @tracker.is_same_trail(probe.ended_at) or Int(probe.level) - @faintest >= new_trail_rise
 }
 
-fn Strip.hello(edit self, level: Level, starts_at: MonotonicTime) -> Transmission? {
+// `level` is how strongly this strip hears, and `at_base` how strongly the base should.
+fn Strip.hello(edit self, level: Level, at_base: Int, starts_at: MonotonicTime) -> Transmission? {
   proved require @tracker.latest()?.level == level
 
   line = try @outbox.next_line()
@@ -291,7 +292,7 @@ fn Strip.hello(edit self, level: Level, starts_at: MonotonicTime) -> Transmissio
 
   // A miss may also mean that the base is noisier than this strip thinks. The slowest rate reaches
   // it if any does, and its receipt will say how it hears.
-  rate = if @missed_hellos > 0 { Rate.kbps4 } else { plan.handshake_rate(level + @difference) }
+  rate = if @missed_hellos > 0 { Rate.kbps4 } else { plan.handshake_rate(at_base) }
   @missed_hellos += 1
   @faintest = level
   Transmission { bytes: frames.hello(@id, line, level), rate, starts_at }
@@ -349,6 +350,7 @@ fn Strip.fit_piece(
   if @is_wary {
     worst = forecast.at_worst(at_base, starts_at)
     chosen = plan.best_piece(worst, overhead, transfer.bytes_left()) else chosen
+    proof plan.safe_if_milder(worst, forecast, chosen.rate, overhead + chosen.size)
   }
 
   bytes = frames.piece(@id, transfer.piece(starts_at, chosen.size))
