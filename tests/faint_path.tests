@@ -16,11 +16,14 @@ test "a closure is shown on the first good trail, after a minute of a faint path
   }
 }
 
+// With 1 dB of noise the base hears the hellos, but there's no room for a piece.
 test "a strip answers at most one probe in ten while there's only the faint path" {
-  var air = Air.new([site(7, floor: 90)], base_noise: 60)
+  base_noise = each(60, 10)
+  var air = Air.new([site(7, floor: 90)], base_noise)
   air.post(0, "CLOSED", 2h)
   air.wait(1h)
-  expect air.probes == 100_000 and air.sites[0].hellos <= 10_000
+  expect air.sites[0].hellos * 10 <= air.probes
+  if base_noise == 60 { expect air.probes == 100_000 }
 }
 
 // A spell in which the path is too faint for the base, by so many tenths of a decibel.
@@ -104,7 +107,7 @@ fn median_wait(base_noise: Noise, has_floor: Bool) -> Duration {
 
 test "under 200 skies, a faint path loses no closure, and adds at most a fifth to its wait" {
   set_time_limit(120s)
-  base_noise = each(6.0, 10.0)
+  base_noise = each(6.0, 10.0, 3.0)
   expect median_wait(base_noise, has_floor: true) * 5
     <= median_wait(base_noise, has_floor: false) * 6
 }
