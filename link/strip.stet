@@ -27,7 +27,7 @@ pub type Strip {
   // Whether a piece was lost, and the fade has looked fast for every one since.
   is_wary: Bool = false,
 
-  // How many hellos in a row the base has missed on this trail.
+  // How many hellos in a row the base has missed on this trail, or heard too faintly for a piece.
   missed_hellos: Size = 0,
 
   // The weakest that it has heard the base since its last hello, or since this trail began.
@@ -142,7 +142,7 @@ pub fn Strip.receive(edit self, heard: Reception) -> Transmission? {
       }
   }
 
-  // A hello counts as missed until a receipt comes or the trail ends.
+  // A hello counts as missed at least until a receipt comes or the trail ends.
   claim if frames.read_from_base(heard.bytes, @id) is some(:probe)
       and not heard.is_stale((old @tracker).latest()?.at) {
     before = if (old self).is_new_trail(heard) { 0 } else { old @missed_hellos }
@@ -233,7 +233,6 @@ pub fn Strip.receive(edit self, heard: Reception) -> Transmission? {
     // The trail has faded since the base took its reading, and that's no difference between them.
     @difference = Int(level)
       - @tracker.level_at(@last_sent_at, Reading { level: heard.level, at: heard.ended_at })
-    @missed_hellos = 0
   } else if @is_new_trail(heard) {
     // A faint path's readings would hide this trail's fade.
     @tracker = Tracker.new()
@@ -259,6 +258,7 @@ pub fn Strip.receive(edit self, heard: Reception) -> Transmission? {
       if @outbox.next_line() == line {
         @next_piece(line, receipt, Reading { level, at: @last_sent_at }, starts_at)
       } else {
+        @missed_hellos = 0
         @hello(heard.level, level, starts_at)
       }
     }
@@ -308,7 +308,13 @@ fn Strip.next_piece(
   @is_wary = (@is_wary or @last_answered == (line, receipt))
     and @tracker.forecast(at_base, starts_at)?.is_fast() == true
   piece = @fit_piece(line, at_base, starts_at)
-  if piece is none { @outbox.postpone(line) } else { @last_answered = (line, receipt) }
+  if piece is none {
+    @outbox.postpone(line)
+  } else {
+    @last_answered = (line, receipt)
+    @missed_hellos = 0
+  }
+
   piece
 }
 
