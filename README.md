@@ -34,6 +34,8 @@ fn main() {
 
 To add noise, in decibels, call `network.set_base_noise(6.0)` or `network.set_strip_noise(7, 3.0)` before any run. A frame is carried and measured with the noise of the end that hears it.
 
+New skies with the same seed and gap have the same trails, whenever their strips are added or restarted. The events list each receipt that's sent while its strip's trail is open, heard or not, and leave out the probes that a strip doesn't hear. The simulation has no path between trails, and takes all the hellos to one probe to collide, whatever their strips' distances.
+
 With a modem of your own, `import radio/meteor` and drive the two stations yourself. They do no input or output, and their clocks needn't agree.
 
 | Call | What it does |
@@ -75,10 +77,24 @@ The answer is `true` if the subject's newest report is live and unconfirmed, eve
 
 No frame grows, but a report that's hurried half sent uses a bit that was spare. An older base refuses those pieces, which holds up that strip until the report expires, so update the base first.
 
+## Taking turns
+Strips under the same trails take turns, over any paths of up to 7 ms. The base answers every sound piece, but leaves a hello unanswered in these cases:
+- It's another strip's turn, which lasts until the longest piece has had time to follow that strip's latest receipt.
+- The strip's own last receipt has yet to be sent.
+- The strip has to give way, and this is its first hello on the trail. It may try again at the next probe.
+
+A strip gives way on its next three trails if a neighbor's hello was heard during its turn. If a neighbor then gets a piece through in its place, both give way on three more. Finishing a report cuts that to one. Any strip, even a lone one, also gives way once for every 100 of its pieces, in case there are neighbors that the base can't hear behind it.
+
+On every third turn of a strip, its first receipt waits up to 25.5 ms longer, so that the base can hear a farther strip's hello.
+
+A strip whose hellos get it nowhere holds back more and more, as it does on a faint path between trails. It starts afresh when a probe follows a silence, or is 3 dB stronger.
+
 ## Limits
 The link makes no promise for:
 - A frame with more than three wrong bits. Checksums catch nearly all of those, but worse damage can pass any check. A receipt that passes can make a strip send a report again, or drop one.
-- More than about ten strips under the same trails. They all answer a trail's first probe, and drown each other.
+- More than about six strips under the same trails, and noise lowers that. They all answer a trail's first probe, and drown each other.
+- A fade of more than 120 dB a second. One that fast needs a trail that starts at about 22 dB at the noisier end, since a weaker one may be over before a piece can follow the handshake.
+- How soon two strips at about one distance get a turn, while a nearer one has more to send than the trails can carry. Their hellos drown each other, so they may have to wait for its 100th piece, or several times that. That can take hours, so a report can expire.
 - Forged or replayed frames. A replayed piece can show an old report as the newest.
 - Two strips with one number. One can take the other's receipt, and drop a report that never arrived.
 
@@ -101,10 +117,11 @@ The link makes no promise for:
 - A piece's whole frame ends within 120 ms, and before the strip's forecast for the base drops below what its rate needs. The planner finds such a piece whenever there is one.
 - Each frame reads back as it was written, with a level rounded down to 1 dB in a hello (0 to 63) and 0.5 dB in a receipt (0 to 127.5). A probe is 1 byte, and a hello 4 to 6. A receipt is at most 2 bytes longer than its strip's hello while the base holds under 128 bytes of the report, and at most 4 longer under 2 MB.
 - No strip accepts another's intact receipt, or any receipt that fails its checksum.
-- A hello or a receipt goes at the fastest rate that leaves 3 dB in hand, or the slowest if none does. That's judged by the sender's reading, plus the difference that it has noted between the two ends. If a strip answers a probe and gets no receipt, its next hello on that trail goes at the slowest rate.
-- A strip with a report that it may still send answers the first probe after more than 300 ms of silence. The base answers every sound hello or piece that isn't a repeat or out of order.
+- A hello or a receipt goes at the fastest rate that leaves 3 dB in hand, or the slowest if none does. That's judged by the sender's reading, plus the difference that it has noted between the two ends. A receipt that waits for far hellos keeps 6 dB. If a strip answers a probe and gets no receipt, its next hello on that trail goes at the slowest rate.
+- A strip with a report that it may still send answers the first probe after more than 300 ms of silence, and any probe that's at least 3 dB stronger than the last frame that it took.
+- The base answers every sound piece that isn't a repeat or out of order. It answers such a hello too, unless it's another strip's turn, its own receipt has yet to go, or the base has it down to give way. Which strips have to give way is only tested.
 - A frame that a station is handed again, or after a later one that it took, gets no answer and changes nothing, unless the station has restarted since.
-- The base doesn't probe until the slowest answer has had time to arrive, and waits no longer than that. This covers only probes: its receipt for one strip can still drown another's piece (bug 1 in REVIEWS.md).
+- The base doesn't probe until the slowest answer has had time to arrive, and waits no longer than that. Nor does it answer another strip's hello until the longest piece has had time to follow its latest receipt.
 
 The proofs in proved.stet take these for granted:
 - No two strips have one number.
@@ -118,7 +135,10 @@ The proofs in proved.stet take these for granted:
 - The order in which waiting reports take their turns, and which of them takes another's place. That includes a hurried report's turn, and that the other subjects keep their order.
 - That a note which is hurried as it's posted arrives just when an urgent one would.
 - That urgency gives no advantage over a neighbor, and that a closure's median wait is at most a fifth longer behind a half-sent note than alone.
-- That reports do get through, and how strips take turns when their hellos collide. A near strip and a far one under the same trails may not take turns (bug 1 in REVIEWS.md).
+- That reports do get through, and that strips take turns. On steady one-second trails, two strips on any paths each get 200 bytes through within three trails, and no six-hour closure expires beside up to five neighbors that never stop sending.
+- That a faint path between trails adds at most a fifth to a closure's median wait, and that a strip answers at most one probe in ten on it.
+- That reports get through on fades of up to 120 dB a second. A strip that loses a piece plans for that fade, for as long as its trails look fast.
+- That simulated skies share their trails, and which frames the simulation lists.
 - That the stations keep track of uneven noise. On a steady trail, a restart or a change of noise costs one hello at most. Under the simulated sky, 3, 6 or 10 dB at one end loses at most one piece in eight, and the median wait is at most a fifth longer than with that noise at both.
 - That a strip ignores a receipt that's late or that it didn't ask for, and stops answering probes once it has heard that its report arrived.
 - That a strip answers within its 2 ms, even with a report of 64 MB.
@@ -126,4 +146,4 @@ The proofs in proved.stet take these for granted:
 
 simulation.tests checks rules 1 to 5 and 10 to 12 in NOTES.md, and the order of reports, from outside, by watching the air as the noise changes. The sky is a simple model, and nothing here has been tried on a real radio.
 
-bench/main.stet simulates a month of 20 strips that each post 200 bytes an hour, with a trail a minute, in about 9 seconds. Every report arrives, half of them within 164 seconds and 99% within 15 minutes.
+bench/main.stet simulates a month of 20 strips that each post 200 bytes an hour, with a trail a minute, in a few seconds. Every report arrives, half of them within 170 seconds and 99% within 15 minutes.
