@@ -83,9 +83,9 @@ Strips under the same trails take turns, over any paths of up to 7 ms. The base 
 - The strip's own last receipt has yet to be sent.
 - The strip has to give way, and this is its first hello on the trail. It may try again at the next probe.
 
-A strip gives way on its next three trails if a neighbor's hello was heard during its turn. If a neighbor then gets a piece through in its place, both give way on three more. Finishing a report cuts that to one. Any strip, even a lone one, also gives way once for every 100 of its pieces, in case there are neighbors that the base can't hear behind it.
+A strip gives way on its next three trails if a neighbor's hello was heard during its turn. If a neighbor then gets a piece through in its place, both give way on three more. Any strip, even a lone one, also gives way once for every 100 of its pieces, in case there are neighbors that the base can't hear behind it.
 
-On every third turn of a strip, its first receipt waits up to 25.5 ms longer, so that the base can hear a farther strip's hello.
+On every third turn of a strip, its first receipt waits up to 25.5 ms longer, so that the base can hear a farther strip's hello. All of these counts start afresh once a strip has finished a report and sent no piece for ten minutes.
 
 A strip whose hellos get it nowhere holds back more and more, as it does on a faint path between trails. It starts afresh when a probe follows a silence, or is 3 dB stronger.
 

@@ -156,7 +156,7 @@ pub fn Base.receive(edit self, heard: Reception) -> Response? {
       sent_at = heard.started_at() - max_path_delay
       line = piece.line()
       report = @inboxes.get_or_insert((strip, line), Inbox.new()).add(strip, piece, sent_at)
-      @turns.count_piece(strip, ends_report: report is not none)
+      @turns.count_piece(strip, heard.ended_at, ends_report: report is not none)
       Response { reply: @answer(strip, line, heard, 0s), report }
     }
   }

@@ -24,13 +24,25 @@ const pieces_per_trial = 100
 // A hello that comes this soon after one that gave way is taken to be on the same trail.
 const retry_time = 300ms
 
+// A strip that finished a report this long ago, and has sent no piece since, is in nobody's way.
+const idle_time = 10m
+
 // A turn runs from the start of the strip's latest receipt.
 pub data Turn { strip: StripId, from: MonotonicTime, until: MonotonicTime }
 
 pub type Answer = at_once | after_far_hellos
 
 // `turns` counts toward a strip's next wait, and `pieces` toward its next trial.
-data Standing { turns: Size = 0, pieces: Size = 0, trails_owed: Size = 0 }
+data Standing {
+  turns: Size = 0,
+  pieces: Size = 0,
+  trails_owed: Size = 0,
+  finished_at: MonotonicTime? = none,
+}
+
+fn Standing.is_idle(self, time: MonotonicTime) -> Bool {
+  @finished_at is some(then) and time - then >= idle_time
+}
 
 pub type Turns {
   pub readonly latest: Turn? = none,
@@ -66,6 +78,7 @@ pub fn Turns.admit(edit self, strip: StripId, time: MonotonicTime) -> Answer? {
 
   @gave_way.retain((_, then) => time - then <= retry_time)
   edit own = @standings.get_or_insert(strip, Standing {})
+  if own.is_idle(time) { own = Standing {} }
   if own.trails_owed > 0 and not @gave_way.has(strip) {
     own.trails_owed -= 1
     @gave_way[strip] = time
@@ -76,7 +89,7 @@ pub fn Turns.admit(edit self, strip: StripId, time: MonotonicTime) -> Answer? {
   if own.turns == 0 { :after_far_hellos } else { :at_once }
 }
 
-pub fn Turns.count_piece(edit self, strip: StripId, ends_report: Bool) {
+pub fn Turns.count_piece(edit self, strip: StripId, time: MonotonicTime, ends_report: Bool) {
   // If it has made use of a turn that a neighbor gave up, then each is in the other's way.
   for neighbor, _ in @gave_way {
     if neighbor == strip { continue }
@@ -86,9 +99,7 @@ pub fn Turns.count_piece(edit self, strip: StripId, ends_report: Bool) {
   }
 
   edit own = @standings.get_or_insert(strip, Standing {})
-
-  // Its next report may come hours later, when the neighbors are long done.
-  if ends_report { own.trails_owed = min(own.trails_owed, 1) }
+  own.finished_at = if ends_report { some(time) } else { none }
   own.pieces = (own.pieces + 1) % pieces_per_trial
   if own.pieces == 0 { own.trails_owed = max(own.trails_owed, 1) }
 }
@@ -102,6 +113,8 @@ spec fn Turns.is_taken(self, time: MonotonicTime) -> Bool {
 // Whether it's another strip's turn, or this one's receipt has yet to go, or it has to give way.
 pub spec fn Turns.must_wait(self, strip: StripId, time: MonotonicTime) -> Bool {
   if @latest is some(turn) and time < turn.until { return turn.strip != strip or time < turn.from }
-  (@standings.get(strip)?.trails_owed else 0) > 0
+  @standings.get(strip) is some(own)
+    and own.trails_owed > 0
+    and not own.is_idle(time)
     and not (@gave_way.get(strip) is some(then) and time - then <= 300ms)
 }

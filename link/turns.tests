@@ -26,32 +26,36 @@ fn Turns.trails_given(take self, strip: StripId) -> Int {
   count
 }
 
-test "a strip that was in a neighbor's way gives way on three trails, or one once its report is in" {
+test "a strip that was in a neighbor's way gives way on three trails" {
+  expect contested().trails_given(1) == 3 and contested().trails_given(2) == 0
+}
+
+test "it starts afresh ten minutes after its last piece, if that finished a report" {
+  (ends_report, pause) = (each(false, true), each(10m - 1us, 10m))
   var turns = contested()
-  expect turns.trails_given(1) == 3 and turns.trails_given(2) == 0
-  turns.count_piece(1, ends_report: true)
-  expect turns.trails_given(1) == 1
+  turns.count_piece(1, at(100ms), ends_report)
+  expect turns.answers(1, 100ms + pause) == (ends_report and pause == 10m)
 }
 
 test "if a neighbor sends a piece in the turn that it gave up, then both give way" {
   var turns = contested()
   expect not turns.answers(1, 1m) and turns.answers(2, 1m + 10ms)
   expect turns.trails_given(1) == 2 and turns.trails_given(2) == 0
-  turns.count_piece(2, ends_report: false)
+  turns.count_piece(2, at(1m + 100ms), ends_report: false)
   expect turns.trails_given(1) == 3 and turns.trails_given(2) == 3
 }
 
 test "a strip under another sky has no part in that" {
   var turns = contested()
   expect not turns.answers(1, 1m) and turns.answers(3, 1m + 301ms)
-  turns.count_piece(3, ends_report: false)
+  turns.count_piece(3, at(1m + 400ms), ends_report: false)
   expect turns.trails_given(1) == 2 and turns.trails_given(3) == 0
 }
 
-test "a lone strip gives way just once for a hundred pieces" {
+test "a busy lone strip gives way just once for a hundred pieces" {
   var turns = Turns.new()
   for count in 1..=300 {
-    turns.count_piece(1, ends_report: count % 7 == 0)
+    turns.count_piece(1, at(1m * count), ends_report: count % 7 == 0)
     expect turns.answers(1, 1m * count) == (count % 100 > 0)
   }
 }
