@@ -39,6 +39,6 @@ How often may a lone strip lose a hello, for the sake of rule 13? Two far strips
 - The base doesn't probe while an answer may be on its way, even if it's handed a frame late.
 - A strip judges a trail's first hello by how the base heard it last time, and a new strip takes both ends to hear alike. So it can lose a hello when the base has become noisier.
 - A strip whose hellos go unanswered holds back more and more, and sends them at the slowest rate. A receipt that's late, or that leaves no room for its next piece, counts as no answer. It starts afresh after any other, or on a new trail.
-- A strip takes a probe for a new trail after more than 300 ms of silence, or if it's at least 3 dB stronger than the weakest that it has heard on this trail since its last hello, counting the frame which that answered.
+- A strip takes a probe for a new trail after more than 300 ms of silence, or if it's at least 3 dB stronger than the weakest that it has heard on this trail.
 - Stations keep everything in memory. A strip that restarts loses its reports, and a base that restarts may be sent the last one on each subject again.
 - A report is any bytes, of any size, and may be empty. For one of several megabytes, the base may be too late with a receipt or two, which only costs another handshake.

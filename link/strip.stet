@@ -30,7 +30,7 @@ pub type Strip {
   // How many hellos in a row the base has missed on this trail, or heard too faintly for a piece.
   missed_hellos: Size = 0,
 
-  // The weakest that it has heard the base since its last hello, or since this trail began.
+  // The weakest that it has heard the base on this trail.
   faintest: Level = 0,
   rng: random.Rng,
 }
@@ -282,8 +282,6 @@ fn Strip.is_new_trail(self, probe: Reception) -> Bool {
 
 // `level` is how strongly this strip hears, and `at_base` how strongly the base should.
 fn Strip.hello(edit self, level: Level, at_base: Int, starts_at: MonotonicTime) -> Transmission? {
-  proved require @tracker.latest()?.level == level
-
   line = try @outbox.next_line()
 
   // A neighbor may be answering the same probes, so each miss makes this strip likelier to hold
@@ -294,7 +292,6 @@ fn Strip.hello(edit self, level: Level, at_base: Int, starts_at: MonotonicTime) 
   // it if any does, and its receipt will say how it hears.
   rate = if @missed_hellos > 0 { Rate.kbps4 } else { plan.handshake_rate(at_base) }
   @missed_hellos += 1
-  @faintest = level
   Transmission { bytes: frames.hello(@id, line, level), rate, starts_at }
 }
 

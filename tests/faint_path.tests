@@ -55,6 +55,15 @@ test "whatever faint path came before, a good trail is used, even if it builds u
   expect air.has_shown_all()
 }
 
+test "a hello that's sent as a trail builds up doesn't hide the rise" {
+  var air = Air.new([site(15, floor: 80)], base_noise: 1)
+  air.post(0, "CLOSED", 2h)
+  air.wait(1m)
+  for level in 80..=110 by 10 { air.open(36ms, level) }
+  air.open(1s, 111)
+  expect air.has_shown_all()
+}
+
 test "neighbors that share a faint path still take turns on the trails" {
   var air = Air.new(List.filled_by(each(2, 6), id => site(id, floor: 90)), each(30, 60, 100))
   for index in 0..air.sites.size { air.post(index, "CLOSED", 2h) }
