@@ -1,7 +1,7 @@
 # Notes
 
 ## Open questions about the spec
-How often may a lone strip lose a hello, for the sake of rule 13? Two far strips whose hellos drown each other can't be heard behind a nearer one, so the base can't tell that strip from a lone one. A lone strip must get receipts for 99% of its frames, so a busy one gives way only once in 100 pieces. If it never runs out of things to send, the far ones do get turns, but may wait for hours, and a report can expire.
+How often may a lone strip lose a hello, for the sake of rule 13? Strips at one distance drown each other's first hellos, so the base can't tell their neighbor at another distance from a lone strip. A lone strip must get receipts for 99% of its frames, so a busy one gives way only once in 100 pieces. If it never runs out of things to send, the others do get turns, but may wait for hours, and a report can expire.
 
 ## Rules that must always hold
 1. I'm shown a report only when all of it has arrived, exactly as it was written, and only once.

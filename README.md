@@ -83,7 +83,7 @@ Strips under the same trails take turns, over any paths of up to 7 ms. The base 
 - The strip's own last receipt has yet to be sent.
 - The strip has to give way, and this is its first hello on the trail. It may try again at the next probe.
 
-A strip gives way on its next three trails if a neighbor's hello was heard during its turn. If a neighbor then gets a piece through in its place, both give way on three more. Any strip, even a lone one, also gives way once for every 100 of its pieces, in case there are neighbors that the base can't hear behind it.
+A strip gives way on its next three trails if a neighbor's hello was heard during its turn. If a neighbor then gets a piece through in its place, both give way on three more. Any strip, even a lone one, also gives way once for every 100 of its pieces, in case there are neighbors that the base can't hear. Once it's known to have a neighbor, that's once for every 10.
 
 On every third turn of a strip, its first receipt waits up to 25.5 ms longer, so that the base can hear a farther strip's hello. All of these counts start afresh once a strip has finished a report and sent no piece for ten minutes.
 
@@ -94,7 +94,7 @@ The link makes no promise for:
 - A frame with more than three wrong bits. Checksums catch nearly all of those, but worse damage can pass any check. A receipt that passes can make a strip send a report again, or drop one.
 - More than about six strips under the same trails, and noise lowers that. They all answer a trail's first probe, and drown each other.
 - A fade of more than 120 dB a second. One that fast needs a trail that starts at about 22 dB at the noisier end, since a weaker one may be over before a piece can follow the handshake.
-- How soon two strips at about one distance get a turn, while a nearer one has more to send than the trails can carry. Their hellos drown each other, so they may have to wait for its 100th piece, or several times that. That can take hours, so a report can expire.
+- How soon two or more strips at about one distance get a turn, while one at another distance has more to send than the trails can carry. Their hellos drown each other, so they may have to wait for its 100th piece, or several times that. That can take hours, so a report can expire.
 - Forged or replayed frames. A replayed piece can show an old report as the newest.
 - Two strips with one number. One can take the other's receipt, and drop a report that never arrived.
 

@@ -18,8 +18,10 @@ const turns_per_wait = 3
 const trails_to_give = 3
 
 // Far strips whose hellos drown each other are never heard behind a near one, so it also gives way
-// once for this many pieces. That's rare, since it costs a lone strip too.
+// once for this many pieces. That's rare, since it costs a lone strip too, until it's known to have
+// a neighbor.
 const pieces_per_trial = 100
+const pieces_per_crowded_trial = 10
 
 // A hello that comes this soon after one that gave way is taken to be on the same trail.
 const retry_time = 300ms
@@ -37,6 +39,7 @@ data Standing {
   turns: Size = 0,
   pieces: Size = 0,
   trails_owed: Size = 0,
+  has_neighbor: Bool = false,
   finished_at: MonotonicTime? = none,
 }
 
@@ -68,7 +71,7 @@ pub fn Turns.admit(edit self, strip: StripId, time: MonotonicTime) -> Answer? {
 
   if @latest is some(turn) and time < turn.until {
     if turn.strip != strip {
-      @standings.get_or_insert(turn.strip, Standing {}).trails_owed = trails_to_give
+      @mark_in_way(turn.strip)
       return none
     }
 
@@ -91,17 +94,23 @@ pub fn Turns.admit(edit self, strip: StripId, time: MonotonicTime) -> Answer? {
 
 pub fn Turns.count_piece(edit self, strip: StripId, time: MonotonicTime, ends_report: Bool) {
   // If it has made use of a turn that a neighbor gave up, then each is in the other's way.
-  for neighbor, _ in @gave_way {
+  for neighbor in @gave_way.keys() {
     if neighbor == strip { continue }
-    for id in [strip, neighbor] {
-      @standings.get_or_insert(id, Standing {}).trails_owed = trails_to_give
-    }
+    @mark_in_way(strip)
+    @mark_in_way(neighbor)
   }
 
   edit own = @standings.get_or_insert(strip, Standing {})
   own.finished_at = if ends_report { some(time) } else { none }
-  own.pieces = (own.pieces + 1) % pieces_per_trial
+  own.pieces = (own.pieces + 1)
+    % if own.has_neighbor { pieces_per_crowded_trial } else { pieces_per_trial }
   if own.pieces == 0 { own.trails_owed = max(own.trails_owed, 1) }
+}
+
+fn Turns.mark_in_way(edit self, strip: StripId) {
+  edit own = @standings.get_or_insert(strip, Standing {})
+  own.trails_owed = trails_to_give
+  own.has_neighbor = true
 }
 
 pub fn Turns.grant(edit self, turn: Turn) { @latest = turn }

@@ -59,3 +59,11 @@ test "a busy lone strip gives way just once for a hundred pieces" {
     expect turns.answers(1, 1m * count) == (count % 100 > 0)
   }
 }
+
+test "a busy strip that has had a neighbor gives way once for ten" {
+  var turns = contested()
+  for count in 1..=30 {
+    turns.count_piece(1, at(1m * count), ends_report: false)
+    expect turns.answers(1, 1m * count) == (count > 3 and count % 10 > 0)
+  }
+}

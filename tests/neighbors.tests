@@ -96,6 +96,10 @@ test "nor does a busy strip shut out two far ones whose hellos drown each other"
   busy_valley([2ms, far, far], 1).expect_shown_within(60, 250)
 }
 
+test "nor does a busy far strip shut out five near ones whose hellos drown each other" {
+  busy_valley([0us, 6_994us, 0us, 0us, 0us, 0us], 4).expect_shown_within(350, 245)
+}
+
 test "no closure expires behind busy neighbors, over any paths" (
   paths: Paths,
   level: GoodLevel,
