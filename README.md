@@ -55,25 +55,27 @@ Send each `Transmission` at its `starts_at`, or not at all. Give each `Reception
 
 Give a station a clock that keeps running while it sleeps, or old reports will look fresh. Don't count on `Clock.monotonic()` for that. If you have a counter that does keep running, pass `MonotonicTime.distant_past() + uptime`.
 
+Stations keep everything in memory. A strip that restarts loses its reports, and a base that restarts may be sent the last one on each subject again.
+
 link/modem.stet has what the modem must do, and link/frames.stet has the format.
 
 ## Subjects and urgency
 A report has a subject, from 0 to 7, whose meaning is up to you, and it's either urgent or routine. Both a strip and the simulation take them, as in `network.post(7, "CLOSED", 6h, subject: 2, urgency: :urgent)`.
 
-A report replaces an unsent older one only on its own subject. Reports on different subjects may arrive out of the order of posting.
+A report is unsent while the base holds none of it. A newer one replaces it only on its own subject. Reports on different subjects may arrive out of the order of posting.
 
 A strip sends all of its urgent reports before any routine one. Within each kind, it finishes a half-sent report and then takes the rest in the order that they came. An urgent report interrupts a half-sent routine one, which later resumes where it stopped. If they share a subject, the routine one is dropped instead. NOTES.md has the exact order.
 
-Urgency orders only a strip's own reports, and gives it no advantage over its neighbors. **Urgent reports can keep routine ones waiting until they expire,** so use them sparingly.
+Urgency orders only a strip's own reports, and gives it no advantage over its neighbors. **Urgent reports can keep routine ones waiting until they expire,** so use them sparingly. An urgent report can also expire behind a long urgent one.
 
 Subjects changed the frames, so update the base and its strips together.
 
 ## Hurrying a report
 To make a report urgent after it's posted, call `strip.hurry(subject, now)`, or `network.hurry(7, subject)` in the simulation. The newest report on that subject joins the back of the urgent line, and is then an urgent report like any other. So it replaces an older, half-sent routine one on its subject. If it's already urgent, it keeps its place. A later report on the subject has the urgency that it's posted with.
 
-It's still the same report, with the same words, age and expiry. If it's half sent, it waits for its turn and then resumes where it stopped. If its last piece has already gone, it may still be shown as routine.
+It's still the same report, with the same words, age and expiry. If it's half sent, it waits for its turn and then resumes where it stopped. If its last piece has already gone and arrives, it's shown just once, as routine, though the answer was `true`.
 
-The answer is `true` if the subject's newest report is live and unconfirmed, even if it was already urgent. If that has expired, been given up or been confirmed, or there's none, the answer is `false` and nothing changes.
+The answer is `true` if the subject's newest report is live and unconfirmed, even if it was already urgent. If that has expired, been given up or been confirmed, or there's none, the answer is `false` and nothing changes, even if an older report on the subject is still being sent.
 
 No frame grows, but a report that's hurried half sent uses a bit that was spare. An older base refuses those pieces, which holds up that strip until the report expires, so update the base first.
 
@@ -94,7 +96,7 @@ The link makes no promise for:
 - A frame with more than three wrong bits. Checksums catch nearly all of those, but worse damage can pass any check. A receipt that passes can make a strip send a report again, or drop one.
 - More than about six strips under the same trails, and noise lowers that. They all answer a trail's first probe, and drown each other.
 - A fade of more than 120 dB a second. One that fast needs a trail that starts at about 22 dB at the noisier end, since a weaker one may be over before a piece can follow the handshake.
-- How soon two or more strips at about one distance get a turn, while one at another distance has more to send than the trails can carry. Their hellos drown each other, so they may have to wait for its 100th piece, or several times that. That can take hours, so a report can expire.
+- How soon two or more strips at about one distance get a turn, while one at another distance has more to send than the trails can carry. Their hellos drown each other, so they may have to wait for its 100th piece, or several times that. That can take hours, so a report can expire. One long report is enough to slow them. Under fading trails a minute apart, two closures on 7 ms paths waited a median of about ten minutes beside 2,000 bytes on a 2 ms path, against three when all the paths were alike.
 - Forged or replayed frames. A replayed piece can show an old report as the newest.
 - Two strips with one number. One can take the other's receipt, and drop a report that never arrived.
 
@@ -144,6 +146,6 @@ The proofs in proved.stet take these for granted:
 - That a strip answers within its 2 ms, even with a report of 64 MB.
 - The forecast of the fade, and the choice of the fastest piece. For one strip, with trails that are seconds apart or more, at least seven pieces in eight arrive. No fixed rate and size carries as many bytes. The best of them for short reports does about as well on those, and far worse on long ones.
 
-simulation.tests checks rules 1 to 5 and 10 to 12 in NOTES.md, and the order of reports, from outside, by watching the air as the noise changes. The sky is a simple model, and nothing here has been tried on a real radio.
+simulation.tests checks rules 1 to 7 in NOTES.md, and the order of reports, from outside, by watching the air as the noise changes. The sky is a simple model, and nothing here has been tried on a real radio.
 
 bench/main.stet simulates a month of 20 strips that each post 200 bytes an hour, with a trail a minute, in a few seconds. Every report arrives, half of them within 170 seconds and 99% within 15 minutes.
