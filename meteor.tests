@@ -917,3 +917,88 @@ test "a hurried report doesn't pass one that's heir to an earlier place" {
   pair.trail(99)
   expect pair.texts() == if is_lost { ["ice", long_note] } else { ["fog", long_note, "ice"] }
 }
+
+// Opens a strong trail at `time`, which carries every frame.
+fn Pair.trail_at(edit self, time: Duration) {
+  @time = time
+  if @to_strip(@probe(), 300) is some(hello) { @go_on(hello) }
+}
+
+// Opens a trail at once, on which the base gets one piece, whose receipt is lost.
+fn Pair.lose_first_receipt(edit self) {
+  hello = @to_strip(@probe(), 300) else panic("no hello")
+  receipt = @to_base(hello, 300) else panic("no receipt")
+  expect @to_base(@to_strip(receipt, 300) else panic("no piece"), 300) is not none
+}
+
+// At 0 s the base gets one piece of the long note. At 1 s "ice" supersedes it, to last a minute.
+fn briefly_superseded(urgency: Urgency) -> Pair {
+  var pair = Pair {}
+  pair.post(long_note, 6h, 1, urgency)
+  pair.lose_first_receipt()
+  pair.time = 1s
+  pair.post("ice", 1m, 1)
+  pair
+}
+
+test "a hurry drops an older routine report, even if it's too late for the hurried one to be sent" {
+  time = each(60s, 60.9s)
+  var pair = briefly_superseded(:routine)
+  pair.time = time
+  expect pair.hurry(1)
+  pair.trail_at(time)
+  if time == 60s {
+    expect pair.texts() == ["ice"] and pair.urgencies() == [:urgent]
+    expect pair.shown[0].age(at(pair.time)).seconds() == 59
+  } else {
+    expect pair.shown.is_empty()
+  }
+
+  shown_before = pair.shown
+  pair.trail_at(2m)
+  expect pair.shown == shown_before
+}
+
+test "a superseded report outlasts the newer one, unless the base restarts" {
+  does_restart = each(false, true)
+  var pair = briefly_superseded(:urgent)
+  if does_restart { pair.suffer(:base_restarts) }
+  pair.trail_at(2m)
+  if does_restart {
+    expect pair.shown.is_empty()
+  } else {
+    expect pair.texts() == [long_note] and pair.urgencies() == [:urgent]
+    expect pair.superseded() == [true] and pair.shown[0].age(at(pair.time)).seconds() == 120
+  }
+
+  expect not pair.strip.has_report(pair.strip_clock())
+}
+
+test "a report whose last receipt was lost is shown again, with its true age, if the base restarts" {
+  var pair = Pair {}
+  pair.post("ice")
+  pair.lose_first_receipt()
+  expect pair.texts() == ["ice"]
+  pair.suffer(:base_restarts)
+  pair.trail_at(10m)
+  expect pair.texts() == ["ice", "ice"] and pair.shown[1].age(at(pair.time)).seconds() == 600
+  pair.time = 11m
+  expect not pair.answers_probe()
+}
+
+test "every third of a lone strip's first receipts waits, unless it's idle between its trails" {
+  (gap, third) = each((9m, 36ms), (11m, 20.5ms))
+  var pair = Pair {}, delays = List<Duration>()
+  for trail in 0..6 {
+    pair.time = gap * trail
+    pair.post("ice")
+    probe = pair.probe()
+    hello = pair.to_strip(probe, 300) else panic("no hello")
+    receipt = pair.to_base(hello, 300) else panic("no receipt")
+    delays.push(receipt.starts_at - probe.starts_at)
+    pair.go_on(pair.to_strip(receipt, 300) else panic("no piece"))
+    expect pair.shown.size == trail + 1
+  }
+
+  expect delays == [20.5ms, 20.5ms, third, 20.5ms, 20.5ms, third]
+}

@@ -49,6 +49,21 @@ test "a strip's hello is answered if it follows its last at once, but not if the
   expect (base.receive(heard) is not none) == (overlap == 0us)
 }
 
+test "noise that happens to be a sound hello is answered as one" {
+  var base = Base.new()
+  heard = Reception {
+    bytes: [0x28, 0x6e, 0x1f, 0x28],
+    rate: each(Rate.all),
+    level: 300,
+    ended_at: at(0s),
+  }
+
+  expect frames.read_from_strip(heard.bytes) is some(:hello(110, _, _))
+  reply = base.receive(heard)?.reply else panic("no receipt")
+  expect reply.starts_at == at(2ms) and reply.rate == :kbps64
+  expect reply.bytes.size == 6 and reply.bytes[..4] == [0x80, 0x6e, 0x00, 0x3c]
+}
+
 fn Base.receipt_rate(edit self, bytes: [u8], time: Duration, level: Level) -> Rate? {
   @receive(Reception { bytes, rate: :kbps4, level, ended_at: at(time) })?.reply.rate
 }

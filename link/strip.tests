@@ -75,6 +75,29 @@ test "a strip holds back on a faint path, though its meter wavers" {
   expect hellos <= 2_000
 }
 
+test "a probe begins a new trail if it's 3 dB above the weakest, though not above the last" {
+  level = Level(each(230, 229))
+  var rates = List<Rate>()
+  for id in 0..50 {
+    var strip = posted(StripId(id), 10)
+    for probe, earlier in [210, 200, 220] { _ = strip.hear_probe(36ms * probe, Level(earlier)) }
+    if strip.hear_probe(36ms * 3, level) is some(hello) { rates.push(hello.rate) }
+  }
+
+  if level == 230 {
+    expect rates == List.filled(50, Rate.kbps64)
+  } else {
+    expect 0 < rates.size < 50 and rates.all(rate => rate == :kbps4)
+  }
+}
+
+test "a stray receipt after a silence doesn't begin a new trail, as a probe would" (id: StripId) {
+  var strip = posted(id, 10)
+  expect strip.hear_probe(0s)?.rate == :kbps64
+  expect strip.hear_receipt(nothing, 1m) is none
+  expect strip.hear_probe(1m + 100ms)?.rate is none | some(:kbps4)
+}
+
 test "a trail that follows a faint path gets the same hello and piece as one that follows silence" {
   var faint = posted(7, 5_000), silent = posted(7, 5_000)
   for probe in 0..1_000 { _ = faint.hear_probe(36ms * probe, 90) }
