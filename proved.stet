@@ -13,7 +13,7 @@
 import crc
 import ./link/base { Base, confirms, held_for, is_fresh, is_out_of_turn }
 import ./link/fade { Reading }
-import ./link/frames { Piece, StripId, Subject, Urgency }
+import ./link/frames { Piece, Slot, StripId, Subject, Urgency }
 import ./link/inbox { Assembly, Report, is_added, is_wanted }
 import ./link/modem { Level, Rate, Reception, Transmission }
 import ./link/outbox { Entry, Transfer }
@@ -54,7 +54,7 @@ pub type Link {
   // age.
   claim if @transfer() is some(transfer) {
     transfer.tag != 0
-      and if held_for(@base, @strip.id, transfer.line()) is some(held)
+      and if held_for(@base, @strip.id, transfer.slot()) is some(held)
           and held.tag == transfer.tag {
             is_start_of(held, transfer.entry) and @is_true_age(held.sighting.age, held.sighting.at)
           }
@@ -62,17 +62,17 @@ pub type Link {
 
   // A receipt confirms just what the base holds, and gives its reading.
   claim if @receipt is some(sent) {
-    frames.read_from_base(sent.bytes, @strip.id) is some(:receipt(line, receipt, level))
+    frames.read_from_base(sent.bytes, @strip.id) is some(:receipt(slot, receipt, level))
       and level == frames.in_receipt(@history.base_level)
-      and confirms(receipt, held_for(@base, @strip.id, line))
+      and confirms(receipt, held_for(@base, @strip.id, slot))
   }
 
-  // A piece has the next bytes of its line's current report, and is the only frame on its way.
+  // A piece has the next bytes of its slot's current report, and is the only frame on its way.
   claim if @piece is some(sent) {
     @receipt is none
       and frames.read_from_strip(sent.bytes) is some(:piece(id, piece))
       and id == @strip.id
-      and outbox_of(@strip).current(piece.line()) is some(transfer)
+      and outbox_of(@strip).current(piece.slot()) is some(transfer)
       and transfer.is_next(piece, sent.starts_at)
       and if piece.subject == @subject {
         @held() == (if transfer.confirmed == 0 { none } else { some(transfer.confirmed) })
@@ -223,7 +223,7 @@ pub fn Link.probe(edit self, now: MonotonicTime) -> Transmission? { @base.probe(
 // How many bytes of the strip's current report the base holds, if it has heard of it.
 spec fn Link.held(self) -> Int? {
   transfer = try @transfer()
-  held = try held_for(@base, @strip.id, transfer.line())
+  held = try held_for(@base, @strip.id, transfer.slot())
   if held.tag == transfer.tag { held.bytes.size } else { none }
 }
 
@@ -261,8 +261,8 @@ pub fn Link.base_hears(edit self, heard: Reception) {
   spec is_hello =
     frames.read_from_strip(heard.bytes) is some(:hello(id, _, _)) and id == (old @strip).id
 
-  claim every line: Urgency {
-    held_for(@base, @strip.id, line) == held_for(old @base, @strip.id, line)
+  claim every slot: Slot {
+    held_for(@base, @strip.id, slot) == held_for(old @base, @strip.id, slot)
   }
 
   claim if is_hello and is_fresh(old @base, heard) and not is_out_of_turn(old @base, heard) {
@@ -343,7 +343,7 @@ pub fn Link.deliver_receipt(edit self, arrival: Arrival) -> Transmission? {
   }
 
   // While a report is due, a receipt is answered if it's on time and there's room for a 33-byte
-  // frame. Strip.receive claims that the answer is a piece, unless the strip has to change lines.
+  // frame. Strip.receive claims that the answer is a piece, unless the strip has to change slots.
   claim if old @receipt is some(sent)
       and is_on_time(old @strip, arrival.of(sent))
       and due is some((entry, _))
@@ -362,26 +362,26 @@ pub fn Link.deliver_receipt(edit self, arrival: Arrival) -> Transmission? {
   spec after = outbox_of(@strip).on(@subject)
   prove after == before
     or after == before.live(horizon)
-    or (frames.read_from_base(receipt.bytes, @strip.id) is some(:receipt(line, held, _))
-      and confirms(held, held_for(@base, @strip.id, line))
-      and (after == before.live(horizon).settled(line, held)
-        or (after == before.live(horizon).settled(line, held).begun(held)
-          and after.transfer?.line() == line)))
+    or (frames.read_from_base(receipt.bytes, @strip.id) is some(:receipt(slot, held, _))
+      and confirms(held, held_for(@base, @strip.id, slot))
+      and (after == before.live(horizon).settled(slot, held)
+        or (after == before.live(horizon).settled(slot, held).begun(held)
+          and after.transfer?.slot() == slot)))
 
   // So if it sent nothing, that wasn't because a report was posted too late, on any subject.
   prove if answer is none
       and is_on_time(old @strip, arrival.of(receipt))
       and due is some((entry, _))
-      and frames.read_from_base(receipt.bytes, @strip.id) is some(:receipt(line, _, _)) {
-    after.first(line) is none or after.first(line) == entry
+      and frames.read_from_base(receipt.bytes, @strip.id) is some(:receipt(slot, _, _)) {
+    after.first(slot) is none or after.first(slot) == entry
   }
 
   prove if answer is none
       and is_on_time(old @strip, arrival.of(receipt))
       and (old self).has_others_by(starts_at)
-      and frames.read_from_base(receipt.bytes, @strip.id) is some(:receipt(line, _, _)) {
+      and frames.read_from_base(receipt.bytes, @strip.id) is some(:receipt(slot, _, _)) {
     every other: Subject {
-      if other != @subject and outbox_of(@strip).on(other).first(line) is some(entry) {
+      if other != @subject and outbox_of(@strip).on(other).first(slot) is some(entry) {
         entry.posted_at <= starts_at
       }
     }
@@ -473,8 +473,8 @@ pub fn Link.deliver_piece(edit self, arrival: Arrival, path_delay: Duration) -> 
         transfer,
         piece,
         sent.starts_at,
-        held_for(old @base, @strip.id, piece.line()),
-        held_for(@base, @strip.id, piece.line()),
+        held_for(old @base, @strip.id, piece.slot()),
+        held_for(@base, @strip.id, piece.slot()),
         response.report is not none,
       )
     }

@@ -16,7 +16,7 @@ type Lifetime = brief | long
 fn Place.id(self) -> StripId { [u16(1), 200, 65_535][Int(self)] }
 
 // What an observer knows of one report. `received` counts the bytes that reached the base, and
-// `was_unsent` says that none had when a newer one was posted on its subject. `line` is the one
+// `was_unsent` says that none had when a newer one was posted on its subject. `slot` is the one
 // that its last piece was about.
 data Posted {
   body: List<u8>,
@@ -28,7 +28,7 @@ data Posted {
   was_unsent: Bool = false,
   is_superseded: Bool = false,
   was_aired: Bool = false,
-  line: Urgency? = none,
+  slot: frames.Slot? = none,
   is_shown: Bool = false,
 }
 
@@ -119,7 +119,7 @@ fn Observer.watch(edit self, duration: Duration) {
 }
 
 // When a strip is spoken to, it gives up what would expire within 127 ms of its answer. A receipt
-// also confirms a report that was shown from its line.
+// also confirms a report that was shown from its slot.
 fn Observer.give_up(edit self, crossing: Crossing) {
   heard = crossing.heard else return
   message = frames.read_from_base(heard.bytes, crossing.strip) else return
@@ -129,7 +129,7 @@ fn Observer.give_up(edit self, crossing: Crossing) {
   queue.retain(serial => horizon < posts[serial].expires_at)
   @unconfirmed[crossing.strip].retain(serial => {
     post = posts[serial]
-    is_confirmed = message is :receipt(line, _, _) and post.is_shown and post.line == line
+    is_confirmed = message is :receipt(slot, _, _) and post.is_shown and post.slot == slot
     horizon < post.expires_at and not is_confirmed
   })
 }
@@ -151,7 +151,7 @@ fn Observer.check_frame(edit self, crossing: Crossing) {
   expect not post.was_unsent and crossing.sent.ends_at() < post.expires_at
   expect piece.position.offset() == post.received
   post.was_aired = true
-  post.line = piece.line()
+  post.slot = piece.slot()
   if crossing.is_intact() { post.received += piece.bytes.size }
 }
 

@@ -1,6 +1,6 @@
 // The station that the pilot reads. It probes for openings, and answers one strip at a time.
 
-import ./frames { Receipt, StripId, Urgency }
+import ./frames { Receipt, Slot, StripId }
 import ./inbox { Assembly, Inbox, Report, is_added, is_labeled, is_wanted }
 import ./modem { Rate, Reception, Transmission, max_path_delay, turnaround }
 import ./plan { Difference }
@@ -14,8 +14,7 @@ const max_receipt_delay = 25_500us
 const delay_margin = 30
 
 pub type Base {
-  // Each line has its own, so an urgent report doesn't push out a half-sent routine one.
-  inboxes: Map<(StripId, Urgency), Inbox> = Map(),
+  inboxes: Map<(StripId, Slot), Inbox> = Map(),
 
   // How much more strongly each strip hears than the base does, as of its last hello.
   differences: Map<StripId, Difference> = Map(),
@@ -114,27 +113,27 @@ pub fn Base.receive(edit self, heard: Reception) -> Response? {
       (old @turns).latest
     }
 
-  // A receipt gives the base's reading and confirms just what it holds of the line that it was
+  // A receipt gives the base's reading and confirms just what it holds of the slot that it was
   // asked about, and a report is shown only if that's all of it.
-  claim if result is some(response) and asked_about(heard.bytes) is some((strip, line)) {
+  claim if result is some(response) and asked_about(heard.bytes) is some((strip, slot)) {
     frames.read_from_base(response.reply.bytes, strip)
-        is some(:receipt(receipt_line, receipt, level))
-      and receipt_line == line
+        is some(:receipt(receipt_slot, receipt, level))
+      and receipt_slot == slot
       and level == frames.in_receipt(heard.level)
-      and confirms(receipt, held_for(self, strip, line))
+      and confirms(receipt, held_for(self, strip, slot))
       and if response.report is some(report) {
-        held_for(self, strip, line) is some(held)
+        held_for(self, strip, slot) is some(held)
           and report.body == held.bytes
           and held.bytes.size == held.size
       }
   }
 
-  // A piece is added to the report in its own strip's line, if it's the one that comes next.
+  // A piece is added to the report in its own strip's slot, if it's the one that comes next.
   claim if result is some(response)
       and frames.read_from_strip(heard.bytes) is some(:piece(strip, piece)) {
-    before = held_for(old self, strip, piece.line())
+    before = held_for(old self, strip, piece.slot())
     (if is_wanted(piece, before) {
-      is_added(piece, before, held_for(self, strip, piece.line()), response.report is not none)
+      is_added(piece, before, held_for(self, strip, piece.slot()), response.report is not none)
     }) and if response.report is some(report) { is_labeled(report, strip, piece) }
   }
 
@@ -142,22 +141,22 @@ pub fn Base.receive(edit self, heard: Reception) -> Response? {
   message = try frames.read_from_strip(heard.bytes)
   @last_heard_at = heard.ended_at
   match message {
-    :hello(strip, line, level) => {
+    :hello(strip, slot, level) => {
       delay = match try @turns.admit(strip, heard.ended_at) {
         :at_once => 0s
         :after_far_hellos => @wait_for_far_hellos(heard)
       }
 
       @differences[strip] = Int(level) - heard.level
-      Response { reply: @answer(strip, line, heard, delay), report: none }
+      Response { reply: @answer(strip, slot, heard, delay), report: none }
     }
     :piece(strip, piece) => {
       // The path's length is unknown. Taking the longest errs toward a report that looks older.
       sent_at = heard.started_at() - max_path_delay
-      line = piece.line()
-      report = @inboxes.get_or_insert((strip, line), Inbox.new()).add(strip, piece, sent_at)
+      slot = piece.slot()
+      report = @inboxes.get_or_insert((strip, slot), Inbox.new()).add(strip, piece, sent_at)
       @turns.count_piece(strip, heard.ended_at, ends_report: report is not none)
-      Response { reply: @answer(strip, line, heard, 0s), report }
+      Response { reply: @answer(strip, slot, heard, 0s), report }
     }
   }
 }
@@ -174,11 +173,11 @@ fn Base.wait_for_far_hellos(self, hello: Reception) -> Duration {
 fn Base.answer(
   edit self,
   strip: StripId,
-  line: Urgency,
+  slot: Slot,
   heard: Reception,
   delay: Duration,
 ) -> Transmission {
-  held = if @inboxes.get((strip, line)) is some(inbox) {
+  held = if @inboxes.get((strip, slot)) is some(inbox) {
     inbox.receipt()
   } else {
     Inbox.new().receipt()
@@ -186,7 +185,7 @@ fn Base.answer(
 
   margin = if delay > 0s { delay_margin } else { 0 }
   reply = Transmission {
-    bytes: frames.receipt(strip, line, held, heard.level),
+    bytes: frames.receipt(strip, slot, held, heard.level),
     rate: plan.handshake_rate(heard.level + (@differences.get(strip) else 0) - margin),
     starts_at: heard.ended_at + turnaround + delay,
   }
@@ -199,11 +198,11 @@ fn Base.answer(
   reply
 }
 
-// The strip that sent a frame, and the line that it's about.
-spec fn asked_about(frame: [u8]) -> (StripId, Urgency)? {
+// The strip that sent a frame, and the slot that it's about.
+spec fn asked_about(frame: [u8]) -> (StripId, Slot)? {
   match try frames.read_from_strip(frame) {
-    :hello(strip, line, _) => (strip, line)
-    :piece(strip, piece) => (strip, piece.line())
+    :hello(strip, slot, _) => (strip, slot)
+    :piece(strip, piece) => (strip, piece.slot())
   }
 }
 
@@ -213,9 +212,9 @@ spec fn free_at(sent: Transmission, airtime: Duration) -> MonotonicTime {
   sent.ends_at() + 7ms + 2ms + airtime + 7ms + 2ms
 }
 
-// What the base holds for a line. As a method, this would be part of the package's interface.
-pub spec fn held_for(base: Base, strip: StripId, line: Urgency) -> Assembly? {
-  base.inboxes.get((strip, line))?.assembly
+// What the base holds for a slot. As a method, this would be part of the package's interface.
+pub spec fn held_for(base: Base, strip: StripId, slot: Slot) -> Assembly? {
+  base.inboxes.get((strip, slot))?.assembly
 }
 
 pub spec fn is_fresh(base: Base, heard: Reception) -> Bool {

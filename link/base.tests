@@ -5,7 +5,7 @@ import ./modem { Level }
 
 fn Base.hear_hello(edit self, id: StripId, time: Duration, level: Level) -> Transmission {
   heard = Reception {
-    bytes: frames.hello(id, :routine, level),
+    bytes: frames.hello(id, :main, level),
     rate: :kbps4,
     level,
     ended_at: at(time),
@@ -24,7 +24,7 @@ fn Base.expect_quiet(edit self, sent: Transmission, longest_answer: Duration) {
 test "after a probe, the base keeps quiet for just as long as the slowest hello takes" {
   var base = Base.new()
   probe = base.probe(at(0s)) else panic("no probe")
-  base.expect_quiet(probe, Rate.kbps4.airtime(frames.hello(65_535, :routine, 80).size))
+  base.expect_quiet(probe, Rate.kbps4.airtime(frames.hello(65_535, :main, 80).size))
 }
 
 test "after a receipt, the base keeps quiet for just as long as the longest piece takes" {
@@ -45,7 +45,7 @@ test "a strip's hello is answered if it follows its last at once, but not if the
   _ = base.hear_hello(7, 0s, 300)
   overlap = each(0us, 1us)
   ended_at = at(Rate.kbps4.airtime(4) - overlap)
-  heard = Reception { bytes: frames.hello(7, :routine, 300), rate: :kbps4, level: 300, ended_at }
+  heard = Reception { bytes: frames.hello(7, :main, 300), rate: :kbps4, level: 300, ended_at }
   expect (base.receive(heard) is not none) == (overlap == 0us)
 }
 
@@ -73,7 +73,7 @@ test "another strip's hello isn't answered until the longest piece has had time 
   receipt = base.hear_hello(7, 0s, 300)
   free_at = receipt.ends_at() - at(0s) + 7ms + 2ms + 120ms + 7ms + 2ms
   time = each(10ms, free_at - 1us, free_at)
-  expect (base.receipt_rate(frames.hello(8, :routine, 300), time, 300) is none) == (time < free_at)
+  expect (base.receipt_rate(frames.hello(8, :main, 300), time, 300) is none) == (time < free_at)
 }
 
 test "on every third turn of a strip, its receipt waits for the slowest hello, and goes slower" {
@@ -84,7 +84,7 @@ test "on every third turn of a strip, its receipt waits for the slowest hello, a
       start = 1m * turn + 1s * id
       _ = base.probe(at(start))
       hello = Reception {
-        bytes: frames.hello(StripId(id), :routine, 250),
+        bytes: frames.hello(StripId(id), :main, 250),
         rate: :kbps64,
         level: 250,
         ended_at: at(start + arrival),
@@ -103,7 +103,7 @@ test "no receipt overtakes one that waits, and none waits for a probe that came 
   _ = base.probe(at(1m))
   if each(false, true) {
     expect base.hear_hello(7, 1m + 16ms, 300).starts_at == at(1m + 36ms)
-    expect base.receipt_rate(frames.hello(7, :routine, 300), 1m + 33ms, 300) is none
+    expect base.receipt_rate(frames.hello(7, :main, 300), 1m + 33ms, 300) is none
   } else {
     expect base.hear_hello(7, 1m - 10ms, 300).starts_at == at(1m - 8ms)
   }
@@ -111,8 +111,8 @@ test "no receipt overtakes one that waits, and none waits for a probe that came 
 
 test "each strip's receipts suit its own noise as a trail fades" {
   var base = Base.new()
-  expect base.receipt_rate(frames.hello(7, :routine, 170), 0s, 230) == :kbps16
-  expect base.receipt_rate(frames.hello(8, :routine, 260), 1s, 230) == :kbps64
+  expect base.receipt_rate(frames.hello(7, :main, 170), 0s, 230) == :kbps16
+  expect base.receipt_rate(frames.hello(8, :main, 260), 1s, 230) == :kbps64
 
   // The base hasn't had a hello from strip 9, so it takes the two ends to hear alike.
   (id, rate) = each((7, Rate.kbps8), (8, :kbps64), (9, :kbps32))
@@ -134,7 +134,7 @@ fn Base.receipt_for(edit self, bytes: [u8], time: Duration) -> frames.FromBase? 
   frames.read_from_base(response.reply.bytes, 7)
 }
 
-test "the base holds a report for each line, and a receipt is for the line that was heard" {
+test "the base holds a report for each slot, and a receipt is for the slot that was heard" {
   var base = Base.new()
   position = Position.first(Heading { size: 9, age_ms: 0, checksum: 0 })
   routine = Piece {
@@ -148,16 +148,16 @@ test "the base holds a report for each line, and a receipt is for the line that 
 
   urgent = Piece { ..routine, subject: 2, urgency: :urgent, bytes: "CL" }
   expect base.receipt_for(frames.piece(7, routine), 1s)
-    == :receipt(:routine, Receipt { tag: 1, count: 4 }, 300)
-  expect base.receipt_for(frames.hello(7, :urgent, 300), 2s)
-    == :receipt(:urgent, Receipt { tag: 0, count: 0 }, 300)
+    == :receipt(:main, Receipt { tag: 1, count: 4 }, 300)
+  expect base.receipt_for(frames.hello(7, :express, 300), 2s)
+    == :receipt(:express, Receipt { tag: 0, count: 0 }, 300)
   expect base.receipt_for(frames.piece(7, urgent), 3s)
-    == :receipt(:urgent, Receipt { tag: 1, count: 2 }, 300)
-  expect base.receipt_for(frames.hello(7, :routine, 300), 4s)
-    == :receipt(:routine, Receipt { tag: 1, count: 4 }, 300)
+    == :receipt(:express, Receipt { tag: 1, count: 2 }, 300)
+  expect base.receipt_for(frames.hello(7, :main, 300), 4s)
+    == :receipt(:main, Receipt { tag: 1, count: 4 }, 300)
 }
 
-test "a hurried piece goes on in the routine line, and its report is shown as urgent" {
+test "a hurried piece goes on in the main slot, and its report is shown as urgent" {
   var base = Base.new()
   routine = Piece {
     subject: 1,
@@ -184,7 +184,7 @@ test "a hurried piece goes on in the routine line, and its report is shown as ur
   response = base.receive(heard) else panic("no receipt")
   expect response.report?.body == "soft snow".bytes and response.report?.urgency == :urgent
   expect frames.read_from_base(response.reply.bytes, 7)
-    == :receipt(:routine, Receipt { tag: 1, count: 9 }, 300)
-  expect base.receipt_for(frames.hello(7, :urgent, 300), 4s)
-    == :receipt(:urgent, Receipt { tag: 1, count: 4 }, 300)
+    == :receipt(:main, Receipt { tag: 1, count: 9 }, 300)
+  expect base.receipt_for(frames.hello(7, :express, 300), 4s)
+    == :receipt(:express, Receipt { tag: 1, count: 4 }, 300)
 }

@@ -2,8 +2,8 @@
 // one byte long. Numbers are LEB128, so one below 128 takes a byte, and checks are big-endian.
 //
 //   probe    00 101101                                 base:  "Can anyone hear me?"
-//   hello    0u llllll  strip  CRC-16                  strip: "I have a report."
-//   receipt  10 uttttt  strip  count  level  CRC-16    base:  "I hold this much of it."
+//   hello    0e llllll  strip  CRC-16                  strip: "I have a report."
+//   receipt  10 ettttt  strip  count  level  CRC-16    base:  "I hold this much of it."
 //   piece    11 sttttt  000hubbb  strip  offset        strip: "Here's some more."
 //              [heading]  bytes  CRC-32C
 //
@@ -11,11 +11,12 @@
 // offset 0 has a heading, which is the report's size, its age in milliseconds and the CRC-32 of its
 // whole body.
 //
-// u says that the frame is about the strip's urgent line, and not its routine one. The base holds a
-// report for each line, and a receipt is for the line of the frame that it answers.
+// The base has two slots for each strip, and each holds the bytes of one report. e says that a
+// hello or a receipt is about the express slot, and not the main one. A receipt is for the slot of
+// the frame that it answers.
 //
-// h says that the report was hurried after it had begun. Its piece has u, since it's now urgent,
-// but is about the routine line, where the base holds the rest of it.
+// u says that a piece's report is urgent, and h that it was hurried after it had begun. Together
+// they give its slot.
 //
 // Each end has its own noise, so a hello and a receipt say how strongly the frame that they answer
 // was heard. l is in decibels, and a receipt's level is a byte of half decibels. Both round down.
@@ -34,13 +35,18 @@ pub type StripId = u16
 pub type Subject = Int where 0 <= it < subject_count
 pub const subject_count = 8
 
-// A strip has a line of reports for each urgency.
+// At a strip, reports wait in a line for each urgency.
 pub type Urgency = routine | urgent
 
-// Tells a report from the one that the base held before it in its line. No report has the tag 0.
+// Where the base holds a report's bytes. One that's urgent when it begins goes in the express slot,
+// so that it doesn't push out a half-sent routine one. A report stays in the slot where it began,
+// even if it's hurried.
+pub type Slot = main | express
+
+// Tells a report from the one that the base held before it in its slot. No report has the tag 0.
 pub type Tag = Int where 0 <= it <= 31
 
-// What the base holds for one of a strip's lines: the first `count` bytes of the report with this
+// What the base holds for one of a strip's slots: the first `count` bytes of the report with this
 // tag.
 pub data Receipt { tag: Tag, count: Size }
 
@@ -60,8 +66,8 @@ pub data Piece {
   is_hurried: Bool = false,
 }
 
-pub type FromStrip = hello(StripId, Urgency, Level) | piece(StripId, Piece)
-pub type FromBase = probe | receipt(Urgency, Receipt, Level)
+pub type FromStrip = hello(StripId, Slot, Level) | piece(StripId, Piece)
+pub type FromBase = probe | receipt(Slot, Receipt, Level)
 
 const probe_byte: u8 = 0b00_101101
 const receipt_kind: u8 = 0b10_000000
@@ -71,11 +77,11 @@ const tag_bits: u8 = 0b00_011111
 const level_bits: u8 = 0b00_111111
 const subject_bits: u8 = 0b0000_0111
 const hurried_bit: u8 = 0b0001_0000
+const urgent_bit: u8 = 0b0000_1000
 
-// Where each frame has its u.
-const urgent_hello: u8 = 0b01_000000
-const urgent_receipt: u8 = 0b00_100000
-const urgent_piece: u8 = 0b0000_1000
+// Where a hello and a receipt have their e.
+const express_hello: u8 = 0b01_000000
+const express_receipt: u8 = 0b00_100000
 
 // In tenths of a decibel.
 const hello_level_step = 10
@@ -93,9 +99,13 @@ pub fn Position.offset(self) -> Size {
   }
 }
 
-// The line in which the base holds the piece's report.
-pub fn Piece.line(self) -> Urgency {
-  if @is_hurried { :routine } else { @urgency }
+// The slot for a report that has this urgency when it begins.
+pub fn Slot.for_new(urgency: Urgency) -> Slot {
+  if urgency == :urgent { :express } else { :main }
+}
+
+pub fn Piece.slot(self) -> Slot {
+  if @is_hurried { :main } else { Slot.for_new(@urgency) }
 }
 
 // A probe has no check, since mistaking noise for one only costs a hello.
@@ -106,28 +116,28 @@ pub fn probe() -> List<u8> {
   [probe_byte]
 }
 
-pub fn hello(strip: StripId, line: Urgency, level: Level) -> List<u8> {
+pub fn hello(strip: StripId, slot: Slot, level: Level) -> List<u8> {
   claim result.size == if strip < 128 { 4 } else if strip < 16_384 { 5 } else { 6 }
-  claim read_from_strip(result) == :hello(strip, line, in_hello(level))
+  claim read_from_strip(result) == :hello(strip, slot, in_hello(level))
 
   var frame: List<u8> = [
-    bit_for(line, urgent_hello) | u8((level / hello_level_step).clamp(0, level_bits)),
+    bit_if(slot == :express, express_hello) | u8((level / hello_level_step).clamp(0, level_bits)),
   ]
   leb128.put(edit frame, strip)
   frame.put_be16(crc16(frame))
   frame
 }
 
-pub fn receipt(strip: StripId, line: Urgency, held: Receipt, level: Level) -> List<u8> {
+pub fn receipt(strip: StripId, slot: Slot, held: Receipt, level: Level) -> List<u8> {
   claim result.size
-    <= hello(strip, line, level).size
+    <= hello(strip, slot, level).size
       + if held.count < 128 { 2 } else if held.count < 1 << 21 { 4 } else { 10 }
-  claim read_from_base(result, strip) == :receipt(line, held, in_receipt(level))
+  claim read_from_base(result, strip) == :receipt(slot, held, in_receipt(level))
   claim every other: StripId {
     if other != strip { read_from_base(result, other) is none }
   }
 
-  var frame: List<u8> = [receipt_kind | bit_for(line, urgent_receipt) | u8(held.tag)]
+  var frame: List<u8> = [receipt_kind | bit_if(slot == :express, express_receipt) | u8(held.tag)]
   leb128.put(edit frame, strip)
   leb128.put(edit frame, u64(held.count))
   frame.push(u8((level / receipt_level_step).clamp(0, 255)))
@@ -143,7 +153,7 @@ pub fn piece(strip: StripId, part: Piece) -> List<u8> {
   frame.reserve(piece_overhead(strip, part.position) + part.bytes.size)
   frame.push(piece_kind | u8(part.tag) | if part.is_superseded { superseded_bit } else { 0 })
   hurried = if part.is_hurried { hurried_bit } else { 0 }
-  frame.push(hurried | bit_for(part.urgency, urgent_piece) | u8(part.subject))
+  frame.push(hurried | bit_if(part.urgency == :urgent, urgent_bit) | u8(part.subject))
   leb128.put(edit frame, strip)
   put_position(edit frame, part.position)
   frame.extend(part.bytes)
@@ -191,10 +201,10 @@ pub fn read_from_base(frame: [u8], strip: StripId) -> FromBase? {
     count = input.varint_size()
     level = Level(input.u8()) * receipt_level_step
     is_intact = input.be16() == crc16(try frame.slice(0, frame.size - 2))
-    is_receipt = first & ~(urgent_receipt | tag_bits) == receipt_kind
+    is_receipt = first & ~(express_receipt | tag_bits) == receipt_kind
     if not is_receipt or not is_intact or not input.is_at_end() { return none }
     FromBase.receipt(
-      urgency_in(first, urgent_receipt),
+      slot_in(first, express_receipt),
       Receipt { tag: first & tag_bits, count },
       level,
     )
@@ -207,7 +217,7 @@ pub fn read_from_base(frame: [u8], strip: StripId) -> FromBase? {
 pub fn read_from_strip(frame: [u8]) -> FromStrip? {
   first = try frame.first()
   {
-    if first & ~(urgent_hello | level_bits) == 0 { return read_hello(frame) }
+    if first & ~(express_hello | level_bits) == 0 { return read_hello(frame) }
     if first & piece_kind == piece_kind { read_piece(frame) } else { none }
   } catch _ {
     none
@@ -217,11 +227,11 @@ pub fn read_from_strip(frame: [u8]) -> FromStrip? {
 fn read_hello(frame: [u8]) -> FromStrip? {
   var input = cursor.new(frame)
   first = input.u8()
-  line = urgency_in(first, urgent_hello)
+  slot = slot_in(first, express_hello)
   level = Level(first & level_bits) * hello_level_step
   strip = try StripId.of(input.varint())
   is_intact = input.be16() == crc16(try frame.slice(0, frame.size - 2))
-  if is_intact and input.is_at_end() { :hello(strip, line, level) } else { none }
+  if is_intact and input.is_at_end() { :hello(strip, slot, level) } else { none }
 }
 
 fn read_piece(frame: [u8]) -> FromStrip? {
@@ -237,13 +247,13 @@ fn read_piece(frame: [u8]) -> FromStrip? {
   var input = cursor.new(checked)
   first = input.u8()
   second = input.u8()
-  if second & ~(hurried_bit | urgent_piece | subject_bits) != 0 { return none }
+  if second & ~(hurried_bit | urgent_bit | subject_bits) != 0 { return none }
   strip = try StripId.of(input.varint())
   position = read_position(edit input)
   is_superseded = first & superseded_bit != 0
   :piece(strip, Piece {
     subject: second & subject_bits,
-    urgency: urgency_in(second, urgent_piece),
+    urgency: if second & urgent_bit != 0 { :urgent } else { :routine },
     tag: first & tag_bits,
     position,
     is_superseded,
@@ -264,12 +274,12 @@ fn read_position(edit input: cursor.Cursor) -> Position {
   :first(Heading { size: input.varint_size(), age_ms: input.varint_size(), checksum: input.be32() })
 }
 
-fn bit_for(urgency: Urgency, bit: u8) -> u8 {
-  if urgency == :urgent { bit } else { 0 }
+fn bit_if(is_set: Bool, bit: u8) -> u8 {
+  if is_set { bit } else { 0 }
 }
 
-fn urgency_in(byte: u8, bit: u8) -> Urgency {
-  if byte & bit != 0 { :urgent } else { :routine }
+fn slot_in(byte: u8, bit: u8) -> Slot {
+  if byte & bit != 0 { :express } else { :main }
 }
 
 fn crc16(bytes: [u8]) -> u16 { u16.wrap(ccitt.update_raw(0xffff, bytes)) }
@@ -296,7 +306,7 @@ spec fn is_piece_frame(frame: [u8], strip: StripId, part: Piece) -> Bool {
 spec fn unchecked_piece(strip: StripId, part: Piece) -> List<u8> {
   first = piece_kind | u8(part.tag) | if part.is_superseded { superseded_bit } else { 0 }
   hurried = if part.is_hurried { hurried_bit } else { 0 }
-  [first, hurried | bit_for(part.urgency, urgent_piece) | u8(part.subject)]
+  [first, hurried | bit_if(part.urgency == :urgent, urgent_bit) | u8(part.subject)]
     + leb128.encoding(strip)
     + position_bytes(part.position)
     + part.bytes

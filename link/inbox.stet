@@ -1,4 +1,4 @@
-// Puts the pieces from one of a strip's lines together at the base.
+// Puts a report's pieces together, in one of the base's two slots for a strip.
 
 import crc
 import ./frames { Piece, Receipt, StripId, Subject, Tag, Urgency }
@@ -22,7 +22,7 @@ pub fn Report.age(self, now: MonotonicTime) -> Duration { @sighting.age + (now -
 
 pub type Inbox { pub readonly assembly: Assembly? = none }
 
-// The line's latest report, as far as it has come. It's kept once it's complete, since the strip
+// The slot's latest report, as far as it has come. It's kept once it's complete, since the strip
 // may have missed the last receipt and ask again.
 pub data Assembly { tag: Tag, size: Size, checksum: u32, sighting: Sighting, bytes: List<u8> }
   where bytes.size <= size

@@ -3,15 +3,14 @@
 // The base's receipt is the only source of progress, and every piece answers one. So a lost receipt
 // costs nothing, and a piece can be any size, since receipts count bytes and not pieces.
 //
-// The urgent and the routine line each have their own report under way, and their own receipts and
-// tags. So an interruption leaves the routine line just as it was.
+// Reports wait in an urgent line and a routine one. Each of the base's two slots has its own report
+// under way, and its own receipts and tags. So an interruption leaves the main slot just as it was.
 //
-// A report that's hurried while it's under way takes a place in the urgent line, but goes on with
-// the routine line's receipts, since that's where the base holds its bytes. No routine report needs
-// them until it's done.
+// A report that's hurried while it's under way takes a place in the urgent line, but stays in the
+// main slot. No routine report needs that until it's done.
 
 import crc
-import ./frames { Heading, Piece, Position, Receipt, Subject, Tag, Urgency, subject_count }
+import ./frames { Heading, Piece, Position, Receipt, Slot, Subject, Tag, Urgency, subject_count }
 
 // The checksum is taken when a report is posted, since a strip has only 2 ms to answer a receipt.
 pub type Entry {
@@ -43,9 +42,8 @@ pub data Transfer {
   is_hurried: Bool = false,
 } where confirmed <= entry.body.size
 
-// The line in which the base holds it.
-pub fn Transfer.line(self) -> Urgency {
-  if @is_hurried { :routine } else { @entry.urgency }
+pub fn Transfer.slot(self) -> Slot {
+  if @is_hurried { :main } else { Slot.for_new(@entry.urgency) }
 }
 
 // Where a report stands in its line. The lowest number goes first.
@@ -54,15 +52,15 @@ pub fn Transfer.line(self) -> Urgency {
 // aired, only a receipt can say whether it's unsent. Until then, it's in `if_unsent`.
 data Place { number: Size, if_unsent: Doubt? = none }
 
-// The older report's line at the base, its tag, and the number of the place that it would hand on.
-data Doubt { line: Urgency, tag: Tag, number: Size }
+// The older report's slot at the base, its tag, and the number of the place that it would hand on.
+data Doubt { slot: Slot, tag: Tag, number: Size }
 
 fn Place.earliest(self) -> Size { @if_unsent?.number else @number }
 
 const front = Place { number: 0 }
 
 pub type Outbox {
-  // The report that's under way in each line, the routine one and then the urgent one.
+  // The report that's under way in each slot.
   transfers: [Transfer?; 2] = [none, none],
 
   // The newest report on each subject, if none of it has been sent.
@@ -81,20 +79,20 @@ pub type Outbox {
   }
 
   // So an older report that goes back to waiting never pushes out a newer one.
-  claim every line: Urgency {
-    if @transfers[Int(line)] is some(transfer) {
-      transfer.line() == line
+  claim every slot: Slot {
+    if @transfers[Int(slot)] is some(transfer) {
+      transfer.slot() == slot
         and (if transfer.is_hurried { transfer.entry.urgency == :urgent })
         and if @waiting[transfer.entry.subject] is not none { transfer.is_superseded }
     }
   }
 
   // A routine report isn't under way if there's an urgent one on its subject, and a hurried one is
-  // ahead of any newer one. So the two lines never have one subject under way.
+  // ahead of any newer one. So the two slots never have one subject under way.
   claim @hurried_place <= @last_place
-  claim if @transfers[0] is some(transfer) {
+  claim if @transfers[Int(Slot.main)] is some(transfer) {
     subject = transfer.entry.subject
-    @transfers[1]?.entry.subject != subject
+    @transfers[Int(Slot.express)]?.entry.subject != subject
       and if transfer.is_hurried {
         @hurried_place <= min(@places[subject].number, @places[subject].earliest())
       } else {
@@ -104,38 +102,37 @@ pub type Outbox {
 
 pub fn Outbox.new() -> Outbox { Outbox {} }
 
-pub fn Outbox.current(self, line: Urgency) -> read Transfer? { @transfers[Int(line)] }
+pub fn Outbox.current(self, slot: Slot) -> read Transfer? { @transfers[Int(slot)] }
 
-// The line whose receipt the next piece has to answer, if there's a report.
-pub fn Outbox.next_line(self) -> Urgency? {
-  if @is_hurried_first() { return :routine }
-  if @has_any(:urgent) { :urgent } else if @has_any(:routine) { :routine } else { none }
+// The slot whose receipt the next piece has to answer, if there's a report.
+pub fn Outbox.next_slot(self) -> Slot? {
+  if @is_hurried_first() { return :main }
+  if @has_any(:urgent) { :express } else if @has_any(:routine) { :main } else { none }
 }
 
-fn Outbox.has_any(self, line: Urgency) -> Bool {
-  @current(line) is not none or @waiting.any(slot => slot?.urgency == line)
+fn Outbox.has_any(self, urgency: Urgency) -> Bool {
+  @current(Slot.for_new(urgency)) is not none or @waiting.any(held => held?.urgency == urgency)
 }
 
-// Whether the front of the urgent line needs a routine receipt. That's so for a report that was
-// hurried while under way, and for one that may take its place, even once it has expired.
+// Whether the front of the urgent line needs a receipt for the main slot. That's so for a report
+// that was hurried while under way, and for one that may take its place, even once it has expired.
 fn Outbox.is_hurried_first(self) -> Bool {
   claim result
-    == (@current(:urgent) is none
+    == (@current(:express) is none
       and (every subject: Subject {
         if @waiting[subject]?.urgency == :urgent {
-          @places[subject].if_unsent?.line == :routine
-            or @hurried_place <= @places[subject].earliest()
+          @places[subject].if_unsent?.slot == :main or @hurried_place <= @places[subject].earliest()
         }
       })
-      and (@current(:routine)?.is_hurried == true or any subject: Subject {
-        @waiting[subject]?.urgency == :urgent and @places[subject].if_unsent?.line == :routine
+      and (@current(:main)?.is_hurried == true or any subject: Subject {
+        @waiting[subject]?.urgency == :urgent and @places[subject].if_unsent?.slot == :main
       }))
 
-  if @current(:urgent) is not none { return false }
-  var needs_receipt = @current(:routine)?.is_hurried == true
+  if @current(:express) is not none { return false }
+  var needs_receipt = @current(:main)?.is_hurried == true
   for subject, place in @places {
     if @waiting[subject]?.urgency != :urgent { continue }
-    if place.if_unsent?.line == :routine {
+    if place.if_unsent?.slot == :main {
       needs_receipt = true
     } else if place.earliest() < @hurried_place {
       return false
@@ -147,8 +144,15 @@ fn Outbox.is_hurried_first(self) -> Bool {
 
 // The report on this subject that the base may hold part of.
 pub spec fn Outbox.transfer_on(self, subject: Subject) -> Transfer? {
-  if @transfers[1]?.entry.subject == subject { return @transfers[1] }
-  if @transfers[0]?.entry.subject == subject { @transfers[0] } else { none }
+  if @transfers[Int(Slot.express)]?.entry.subject == subject {
+    return @transfers[Int(Slot.express)]
+  }
+
+  if @transfers[Int(Slot.main)]?.entry.subject == subject {
+    @transfers[Int(Slot.main)]
+  } else {
+    none
+  }
 }
 
 pub spec fn Outbox.on(self, subject: Subject) -> Holding {
@@ -174,8 +178,8 @@ pub spec fn Outbox.all_outlive(self, time: MonotonicTime) -> Bool {
 }
 
 pub fn Outbox.has_live_report(self, time: MonotonicTime) -> Bool {
-  @waiting.any(slot => slot is some(entry) and time < entry.expires_at)
-    or @transfers.any(slot => slot is some(transfer) and time < transfer.entry.expires_at)
+  @waiting.any(held => held is some(entry) and time < entry.expires_at)
+    or @transfers.any(held => held is some(transfer) and time < transfer.entry.expires_at)
 }
 
 pub fn Outbox.post(edit self, take entry: Entry) {
@@ -207,11 +211,11 @@ pub fn Outbox.post(edit self, take entry: Entry) {
     @places[subject] = Place { number: @last_place, if_unsent: @doubt_for(entry) }
   }
 
-  for edit slot in @transfers {
-    edit transfer = slot else continue
+  for edit held in @transfers {
+    edit transfer = held else continue
     if transfer.entry.subject != subject { continue }
     transfer.is_superseded = true
-    if entry.urgency == :urgent and transfer.entry.urgency == :routine { slot = none }
+    if entry.urgency == :urgent and transfer.entry.urgency == :routine { held = none }
   }
 
   @waiting[subject] = entry
@@ -245,10 +249,12 @@ pub fn Outbox.hurry(edit self, subject: Subject, now: MonotonicTime) -> Bool {
   @places[subject] = Place { number: @last_place }
   if edit @waiting[subject] is some(entry) {
     entry.urgency = :urgent
-    if @transfers[0] is some(older) and older.entry.subject == subject and not older.is_hurried {
-      @transfers[0] = none
+    if @transfers[Int(Slot.main)] is some(older)
+        and older.entry.subject == subject
+        and not older.is_hurried {
+      @transfers[Int(Slot.main)] = none
     }
-  } else if edit @transfers[0] is some(transfer) {
+  } else if edit @transfers[Int(Slot.main)] is some(transfer) {
     transfer.entry.urgency = :urgent
     transfer.is_hurried = true
     @hurried_place = @last_place
@@ -260,8 +266,8 @@ pub fn Outbox.hurry(edit self, subject: Subject, now: MonotonicTime) -> Bool {
 // The last report that was posted on a subject, if it's still held.
 fn Outbox.newest(self, subject: Subject) -> read Entry? {
   if @waiting[subject] is some(entry) { return entry }
-  for slot in @transfers {
-    transfer = slot else continue
+  for held in @transfers {
+    transfer = held else continue
     if transfer.entry.subject == subject and not transfer.is_superseded { return transfer.entry }
   }
 
@@ -274,12 +280,12 @@ fn Entry.may_take_place_of(self, older: Entry) -> Bool {
 
 // The report under way, if it may be unsent and `newer` would then take its place.
 fn Outbox.doubt_for(self, newer: Entry) -> Doubt? {
-  for slot in @transfers {
-    transfer = slot else continue
+  for held in @transfers {
+    transfer = held else continue
     is_in_doubt = transfer.confirmed == 0 and not transfer.is_superseded
     if is_in_doubt and newer.may_take_place_of(transfer.entry) {
       number = if transfer.is_hurried { @hurried_place } else { front.number }
-      return Doubt { line: transfer.line(), tag: transfer.tag, number }
+      return Doubt { slot: transfer.slot(), tag: transfer.tag, number }
     }
   }
 
@@ -301,23 +307,23 @@ pub fn Outbox.drop_expired(edit self, time: MonotonicTime) {
       == if before is some(entry) and time < entry.expires_at { before } else { none }
   }
 
-  for edit slot in @transfers {
-    if slot is some(transfer) and transfer.entry.expires_at <= time { slot = none }
+  for edit held in @transfers {
+    if held is some(transfer) and transfer.entry.expires_at <= time { held = none }
   }
 
-  for edit slot in @waiting {
-    if slot is some(entry) and entry.expires_at <= time { slot = none }
+  for edit held in @waiting {
+    if held is some(entry) and entry.expires_at <= time { held = none }
   }
 }
 
-// Takes in what the base holds of a line. If that's then the next line, its `current` is what to
+// Takes in what the base holds of a slot. If that's then the next slot, its `current` is what to
 // send.
-pub fn Outbox.acknowledge(edit self, line: Urgency, receipt: Receipt) {
-  claim if @next_line() == line { @current(line) is not none }
+pub fn Outbox.acknowledge(edit self, slot: Slot, receipt: Receipt) {
+  claim if @next_slot() == slot { @current(slot) is not none }
 
   // A routine report is only next if there's no urgent one.
-  claim if @next_line() == line and @current(line)?.entry.urgency == :routine {
-    @current(:urgent) is none and every subject: Subject { @waiting[subject]?.urgency != :urgent }
+  claim if @next_slot() == slot and @current(slot)?.entry.urgency == :routine {
+    @current(:express) is none and every subject: Subject { @waiting[subject]?.urgency != :urgent }
   }
 
   claim every time: MonotonicTime {
@@ -325,19 +331,19 @@ pub fn Outbox.acknowledge(edit self, line: Urgency, receipt: Receipt) {
   }
 
   claim every subject: Subject {
-    settled = (old self).on(subject).settled(line, receipt)
+    settled = (old self).on(subject).settled(slot, receipt)
     @on(subject)
-      == if @next_line() == line and @current(line)?.entry.subject == subject {
+      == if @next_slot() == slot and @current(slot)?.entry.subject == subject {
         settled.begun(receipt)
       } else {
         settled
       }
   }
 
-  @settle_places(line, receipt)
-  if @transfers[Int(line)].take() is some(transfer) {
+  @settle_places(slot, receipt)
+  if @transfers[Int(slot)].take() is some(transfer) {
     if transfer.is_half_sent(receipt) {
-      @transfers[Int(line)] = Transfer { ..transfer, confirmed: receipt.count }
+      @transfers[Int(slot)] = Transfer { ..transfer, confirmed: receipt.count }
       return
     }
 
@@ -348,12 +354,12 @@ pub fn Outbox.acknowledge(edit self, line: Urgency, receipt: Receipt) {
     }
   }
 
-  if @next_line() != line { return }
+  if @next_slot() != slot { return }
 
   // The tag follows the base's and not our last, so that a strip that has restarted can't reuse
   // the tag of a report that the base still holds.
-  entry = @take_first(line) else return
-  @transfers[Int(line)] = Transfer {
+  entry = @take_first(if slot == :express { :urgent } else { :routine }) else return
+  @transfers[Int(slot)] = Transfer {
     entry,
     tag: receipt.tag % 31 + 1,
     confirmed: 0,
@@ -362,12 +368,12 @@ pub fn Outbox.acknowledge(edit self, line: Urgency, receipt: Receipt) {
 }
 
 // If the receipt shows that a report was replaced while unsent, moves the newer one to its place.
-fn Outbox.settle_places(edit self, line: Urgency, receipt: Receipt) {
+fn Outbox.settle_places(edit self, slot: Slot, receipt: Receipt) {
   claim identical(self, Outbox { ..old self, places: @places })
   claim every subject: Subject {
     before = (old @places)[subject]
     @places[subject]
-      == if before.if_unsent is some(doubt) and doubt.line == line {
+      == if before.if_unsent is some(doubt) and doubt.slot == slot {
         Place { number: if doubt.tag == receipt.tag { before.number } else { doubt.number } }
       } else {
         before
@@ -375,7 +381,7 @@ fn Outbox.settle_places(edit self, line: Urgency, receipt: Receipt) {
   }
 
   for edit place in @places {
-    if place.if_unsent?.line != line { continue }
+    if place.if_unsent?.slot != slot { continue }
     if place.if_unsent.take() is some(doubt) and doubt.tag != receipt.tag {
       place.number = doubt.number
     }
@@ -383,21 +389,23 @@ fn Outbox.settle_places(edit self, line: Urgency, receipt: Receipt) {
 }
 
 // Removes the waiting report that's nearest the front of a line.
-fn Outbox.take_first(edit self, line: Urgency) -> Entry? {
+fn Outbox.take_first(edit self, urgency: Urgency) -> Entry? {
   claim @transfers == old @transfers
   claim if result is some(entry) {
-    entry.urgency == line and (old @waiting)[entry.subject] == entry and every subject: Subject {
+    entry.urgency == urgency and (old @waiting)[entry.subject] == entry and every subject: Subject {
       before = (old @waiting)[subject]
       @waiting[subject] == (if subject == entry.subject { none } else { before })
-        and if before?.urgency == line { @places[entry.subject].number <= @places[subject].number }
+        and if before?.urgency == urgency {
+          @places[entry.subject].number <= @places[subject].number
+        }
     }
   } else {
-    @waiting == old @waiting and every subject: Subject { @waiting[subject]?.urgency != line }
+    @waiting == old @waiting and every subject: Subject { @waiting[subject]?.urgency != urgency }
   }
 
   var first: Subject? = none
   for subject in 0..subject_count {
-    if @waiting[subject]?.urgency != line { continue }
+    if @waiting[subject]?.urgency != urgency { continue }
     if first is some(other) and @places[other].number <= @places[subject].number { continue }
     first = subject
   }
@@ -407,7 +415,7 @@ fn Outbox.take_first(edit self, line: Urgency) -> Entry? {
 
 // Call this if a receipt isn't answered with a piece. A report that hasn't begun goes back to
 // waiting, where a newer one can replace it without asking the base.
-pub fn Outbox.postpone(edit self, line: Urgency) {
+pub fn Outbox.postpone(edit self, slot: Slot) {
   claim every time: MonotonicTime {
     if (old self).all_outlive(time) { @all_outlive(time) }
   }
@@ -416,7 +424,7 @@ pub fn Outbox.postpone(edit self, line: Urgency) {
     before = (old self).on(subject)
     @on(subject)
       == if before.transfer is some(transfer)
-          and transfer.line() == line
+          and transfer.slot() == slot
           and transfer.confirmed == 0
           and not transfer.is_superseded {
             Holding { transfer: none, waiting: transfer.entry }
@@ -425,12 +433,12 @@ pub fn Outbox.postpone(edit self, line: Urgency) {
           }
   }
 
-  transfer = @transfers[Int(line)].take() else return
+  transfer = @transfers[Int(slot)].take() else return
   if transfer.confirmed == 0 and not transfer.is_superseded {
     subject = transfer.entry.subject
     @waiting[subject] = transfer.entry
   } else {
-    @transfers[Int(line)] = transfer
+    @transfers[Int(slot)] = transfer
   }
 }
 
@@ -532,9 +540,9 @@ pub spec fn Holding.live(self, time: MonotonicTime) -> Holding {
 }
 
 // What's left once a receipt has shown whether a report is half sent, delivered or unsent.
-pub spec fn Holding.settled(self, line: Urgency, receipt: Receipt) -> Holding {
+pub spec fn Holding.settled(self, slot: Slot, receipt: Receipt) -> Holding {
   transfer = @transfer else return self
-  if transfer.line() != line { return self }
+  if transfer.slot() != slot { return self }
   is_held = receipt.tag == transfer.tag
   if is_held and 0 < receipt.count < transfer.entry.body.size {
     return Holding { ..self, transfer: Transfer { ..transfer, confirmed: receipt.count } }
@@ -552,8 +560,8 @@ pub spec fn Holding.begun(self, receipt: Receipt) -> Holding {
   Holding { transfer: Transfer { entry, tag, confirmed: 0, is_superseded: false }, waiting: none }
 }
 
-// The report that would go first, unless one is under way in the other line.
-pub spec fn Holding.first(self, line: Urgency) -> Entry? {
+// The report that would go first, unless one is under way in the other slot.
+pub spec fn Holding.first(self, slot: Slot) -> Entry? {
   transfer = @transfer else return @waiting
-  if transfer.line() == line { transfer.entry } else { none }
+  if transfer.slot() == slot { transfer.entry } else { none }
 }

@@ -8,8 +8,8 @@ fn Outbox.write(edit self, text: Str, lifetime: Duration = 1h, subject: Subject 
 
 // Returns what's left to send after a receipt.
 fn Outbox.answer(edit self, receipt: Receipt) -> Text? {
-  @acknowledge(:routine, receipt)
-  transfer = try @current(:routine)
+  @acknowledge(:main, receipt)
+  transfer = try @current(:main)
   transfer.piece(at(1s), transfer.bytes_left()).bytes.utf8_lossy()
 }
 
@@ -20,7 +20,7 @@ test "a report goes on from the byte that the base confirms" {
   expect outbox.answer(Receipt { tag: 1, count: 2 }) == "ft snow"
   expect outbox.answer(Receipt { tag: 1, count: 2 }) == "ft snow"
   expect outbox.answer(Receipt { tag: 1, count: 8 }) == "w"
-  expect outbox.answer(Receipt { tag: 1, count: 9 }) is none and outbox.next_line() is none
+  expect outbox.answer(Receipt { tag: 1, count: 9 }) is none and outbox.next_slot() is none
 }
 
 test "a newer report replaces one that was never sent, or that never arrived" {
@@ -48,9 +48,9 @@ test "a half-sent report is finished as superseded, and then the newest follows"
   outbox.write("wet")
   outbox.write("ice")
   expect outbox.answer(Receipt { tag: 1, count: 1 }) == "ry"
-  expect outbox.current(:routine)?.is_superseded == true
+  expect outbox.current(:main)?.is_superseded == true
   expect outbox.answer(Receipt { tag: 1, count: 3 }) == "ice"
-  expect outbox.current(:routine)?.is_superseded == false and outbox.current(:routine)?.tag == 2
+  expect outbox.current(:main)?.is_superseded == false and outbox.current(:main)?.tag == 2
 }
 
 test "a report is dropped at the moment that it expires, even if it's half sent" {
@@ -62,9 +62,9 @@ test "a report is dropped at the moment that it expires, even if it's half sent"
   }
 
   outbox.drop_expired(at(1m - 1us))
-  expect outbox.next_line() is not none
+  expect outbox.next_slot() is not none
   outbox.drop_expired(at(1m))
-  expect outbox.next_line() is none
+  expect outbox.next_slot() is none
 }
 
 test "a strip that has restarted doesn't take an old receipt for its new report's" {
@@ -72,7 +72,7 @@ test "a strip that has restarted doesn't take an old receipt for its new report'
   var outbox = Outbox.new()
   outbox.write("wet")
   expect outbox.answer(Receipt { tag, count: each(1, 3) }) == "wet"
-  expect outbox.current(:routine)?.tag != tag and outbox.current(:routine)?.tag != 0
+  expect outbox.current(:main)?.tag != tag and outbox.current(:main)?.tag != 0
 }
 
 test "a report starts again if the base has lost it" {
@@ -86,8 +86,8 @@ test "a report starts again if the base has lost it" {
 test "the first piece has the age as it's sent, rounded up" {
   var outbox = Outbox.new()
   outbox.write("dry")
-  outbox.acknowledge(:routine, nothing)
-  transfer = outbox.current(:routine) else panic("nothing to send")
+  outbox.acknowledge(:main, nothing)
+  transfer = outbox.current(:main) else panic("nothing to send")
   expect transfer.position(at(90s)) is :first(Heading { size: 3, age_ms: 90_000, .. })
   expect transfer.position(at(90s + 1us)) is :first(Heading { age_ms: 90_001, .. })
 }

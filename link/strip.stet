@@ -2,7 +2,7 @@
 
 import random
 import ./fade { Reading, Tracker }
-import ./frames { Receipt, StripId, Subject, Urgency }
+import ./frames { Receipt, Slot, StripId, Subject, Urgency }
 import ./modem { Level, Rate, Reception, Transmission, max_path_delay, turnaround }
 import ./outbox { Entry, Outbox }
 import ./plan { Difference }
@@ -22,7 +22,7 @@ pub type Strip {
   last_sent_at: MonotonicTime = MonotonicTime.distant_past(),
 
   // The receipt that its last piece answered. If the next says the same, then that piece was lost.
-  last_answered: (Urgency, Receipt)? = none,
+  last_answered: (Slot, Receipt)? = none,
 
   // Whether a piece was lost, and the fade has looked fast for every one since.
   is_wary: Bool = false,
@@ -112,7 +112,7 @@ pub fn Strip.receive(edit self, heard: Reception) -> Transmission? {
   claim if result is some(reply) {
     horizon = reply.starts_at + 120ms + 7ms
     reply.starts_at == heard.ended_at + 2ms
-      and @outbox.next_line() is not none
+      and @outbox.next_slot() is not none
       and @outbox.all_outlive(horizon)
   }
 
@@ -132,8 +132,8 @@ pub fn Strip.receive(edit self, heard: Reception) -> Transmission? {
   // A probe gets nothing but a hello with the strip's reading. That goes as fast as the trail
   // should allow at the base, or at the slowest rate if one has been missed on this trail.
   claim if result is some(reply) and frames.read_from_base(heard.bytes, @id) is some(:probe) {
-    @outbox.next_line() is some(line)
-      and frames.read_from_strip(reply.bytes) == :hello(@id, line, frames.in_hello(heard.level))
+    @outbox.next_slot() is some(slot)
+      and frames.read_from_strip(reply.bytes) == :hello(@id, slot, frames.in_hello(heard.level))
       and reply.bytes.size <= 6
       and if old @missed_hellos > 0 and not (old self).is_new_trail(heard) {
         reply.rate == :kbps4
@@ -160,19 +160,19 @@ pub fn Strip.receive(edit self, heard: Reception) -> Transmission? {
     result is not none
   }
 
-  // A receipt for the next line gets a piece of it. Its whole frame fits the forecast at the base
+  // A receipt for the next slot gets a piece of it. Its whole frame fits the forecast at the base
   // for the moment that it starts, and that forecast takes in both ends' readings from the receipt.
-  // A receipt for the other line gets a hello, as fast as the base's reading allows.
+  // A receipt for the other slot gets a hello, as fast as the base's reading allows.
   claim if result is some(reply)
-      and frames.read_from_base(heard.bytes, @id) is some(:receipt(line, _, level)) {
+      and frames.read_from_base(heard.bytes, @id) is some(:receipt(slot, _, level)) {
     own = Reading { level: heard.level, at: heard.ended_at }
     @tracker.latest() == own
       and @difference == Int(level) - (old @tracker).level_at(old @last_sent_at, own)
-      and @outbox.next_line() is some(next)
-      and if next == line {
+      and @outbox.next_slot() is some(next)
+      and if next == slot {
         frames.read_from_strip(reply.bytes) is some(:piece(id, piece))
           and id == @id
-          and @outbox.current(line) is some(transfer)
+          and @outbox.current(slot) is some(transfer)
           and transfer.is_next(piece, reply.starts_at)
           and @tracker.forecast(Reading { level, at: old @last_sent_at }, reply.starts_at)
             is some(forecast)
@@ -183,14 +183,14 @@ pub fn Strip.receive(edit self, heard: Reception) -> Transmission? {
       }
   }
 
-  // A receipt that's on time settles its line, and no report is begun but the one that's sent.
-  claim if frames.read_from_base(heard.bytes, @id) is some(:receipt(line, receipt, _))
+  // A receipt that's on time settles its slot, and no report is begun but the one that's sent.
+  claim if frames.read_from_base(heard.bytes, @id) is some(:receipt(slot, receipt, _))
       and is_on_time(old self, heard) {
     every subject: Subject {
-      settled = (old @outbox).on(subject).live(heard.ended_at + 2ms + 127ms).settled(line, receipt)
+      settled = (old @outbox).on(subject).live(heard.ended_at + 2ms + 127ms).settled(slot, receipt)
       is_sent = result is not none
-        and @outbox.next_line() == line
-        and @outbox.current(line)?.entry.subject == subject
+        and @outbox.next_slot() == slot
+        and @outbox.current(slot)?.entry.subject == subject
       @outbox.on(subject) == if is_sent { settled.begun(receipt) } else { settled }
     }
   } else {
@@ -203,13 +203,13 @@ pub fn Strip.receive(edit self, heard: Reception) -> Transmission? {
 
   // A late receipt gets no answer. Any other does if there's a report and room for a 33-byte frame,
   // unless a report was posted after the answer should have started.
-  claim if frames.read_from_base(heard.bytes, @id) is some(:receipt(line, _, level)) {
+  claim if frames.read_from_base(heard.bytes, @id) is some(:receipt(slot, _, level)) {
     starts_at = heard.ended_at + 2ms
     if not is_on_time(old self, heard) {
       result is none
-    } else if @outbox.next_line() is not none
+    } else if @outbox.next_slot() is not none
         and (every subject: Subject {
-          if @outbox.on(subject).first(line) is some(entry) { entry.posted_at <= starts_at }
+          if @outbox.on(subject).first(slot) is some(entry) { entry.posted_at <= starts_at }
         })
         and @tracker.forecast(Reading { level, at: old @last_sent_at }, starts_at) is some(forecast)
         and any rate: Rate { plan.is_safe(forecast, rate, 33) } {
@@ -250,13 +250,13 @@ pub fn Strip.receive(edit self, heard: Reception) -> Transmission? {
   is_answer = @receipt_due.take() is some(due) and heard.ended_at <= due
   reply = try match message {
     :probe => @hello(heard.level, heard.level + @difference, starts_at)
-    :receipt(line, receipt, level) => {
+    :receipt(slot, receipt, level) => {
       if not is_answer { return none }
-      @outbox.acknowledge(line, receipt)
+      @outbox.acknowledge(slot, receipt)
 
-      // Every piece answers a receipt for its own line, so changing lines takes a hello.
-      if @outbox.next_line() == line {
-        @next_piece(line, receipt, Reading { level, at: @last_sent_at }, starts_at)
+      // Every piece answers a receipt for its own slot, so changing slots takes a hello.
+      if @outbox.next_slot() == slot {
+        @next_piece(slot, receipt, Reading { level, at: @last_sent_at }, starts_at)
       } else {
         @missed_hellos = 0
         @hello(heard.level, level, starts_at)
@@ -282,7 +282,7 @@ fn Strip.is_new_trail(self, probe: Reception) -> Bool {
 
 // `level` is how strongly this strip hears, and `at_base` how strongly the base should.
 fn Strip.hello(edit self, level: Level, at_base: Int, starts_at: MonotonicTime) -> Transmission? {
-  line = try @outbox.next_line()
+  slot = try @outbox.next_slot()
 
   // A neighbor may be answering the same probes, so each miss makes this strip likelier to hold
   // back.
@@ -292,37 +292,32 @@ fn Strip.hello(edit self, level: Level, at_base: Int, starts_at: MonotonicTime) 
   // it if any does, and its receipt will say how it hears.
   rate = if @missed_hellos > 0 { Rate.kbps4 } else { plan.handshake_rate(at_base) }
   @missed_hellos += 1
-  Transmission { bytes: frames.hello(@id, line, level), rate, starts_at }
+  Transmission { bytes: frames.hello(@id, slot, level), rate, starts_at }
 }
 
 fn Strip.next_piece(
   edit self,
-  line: Urgency,
+  slot: Slot,
   receipt: Receipt,
   at_base: Reading,
   starts_at: MonotonicTime,
 ) -> Transmission? {
-  @is_wary = (@is_wary or @last_answered == (line, receipt))
+  @is_wary = (@is_wary or @last_answered == (slot, receipt))
     and @tracker.forecast(at_base, starts_at)?.is_fast() == true
-  piece = @fit_piece(line, at_base, starts_at)
+  piece = @fit_piece(slot, at_base, starts_at)
   if piece is none {
-    @outbox.postpone(line)
+    @outbox.postpone(slot)
   } else {
-    @last_answered = (line, receipt)
+    @last_answered = (slot, receipt)
     @missed_hellos = 0
   }
 
   piece
 }
 
-fn Strip.fit_piece(
-  self,
-  line: Urgency,
-  at_base: Reading,
-  starts_at: MonotonicTime,
-) -> Transmission? {
+fn Strip.fit_piece(self, slot: Slot, at_base: Reading, starts_at: MonotonicTime) -> Transmission? {
   // No piece's smallest frame is over 33 bytes.
-  claim if @outbox.current(line) is some(transfer)
+  claim if @outbox.current(slot) is some(transfer)
       and transfer.entry.posted_at <= starts_at
       and @tracker.forecast(at_base, starts_at) is some(forecast)
       and any rate: Rate { plan.is_safe(forecast, rate, 33) } {
@@ -330,7 +325,7 @@ fn Strip.fit_piece(
   }
 
   claim if result is some(sent) {
-    @outbox.current(line) is some(transfer)
+    @outbox.current(slot) is some(transfer)
       and frames.read_from_strip(sent.bytes) is some(:piece(id, piece))
       and id == @id
       and transfer.is_next(piece, starts_at)
@@ -339,7 +334,7 @@ fn Strip.fit_piece(
       and sent.starts_at == starts_at
   }
 
-  transfer = @outbox.current(line) else return none
+  transfer = @outbox.current(slot) else return none
 
   // If a report was posted while this receipt sat in the host's queue, the moment has passed.
   if starts_at < transfer.entry.posted_at { return none }

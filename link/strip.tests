@@ -23,7 +23,7 @@ fn Strip.hear_receipt(
   level: Level = 300,
   at_base: Level = 300,
 ) -> Transmission? {
-  bytes = frames.receipt(@id, :routine, held, at_base)
+  bytes = frames.receipt(@id, :main, held, at_base)
   @receive(Reception { bytes, rate: :kbps4, level, ended_at: at(time) })
 }
 
