@@ -16,9 +16,9 @@ import ./link/fade { Reading }
 import ./link/frames { Piece, Slot, StripId, Subject, Urgency }
 import ./link/inbox { Assembly, Report, is_added, is_wanted }
 import ./link/modem { Level, Rate, Reception, Transmission }
-import ./link/outbox { Entry, Transfer }
 import ./link/plan
 import ./link/strip { Strip, is_on_time, last_sent_at, outbox_of, tracker_of }
+import ./link/transfer { Entry, Transfer }
 
 // What has happened so far on the subject, which neither station keeps.
 spec data History {

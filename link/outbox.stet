@@ -1,7 +1,4 @@
-// Decides which of a strip's reports goes next, and from which byte.
-//
-// The base's receipt is the only source of progress, and every piece answers one. So a lost receipt
-// costs nothing, and a piece can be any size, since receipts count bytes and not pieces.
+// Decides which of a strip's reports goes next.
 //
 // Reports wait in an urgent line and a routine one. Each of the base's two slots has its own report
 // under way, and its own receipts and tags. So an interruption leaves the main slot just as it was.
@@ -9,42 +6,9 @@
 // A report that's hurried while it's under way takes a place in the urgent line, but stays in the
 // main slot. No routine report needs that until it's done.
 
-import crc
-import ./frames { Heading, Piece, Position, Receipt, Slot, Subject, Tag, Urgency, subject_count }
-
-// The checksum is taken when a report is posted, since a strip has only 2 ms to answer a receipt.
-pub type Entry {
-  pub readonly body: List<u8>,
-  pub readonly subject: Subject,
-  pub readonly urgency: Urgency,
-  pub readonly posted_at: MonotonicTime,
-  pub readonly expires_at: MonotonicTime,
-  checksum: u32,
-}
-  claim @checksum == crc.crc32(0, @body)
-
-pub fn Entry.new(
-  body: [u8],
-  subject: Subject,
-  urgency: Urgency,
-  posted_at: MonotonicTime,
-  expires_at: MonotonicTime,
-) -> Entry {
-  Entry { body: copy body, subject, urgency, posted_at, expires_at, checksum: crc.crc32(0, body) }
-}
-
-// A report that the base may hold part of. `is_hurried` means that it began as a routine one.
-pub data Transfer {
-  entry: Entry,
-  tag: Tag,
-  confirmed: Size,
-  is_superseded: Bool,
-  is_hurried: Bool = false,
-} where confirmed <= entry.body.size
-
-pub fn Transfer.slot(self) -> Slot {
-  if @is_hurried { :main } else { Slot.for_new(@entry.urgency) }
-}
+import ./frames { Receipt, Slot, Subject, Tag, Urgency, subject_count }
+import ./holding { Holding }
+import ./transfer { Entry, Transfer }
 
 // Where a report stands in its line. The lowest number goes first.
 //
@@ -205,7 +169,7 @@ pub fn Outbox.post(edit self, take entry: Entry) {
   }
 
   subject = entry.subject
-  keeps_place = @waiting[subject] is some(older) and entry.may_take_place_of(older)
+  keeps_place = @waiting[subject] is some(older) and may_take_place(entry, older)
   if not keeps_place {
     @last_place += 1
     @places[subject] = Place { number: @last_place, if_unsent: @doubt_for(entry) }
@@ -248,15 +212,14 @@ pub fn Outbox.hurry(edit self, subject: Subject, now: MonotonicTime) -> Bool {
   @last_place += 1
   @places[subject] = Place { number: @last_place }
   if edit @waiting[subject] is some(entry) {
-    entry.urgency = :urgent
+    entry.hurry()
     if @transfers[Int(Slot.main)] is some(older)
         and older.entry.subject == subject
         and not older.is_hurried {
       @transfers[Int(Slot.main)] = none
     }
   } else if edit @transfers[Int(Slot.main)] is some(transfer) {
-    transfer.entry.urgency = :urgent
-    transfer.is_hurried = true
+    transfer.hurry()
     @hurried_place = @last_place
   }
 
@@ -274,16 +237,18 @@ fn Outbox.newest(self, subject: Subject) -> read Entry? {
   none
 }
 
-fn Entry.may_take_place_of(self, older: Entry) -> Bool {
-  @subject == older.subject and @urgency == older.urgency and @posted_at < older.expires_at
+fn may_take_place(newer: Entry, older: Entry) -> Bool {
+  newer.subject == older.subject
+    and newer.urgency == older.urgency
+    and newer.posted_at < older.expires_at
 }
 
 // The report under way, if it may be unsent and `newer` would then take its place.
 fn Outbox.doubt_for(self, newer: Entry) -> Doubt? {
   for held in @transfers {
     transfer = held else continue
-    is_in_doubt = transfer.confirmed == 0 and not transfer.is_superseded
-    if is_in_doubt and newer.may_take_place_of(transfer.entry) {
+    is_in_doubt = transfer.is_just_begun()
+    if is_in_doubt and may_take_place(newer, transfer.entry) {
       number = if transfer.is_hurried { @hurried_place } else { front.number }
       return Doubt { slot: transfer.slot(), tag: transfer.tag, number }
     }
@@ -356,15 +321,8 @@ pub fn Outbox.acknowledge(edit self, slot: Slot, receipt: Receipt) {
 
   if @next_slot() != slot { return }
 
-  // The tag follows the base's and not our last, so that a strip that has restarted can't reuse
-  // the tag of a report that the base still holds.
   entry = @take_first(if slot == :express { :urgent } else { :routine }) else return
-  @transfers[Int(slot)] = Transfer {
-    entry,
-    tag: receipt.tag % 31 + 1,
-    confirmed: 0,
-    is_superseded: false,
-  }
+  @transfers[Int(slot)] = Transfer.new(entry, receipt)
 }
 
 // If the receipt shows that a report was replaced while unsent, moves the newer one to its place.
@@ -434,134 +392,10 @@ pub fn Outbox.postpone(edit self, slot: Slot) {
   }
 
   transfer = @transfers[Int(slot)].take() else return
-  if transfer.confirmed == 0 and not transfer.is_superseded {
+  if transfer.is_just_begun() {
     subject = transfer.entry.subject
     @waiting[subject] = transfer.entry
   } else {
     @transfers[Int(slot)] = transfer
   }
-}
-
-fn Transfer.is_half_sent(self, receipt: Receipt) -> Bool {
-  receipt.tag == @tag and 0 < receipt.count < @entry.body.size
-}
-
-fn Transfer.is_delivered(self, receipt: Receipt) -> Bool {
-  receipt.tag == @tag and receipt.count == @entry.body.size
-}
-
-pub fn Transfer.bytes_left(self) -> Size { @entry.body.size - @confirmed }
-
-// Where the next piece goes, if it's sent at `time`.
-pub fn Transfer.position(self, time: MonotonicTime) -> Position {
-  require @entry.posted_at <= time
-  claim result.offset() == @confirmed
-  claim if result is :first(heading) {
-    0 <= heading.age_ms * 1_000 - (time - @entry.posted_at).micros() < 1_000
-  }
-
-  if @confirmed > 0 { return :later(@confirmed) }
-
-  // The age is rounded up, so that a report never looks fresher than it is.
-  age_ms = (time - @entry.posted_at).micros().ceil_div(1_000)
-  :first(Heading { size: @entry.body.size, age_ms, checksum: @entry.checksum })
-}
-
-// Returns the next `size` bytes as a piece to be sent at `time`.
-pub fn Transfer.piece(self, time: MonotonicTime, size: Size) -> Piece {
-  require @entry.posted_at <= time, size <= @bytes_left()
-  claim result.position.offset() == @confirmed
-  claim result.bytes == @entry.body[@confirmed..@confirmed + size]
-
-  bytes = @entry.body[@confirmed..@confirmed + size]
-  Piece {
-    subject: @entry.subject,
-    urgency: @entry.urgency,
-    tag: @tag,
-    position: @position(time),
-    is_superseded: @is_superseded,
-    bytes,
-    is_hurried: @is_hurried,
-  }
-}
-
-// Whether this is a piece that the transfer may send at `time`.
-pub spec fn Transfer.is_next(self, piece: Piece, time: MonotonicTime) -> Bool {
-  end = @confirmed + piece.bytes.size
-  piece.tag == @tag
-    and piece.subject == @entry.subject
-    and piece.urgency == @entry.urgency
-    and piece.is_superseded == @is_superseded
-    and piece.is_hurried == @is_hurried
-    and piece.position.offset() == @confirmed
-    and end <= @entry.body.size
-    and piece.bytes == @entry.body[@confirmed..end]
-    and (end > @confirmed or end == @entry.body.size)
-    and if piece.position is :first(heading) {
-      heading.size == @entry.body.size
-        and heading.checksum == crc.crc32(0, @entry.body)
-        and 0 <= heading.age_ms * 1_000 - (time - @entry.posted_at).micros() < 1_000
-    }
-}
-
-// What a strip holds on one subject. The claims about receipts are in terms of this.
-pub spec data Holding { transfer: Transfer?, waiting: Entry? }
-
-// The last report that was posted, unless it has been given up or confirmed.
-pub spec fn Holding.newest(self) -> Entry? {
-  if @waiting is not none or @transfer?.is_superseded == true { @waiting } else { @transfer?.entry }
-}
-
-// What's held once the newest report has gone from routine to urgent. An older routine one is
-// dropped, and nothing else changes.
-pub spec fn Holding.hurried(self) -> Holding {
-  if @waiting is some(entry) {
-    return Holding {
-      transfer: if @transfer?.entry.urgency == :urgent { @transfer } else { none },
-      waiting: Entry { ..entry, urgency: :urgent },
-    }
-  }
-
-  transfer = @transfer else return self
-  entry = Entry { ..transfer.entry, urgency: :urgent }
-  Holding { transfer: Transfer { ..transfer, entry, is_hurried: true }, waiting: none }
-}
-
-// What's left once the reports that expire by `time` are given up.
-pub spec fn Holding.live(self, time: MonotonicTime) -> Holding {
-  Holding {
-    transfer: if @transfer is some(transfer) and time < transfer.entry.expires_at {
-      @transfer
-    } else {
-      none
-    },
-    waiting: if @waiting is some(entry) and time < entry.expires_at { @waiting } else { none },
-  }
-}
-
-// What's left once a receipt has shown whether a report is half sent, delivered or unsent.
-pub spec fn Holding.settled(self, slot: Slot, receipt: Receipt) -> Holding {
-  transfer = @transfer else return self
-  if transfer.slot() != slot { return self }
-  is_held = receipt.tag == transfer.tag
-  if is_held and 0 < receipt.count < transfer.entry.body.size {
-    return Holding { ..self, transfer: Transfer { ..transfer, confirmed: receipt.count } }
-  }
-
-  is_done = (is_held and receipt.count == transfer.entry.body.size) or transfer.is_superseded
-  Holding { transfer: none, waiting: if is_done { @waiting } else { transfer.entry } }
-}
-
-// The same once it's this subject's turn. A half-sent report goes before a waiting one.
-pub spec fn Holding.begun(self, receipt: Receipt) -> Holding {
-  if @transfer is not none { return self }
-  entry = @waiting else return self
-  tag = receipt.tag % 31 + 1
-  Holding { transfer: Transfer { entry, tag, confirmed: 0, is_superseded: false }, waiting: none }
-}
-
-// The report that would go first, unless one is under way in the other slot.
-pub spec fn Holding.first(self, slot: Slot) -> Entry? {
-  transfer = @transfer else return @waiting
-  if transfer.slot() == slot { transfer.entry } else { none }
 }

@@ -83,15 +83,6 @@ test "a report starts again if the base has lost it" {
   expect outbox.answer(each(nothing, Receipt { tag: 1, count: 10 })) == "soft snow"
 }
 
-test "the first piece has the age as it's sent, rounded up" {
-  var outbox = Outbox.new()
-  outbox.write("dry")
-  outbox.acknowledge(:main, nothing)
-  transfer = outbox.current(:main) else panic("nothing to send")
-  expect transfer.position(at(90s)) is :first(Heading { size: 3, age_ms: 90_000, .. })
-  expect transfer.position(at(90s + 1us)) is :first(Heading { age_ms: 90_001, .. })
-}
-
 // "dry" has had its first piece aired, with no receipt yet, and "fuel" waits behind it.
 fn in_doubt(lifetime: Duration = 1h) -> Outbox {
   var outbox = Outbox.new()

@@ -4,8 +4,9 @@ import random
 import ./fade { Reading, Tracker }
 import ./frames { Receipt, Slot, StripId, Subject, Urgency }
 import ./modem { Level, Rate, Reception, Transmission, max_path_delay, turnaround }
-import ./outbox { Entry, Outbox }
+import ./outbox { Outbox }
 import ./plan { Difference }
+import ./transfer { Entry }
 
 pub type Strip {
   pub readonly id: StripId,
