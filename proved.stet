@@ -110,7 +110,7 @@ spec fn Link.is_true_age(self, age: Duration, now: MonotonicTime) -> Bool {
 
 // The strip's reports on the subject: the one that the base may hold part of, and the unsent one.
 spec fn Link.transfer(self) -> Transfer? { outbox_of(@strip).transfer_on(@subject) }
-spec fn Link.waiting(self) -> Entry? { outbox_of(@strip).waiting[@subject] }
+spec fn Link.waiting(self) -> Entry? { outbox_of(@strip).waiting_on(@subject) }
 
 spec fn Link.current_number(self) -> Int {
   if @transfer()?.is_superseded == true { @history.superseded } else { @history.posts.size - 1 }
@@ -295,7 +295,7 @@ spec fn Link.has_others_by(self, time: MonotonicTime) -> Bool {
   outbox = outbox_of(@strip)
   every other: Subject {
     if other != @subject {
-      (if outbox.waiting[other] is some(entry) { entry.posted_at <= time })
+      (if outbox.waiting_on(other) is some(entry) { entry.posted_at <= time })
         and (if outbox.transfer_on(other) is some(transfer) { transfer.entry.posted_at <= time })
     }
   }

@@ -1,153 +1,133 @@
 // Decides which of a strip's reports goes next.
 //
-// Reports wait in an urgent line and a routine one. Each of the base's two slots has its own report
-// under way, and its own receipts and tags. So an interruption leaves the main slot just as it was.
+// Reports stand in an urgent line and a routine one, and the one at the very front goes next. Each
+// carries its own place, whether it's waiting or under way.
 //
-// A report that's hurried while it's under way takes a place in the urgent line, but stays in the
-// main slot. No routine report needs that until it's done.
+// A report may be under way in each of the base's two slots, so an interruption leaves the main
+// slot just as it was. One that's hurried while it's under way changes its line, but not its slot.
+// No routine report needs that slot until it's done.
 
 import ./frames { Receipt, Slot, Subject, Tag, Urgency, subject_count }
 import ./holding { Holding }
 import ./transfer { Entry, Transfer }
 
-// Where a report stands in its line. The lowest number goes first.
-//
+// Where a report stands in its line. The lowest goes first.
+type Place = Size
+
+data UnderWay { transfer: Transfer, place: Place }
+data Waiting { entry: Entry, place: Place, doubt: Doubt? = none }
+
 // A report that replaces an unsent one takes its place. But if the older one's first piece has been
-// aired, only a receipt can say whether it's unsent. Until then, it's in `if_unsent`.
-data Place { number: Size, if_unsent: Doubt? = none }
-
-// The older report's slot at the base, its tag, and the number of the place that it would hand on.
-data Doubt { slot: Slot, tag: Tag, number: Size }
-
-fn Place.earliest(self) -> Size { @if_unsent?.number else @number }
-
-const front = Place { number: 0 }
+// aired, only a receipt can say whether it's unsent. If the next one for `slot` has `tag`, then
+// that piece arrived, and the newer report falls back to where it would have joined the line.
+data Doubt { slot: Slot, tag: Tag, fallback: Place }
 
 pub type Outbox {
   // The report that's under way in each slot.
-  transfers: [Transfer?; 2] = [none, none],
+  under_way: [UnderWay?; 2] = [none, none],
 
   // The newest report on each subject, if none of it has been sent.
-  pub readonly waiting: [Entry?; subject_count] = [none; subject_count],
-
-  // The place of the newest report on each subject.
-  places: [Place; subject_count] = [front; subject_count],
-  last_place: Size = 0,
-
-  // The place of the last report that was hurried while under way. It's kept apart, since a newer
-  // one may be posted on its subject.
-  hurried_place: Size = 0,
+  waiting: [Waiting?; subject_count] = [none; subject_count],
+  last_place: Place = 0,
 }
+  // Each report is filed under its own subject or slot, and no place is behind the last.
   claim every subject: Subject {
-    if @waiting[subject] is some(entry) { entry.subject == subject }
-  }
-
-  // So an older report that goes back to waiting never pushes out a newer one.
-  claim every slot: Slot {
-    if @transfers[Int(slot)] is some(transfer) {
-      transfer.slot() == slot
-        and (if transfer.is_hurried { transfer.entry.urgency == :urgent })
-        and if @waiting[transfer.entry.subject] is not none { transfer.is_superseded }
+    if @waiting[subject] is some(report) {
+      report.entry.subject == subject
+        and report.place <= (report.doubt?.fallback else report.place) <= @last_place
     }
   }
 
-  // A routine report isn't under way if there's an urgent one on its subject, and a hurried one is
-  // ahead of any newer one. So the two slots never have one subject under way.
-  claim @hurried_place <= @last_place
-  claim if @transfers[Int(Slot.main)] is some(transfer) {
-    subject = transfer.entry.subject
-    @transfers[Int(Slot.express)]?.entry.subject != subject
-      and if transfer.is_hurried {
-        @hurried_place <= min(@places[subject].number, @places[subject].earliest())
-      } else {
-        @waiting[subject]?.urgency != :urgent
-      }
+  claim every slot: Slot {
+    if @under_way[Int(slot)] is some(report) {
+      report.transfer.slot() == slot
+        and report.place <= @last_place
+        and if report.transfer.is_hurried { report.transfer.entry.urgency == :urgent }
+    }
+  }
+
+  // If a report waits on the subject of one that's under way, then the older one is superseded, so
+  // it never goes back to waiting and pushes out the newer. Nor is the newer one ahead of it.
+  claim every slot: Slot {
+    if @under_way[Int(slot)] is some(older)
+        and @waiting[older.transfer.entry.subject] is some(newer) {
+      older.transfer.is_superseded and not newer.candidate().is_ahead_of(older.candidate())
+    }
+  }
+
+  // The two slots never have one subject under way.
+  claim if @under_way[Int(Slot.main)] is some(report) {
+    @under_way[Int(Slot.express)]?.transfer.entry.subject != report.transfer.entry.subject
   }
 
 pub fn Outbox.new() -> Outbox { Outbox {} }
 
-pub fn Outbox.current(self, slot: Slot) -> read Transfer? { @transfers[Int(slot)] }
-
-// The slot whose receipt the next piece has to answer, if there's a report.
-pub fn Outbox.next_slot(self) -> Slot? {
-  if @is_hurried_first() { return :main }
-  if @has_any(:urgent) { :express } else if @has_any(:routine) { :main } else { none }
+pub fn Outbox.current(self, slot: Slot) -> read Transfer? {
+  report = @under_way[Int(slot)] else return none
+  report.transfer
 }
 
-fn Outbox.has_any(self, urgency: Urgency) -> Bool {
-  @current(Slot.for_new(urgency)) is not none or @waiting.any(held => held?.urgency == urgency)
-}
+// The slot whose receipt the strip needs before it can go on, if there's a report.
+pub fn Outbox.next_slot(self) -> Slot? { @front()?.slot }
 
-// Whether the front of the urgent line needs a receipt for the main slot. That's so for a report
-// that was hurried while under way, and for one that may take its place, even once it has expired.
-fn Outbox.is_hurried_first(self) -> Bool {
-  claim result
-    == (@current(:express) is none
-      and (every subject: Subject {
-        if @waiting[subject]?.urgency == :urgent {
-          @places[subject].if_unsent?.slot == :main or @hurried_place <= @places[subject].earliest()
-        }
-      })
-      and (@current(:main)?.is_hurried == true or any subject: Subject {
-        @waiting[subject]?.urgency == :urgent and @places[subject].if_unsent?.slot == :main
-      }))
+// Where a report stands, and the slot whose receipt it needs.
+data Candidate { subject: Subject, urgency: Urgency, place: Place, slot: Slot }
 
-  if @current(:express) is not none { return false }
-  var needs_receipt = @current(:main)?.is_hurried == true
-  for subject, place in @places {
-    if @waiting[subject]?.urgency != :urgent { continue }
-    if place.if_unsent?.slot == :main {
-      needs_receipt = true
-    } else if place.earliest() < @hurried_place {
-      return false
-    }
-  }
-
-  needs_receipt
-}
-
-// The report on this subject that the base may hold part of.
-pub spec fn Outbox.transfer_on(self, subject: Subject) -> Transfer? {
-  if @transfers[Int(Slot.express)]?.entry.subject == subject {
-    return @transfers[Int(Slot.express)]
-  }
-
-  if @transfers[Int(Slot.main)]?.entry.subject == subject {
-    @transfers[Int(Slot.main)]
-  } else {
-    none
+fn UnderWay.candidate(self) -> Candidate {
+  entry = @transfer.entry
+  Candidate {
+    subject: entry.subject,
+    urgency: entry.urgency,
+    place: @place,
+    slot: @transfer.slot(),
   }
 }
 
-pub spec fn Outbox.on(self, subject: Subject) -> Holding {
-  Holding { transfer: @transfer_on(subject), waiting: @waiting[subject] }
+// A doubt has to be settled before the report begins, even if the older one has since expired.
+fn Waiting.candidate(self) -> Candidate {
+  slot = @doubt?.slot else Slot.for_new(@entry.urgency)
+  Candidate { subject: @entry.subject, urgency: @entry.urgency, place: @place, slot }
 }
 
-pub spec fn Outbox.holds(self, entry: Entry) -> Bool {
-  @waiting[entry.subject] == entry or @transfer_on(entry.subject)?.entry == entry
+fn Candidate.is_ahead_of(self, rival: Candidate?) -> Bool {
+  other = rival else return true
+  if @urgency == other.urgency { @place < other.place } else { @urgency == :urgent }
 }
 
-pub spec fn Outbox.outlives(self, time: MonotonicTime) -> Bool {
-  any subject: Subject {
-    (@waiting[subject] is some(entry) and time < entry.expires_at)
-      or (@transfer_on(subject) is some(transfer) and time < transfer.entry.expires_at)
+// The report that goes next. One that's under way goes before a waiting one that shares its place.
+fn Outbox.front(self) -> Candidate? {
+  claim every slot: Slot {
+    if @under_way[Int(slot)] is some(report) { not report.candidate().is_ahead_of(result) }
   }
-}
 
-pub spec fn Outbox.all_outlive(self, time: MonotonicTime) -> Bool {
-  every subject: Subject {
-    (if @waiting[subject] is some(entry) { time < entry.expires_at })
-      and (if @transfer_on(subject) is some(transfer) { time < transfer.entry.expires_at })
+  claim every subject: Subject {
+    if @waiting[subject] is some(report) { not report.candidate().is_ahead_of(result) }
   }
+
+  claim if result is some(front) and @under_way[Int(front.slot)]?.candidate() != front {
+    @waiting[front.subject]?.candidate() == front
+      and every slot: Slot { front.is_ahead_of(@under_way[Int(slot)]?.candidate()) }
+  }
+
+  var first: Candidate? = none
+  for held in @under_way {
+    if held is some(report) and report.candidate().is_ahead_of(first) { first = report.candidate() }
+  }
+
+  for held in @waiting {
+    if held is some(report) and report.candidate().is_ahead_of(first) { first = report.candidate() }
+  }
+
+  first
 }
 
 pub fn Outbox.has_live_report(self, time: MonotonicTime) -> Bool {
-  @waiting.any(held => held is some(entry) and time < entry.expires_at)
-    or @transfers.any(held => held is some(transfer) and time < transfer.entry.expires_at)
+  @waiting.any(held => held is some(report) and time < report.entry.expires_at)
+    or @under_way.any(held => held is some(report) and time < report.transfer.entry.expires_at)
 }
 
 pub fn Outbox.post(edit self, take entry: Entry) {
-  claim @waiting[entry.subject] == entry
+  claim @waiting_on(entry.subject) == entry
 
   // A report that's under way on its subject is superseded, or dropped if only the new one is
   // urgent.
@@ -159,30 +139,51 @@ pub fn Outbox.post(edit self, take entry: Entry) {
           none
         }
 
-  // Reports on other subjects are left as they were, and where they were.
-  claim every other: Subject {
-    if other != entry.subject {
-      @waiting[other] == (old @waiting)[other]
-        and @transfer_on(other) == (old self).transfer_on(other)
-        and @places[other] == (old @places)[other]
+  claim @is_same_apart_from(entry.subject, old self)
+
+  subject = entry.subject
+  (place, doubt) = @place_for(entry, back: @new_place())
+  @supersede(subject, entry.urgency)
+  @waiting[subject] = Waiting { entry, place, doubt }
+}
+
+// Returns a place that's at the back of either line.
+fn Outbox.new_place(edit self) -> Place {
+  @last_place += 1
+  @last_place
+}
+
+// A new report joins at the back, unless it replaces one that's unsent, or that may be.
+fn Outbox.place_for(self, entry: Entry, back: Place) -> (Place, Doubt?) {
+  if @waiting[entry.subject] is some(older) and may_take_place(entry, older.entry) {
+    return (older.place, older.doubt)
+  }
+
+  for held in @under_way {
+    UnderWay { transfer, place } = held else continue
+    if transfer.is_just_begun() and may_take_place(entry, transfer.entry) {
+      return (place, Doubt { slot: transfer.slot(), tag: transfer.tag, fallback: back })
     }
   }
 
-  subject = entry.subject
-  keeps_place = @waiting[subject] is some(older) and may_take_place(entry, older)
-  if not keeps_place {
-    @last_place += 1
-    @places[subject] = Place { number: @last_place, if_unsent: @doubt_for(entry) }
-  }
+  (back, none)
+}
 
-  for edit held in @transfers {
-    edit transfer = held else continue
-    if transfer.entry.subject != subject { continue }
-    transfer.is_superseded = true
-    if entry.urgency == :urgent and transfer.entry.urgency == :routine { held = none }
-  }
+fn may_take_place(newer: Entry, older: Entry) -> Bool {
+  newer.subject == older.subject
+    and newer.urgency == older.urgency
+    and newer.posted_at < older.expires_at
+}
 
-  @waiting[subject] = entry
+// Marks any report that's under way on a subject as superseded, or drops it if only the newer one
+// is urgent.
+fn Outbox.supersede(edit self, subject: Subject, newer: Urgency) {
+  for edit held in @under_way {
+    edit older = held else continue
+    if older.transfer.entry.subject != subject { continue }
+    older.transfer.is_superseded = true
+    if newer == :urgent and older.transfer.entry.urgency == :routine { held = none }
+  }
 }
 
 // Makes the newest report on a subject urgent. Returns false if that has expired or is gone.
@@ -196,31 +197,21 @@ pub fn Outbox.hurry(edit self, subject: Subject, now: MonotonicTime) -> Bool {
     identical(self, old self)
   }
 
-  // Reports on other subjects are left as they were, and where they were.
-  claim every other: Subject {
-    if other != subject {
-      @on(other) == (old self).on(other)
-        and @places[other] == (old @places)[other]
-        and if @transfer_on(other)?.is_hurried == true { @hurried_place == old @hurried_place }
-    }
-  }
+  claim @is_same_apart_from(subject, old self)
 
   newest = @newest(subject) else return false
   if newest.expires_at <= now { return false }
   if newest.urgency == :urgent { return true }
 
-  @last_place += 1
-  @places[subject] = Place { number: @last_place }
-  if edit @waiting[subject] is some(entry) {
-    entry.hurry()
-    if @transfers[Int(Slot.main)] is some(older)
-        and older.entry.subject == subject
-        and not older.is_hurried {
-      @transfers[Int(Slot.main)] = none
-    }
-  } else if edit @transfers[Int(Slot.main)] is some(transfer) {
-    transfer.hurry()
-    @hurried_place = @last_place
+  back = @new_place()
+  if @waiting[subject] is not none { @supersede(subject, :urgent) }
+  if edit @waiting[subject] is some(report) {
+    report.entry.hurry()
+    report.place = back
+    report.doubt = none
+  } else if edit @under_way[Int(Slot.main)] is some(report) {
+    report.transfer.hurry()
+    report.place = back
   }
 
   true
@@ -228,30 +219,10 @@ pub fn Outbox.hurry(edit self, subject: Subject, now: MonotonicTime) -> Bool {
 
 // The last report that was posted on a subject, if it's still held.
 fn Outbox.newest(self, subject: Subject) -> read Entry? {
-  if @waiting[subject] is some(entry) { return entry }
-  for held in @transfers {
-    transfer = held else continue
+  if @waiting[subject] is some(report) { return report.entry }
+  for slot in Slot.all {
+    transfer = @current(slot) else continue
     if transfer.entry.subject == subject and not transfer.is_superseded { return transfer.entry }
-  }
-
-  none
-}
-
-fn may_take_place(newer: Entry, older: Entry) -> Bool {
-  newer.subject == older.subject
-    and newer.urgency == older.urgency
-    and newer.posted_at < older.expires_at
-}
-
-// The report under way, if it may be unsent and `newer` would then take its place.
-fn Outbox.doubt_for(self, newer: Entry) -> Doubt? {
-  for held in @transfers {
-    transfer = held else continue
-    is_in_doubt = transfer.is_just_begun()
-    if is_in_doubt and may_take_place(newer, transfer.entry) {
-      number = if transfer.is_hurried { @hurried_place } else { front.number }
-      return Doubt { slot: transfer.slot(), tag: transfer.tag, number }
-    }
   }
 
   none
@@ -267,28 +238,29 @@ pub fn Outbox.drop_expired(edit self, time: MonotonicTime) {
   }
 
   claim every subject: Subject {
-    before = (old @waiting)[subject]
-    @waiting[subject]
+    before = (old self).waiting_on(subject)
+    @waiting_on(subject)
       == if before is some(entry) and time < entry.expires_at { before } else { none }
   }
 
-  for edit held in @transfers {
-    if held is some(transfer) and transfer.entry.expires_at <= time { held = none }
+  for edit held in @under_way {
+    if held is some(report) and report.transfer.entry.expires_at <= time { held = none }
   }
 
   for edit held in @waiting {
-    if held is some(entry) and entry.expires_at <= time { held = none }
+    if held is some(report) and report.entry.expires_at <= time { held = none }
   }
 }
 
-// Takes in what the base holds of a slot. If that's then the next slot, its `current` is what to
+// Takes in what the base holds in a slot. If that's then the next slot, its `current` is what to
 // send.
 pub fn Outbox.acknowledge(edit self, slot: Slot, receipt: Receipt) {
   claim if @next_slot() == slot { @current(slot) is not none }
 
   // A routine report is only next if there's no urgent one.
   claim if @next_slot() == slot and @current(slot)?.entry.urgency == :routine {
-    @current(:express) is none and every subject: Subject { @waiting[subject]?.urgency != :urgent }
+    @current(:express) is none
+      and every subject: Subject { @waiting_on(subject)?.urgency != :urgent }
   }
 
   claim every time: MonotonicTime {
@@ -305,74 +277,52 @@ pub fn Outbox.acknowledge(edit self, slot: Slot, receipt: Receipt) {
       }
   }
 
-  @settle_places(slot, receipt)
-  if @transfers[Int(slot)].take() is some(transfer) {
-    if transfer.is_half_sent(receipt) {
-      @transfers[Int(slot)] = Transfer { ..transfer, confirmed: receipt.count }
+  @settle_doubts(slot, receipt)
+  if edit @under_way[Int(slot)] is some(report) {
+    if report.transfer.is_half_sent(receipt) {
+      report.transfer.confirmed = receipt.count
       return
     }
 
     // If the base holds none of it, then it's unsent after all, and a newer one replaces it.
-    if not transfer.is_delivered(receipt) and not transfer.is_superseded {
-      subject = transfer.entry.subject
-      @waiting[subject] = transfer.entry
+    if report.transfer.is_delivered(receipt) or report.transfer.is_superseded {
+      @under_way[Int(slot)] = none
+    } else {
+      @return_to_waiting(slot)
     }
   }
 
-  if @next_slot() != slot { return }
-
-  entry = @take_first(if slot == :express { :urgent } else { :routine }) else return
-  @transfers[Int(slot)] = Transfer.new(entry, receipt)
+  front = @front() else return
+  if front.slot != slot { return }
+  Waiting { entry, place, .. } = @waiting[front.subject].take() else return
+  @under_way[Int(slot)] = UnderWay { transfer: Transfer.new(entry, receipt), place }
 }
 
-// If the receipt shows that a report was replaced while unsent, moves the newer one to its place.
-fn Outbox.settle_places(edit self, slot: Slot, receipt: Receipt) {
-  claim identical(self, Outbox { ..old self, places: @places })
+// If the receipt shows that a report took the place of one that wasn't unsent, it falls back.
+fn Outbox.settle_doubts(edit self, slot: Slot, receipt: Receipt) {
+  claim identical(self, Outbox { ..old self, waiting: @waiting })
   claim every subject: Subject {
-    before = (old @places)[subject]
-    @places[subject]
-      == if before.if_unsent is some(doubt) and doubt.slot == slot {
-        Place { number: if doubt.tag == receipt.tag { before.number } else { doubt.number } }
+    before = (old @waiting)[subject]
+    @waiting[subject]
+      == if before is some(report) and report.doubt is some(doubt) and doubt.slot == slot {
+        place = if doubt.tag == receipt.tag { doubt.fallback } else { report.place }
+        some(Waiting { entry: report.entry, place })
       } else {
         before
       }
   }
 
-  for edit place in @places {
-    if place.if_unsent?.slot != slot { continue }
-    if place.if_unsent.take() is some(doubt) and doubt.tag != receipt.tag {
-      place.number = doubt.number
+  for edit held in @waiting {
+    edit report = held else continue
+    if report.doubt?.slot != slot { continue }
+    if report.doubt.take() is some(doubt) and doubt.tag == receipt.tag {
+      report.place = doubt.fallback
     }
   }
 }
 
-// Removes the waiting report that's nearest the front of a line.
-fn Outbox.take_first(edit self, urgency: Urgency) -> Entry? {
-  claim @transfers == old @transfers
-  claim if result is some(entry) {
-    entry.urgency == urgency and (old @waiting)[entry.subject] == entry and every subject: Subject {
-      before = (old @waiting)[subject]
-      @waiting[subject] == (if subject == entry.subject { none } else { before })
-        and if before?.urgency == urgency {
-          @places[entry.subject].number <= @places[subject].number
-        }
-    }
-  } else {
-    @waiting == old @waiting and every subject: Subject { @waiting[subject]?.urgency != urgency }
-  }
-
-  var first: Subject? = none
-  for subject in 0..subject_count {
-    if @waiting[subject]?.urgency != urgency { continue }
-    if first is some(other) and @places[other].number <= @places[subject].number { continue }
-    first = subject
-  }
-
-  @waiting[try first].take()
-}
-
-// Call this if a receipt isn't answered with a piece. A report that hasn't begun goes back to
-// waiting, where a newer one can replace it without asking the base.
+// Call this if a receipt isn't answered with a piece. A report that has only just begun goes back
+// to waiting, where a newer one can replace it without asking the base.
 pub fn Outbox.postpone(edit self, slot: Slot) {
   claim every time: MonotonicTime {
     if (old self).all_outlive(time) { @all_outlive(time) }
@@ -391,11 +341,58 @@ pub fn Outbox.postpone(edit self, slot: Slot) {
           }
   }
 
-  transfer = @transfers[Int(slot)].take() else return
-  if transfer.is_just_begun() {
-    subject = transfer.entry.subject
-    @waiting[subject] = transfer.entry
-  } else {
-    @transfers[Int(slot)] = transfer
+  if @current(slot)?.is_just_begun() == true { @return_to_waiting(slot) }
+}
+
+fn Outbox.return_to_waiting(edit self, slot: Slot) {
+  proved require @current(slot)?.is_superseded != true
+
+  UnderWay { transfer, place } = @under_way[Int(slot)].take() else return
+  subject = transfer.entry.subject
+  @waiting[subject] = Waiting { entry: transfer.entry, place }
+}
+
+// The report on this subject that the base may hold part of.
+pub spec fn Outbox.transfer_on(self, subject: Subject) -> Transfer? {
+  @under_way_on(subject)?.transfer
+}
+
+spec fn Outbox.under_way_on(self, subject: Subject) -> UnderWay? {
+  (main, express) = (@under_way[Int(Slot.main)], @under_way[Int(Slot.express)])
+  if express?.transfer.entry.subject == subject { return express }
+  if main?.transfer.entry.subject == subject { main } else { none }
+}
+
+pub spec fn Outbox.waiting_on(self, subject: Subject) -> Entry? { @waiting[subject]?.entry }
+
+pub spec fn Outbox.on(self, subject: Subject) -> Holding {
+  Holding { transfer: @transfer_on(subject), waiting: @waiting_on(subject) }
+}
+
+// Whether the reports on the other subjects are as they were, and where they were.
+spec fn Outbox.is_same_apart_from(self, subject: Subject, before: Outbox) -> Bool {
+  every other: Subject {
+    if other != subject {
+      @waiting[other] == before.waiting[other]
+        and @under_way_on(other) == before.under_way_on(other)
+    }
+  }
+}
+
+pub spec fn Outbox.holds(self, entry: Entry) -> Bool {
+  @waiting_on(entry.subject) == entry or @transfer_on(entry.subject)?.entry == entry
+}
+
+pub spec fn Outbox.outlives(self, time: MonotonicTime) -> Bool {
+  any subject: Subject {
+    (@waiting_on(subject) is some(entry) and time < entry.expires_at)
+      or (@transfer_on(subject) is some(transfer) and time < transfer.entry.expires_at)
+  }
+}
+
+pub spec fn Outbox.all_outlive(self, time: MonotonicTime) -> Bool {
+  every subject: Subject {
+    (if @waiting_on(subject) is some(entry) { time < entry.expires_at })
+      and (if @transfer_on(subject) is some(transfer) { time < transfer.entry.expires_at })
   }
 }

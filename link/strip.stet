@@ -57,7 +57,7 @@ pub fn Strip.post(
   subject: Subject = 0,
   urgency: Urgency = :routine,
 ) {
-  claim @outbox.waiting[subject] is some(entry)
+  claim @outbox.waiting_on(subject) is some(entry)
     and entry.body == body
     and entry.urgency == urgency
     and entry.posted_at == now
@@ -119,7 +119,7 @@ pub fn Strip.receive(edit self, heard: Reception) -> Transmission? {
 
   // A report that's waiting isn't given up any sooner, even behind a half-sent one.
   claim every subject: Subject {
-    if (old @outbox).waiting[subject] is some(entry)
+    if (old @outbox).waiting_on(subject) is some(entry)
         and heard.ended_at + 2ms + 127ms < entry.expires_at {
       @outbox.holds(entry)
     }
@@ -223,7 +223,7 @@ pub fn Strip.receive(edit self, heard: Reception) -> Transmission? {
       and frames.read_from_strip(reply.bytes) is some(:piece(_, piece))
       and piece.urgency == :routine {
     every subject: Subject {
-      @outbox.waiting[subject]?.urgency != :urgent
+      @outbox.waiting_on(subject)?.urgency != :urgent
         and @outbox.transfer_on(subject)?.entry.urgency != :urgent
     }
   }
