@@ -1,4 +1,5 @@
-// Estimates how fast a trail is fading, from the strength of the frames that it has carried.
+// Tells one trail from the next, and estimates how fast it's fading, from the strength of the
+// frames that it has carried.
 //
 // Most trails lose power exponentially, which is a straight line in decibels. So this fits a line
 // to the last few readings by least squares. The handshake gives only two, some 20 ms apart, so the
@@ -18,11 +19,19 @@ pub data Forecast { level: Level, fade: FadeRate }
 // The fastest fade that the link has to suit.
 const max_fade: FadeRate = 1_200
 
+// A handshake's forecast is pulled toward a typical fade, so from this one up it may be too
+// hopeful.
+const fast_fade: FadeRate = 800
+
 // Only a few are kept, so that the line follows a large trail that holds steady and then drops.
 const max_readings = 5
 
-// After this much silence, what's heard is taken to be a new trail.
+// After this much silence, a trail is taken to be over.
 const max_silence = 300ms
+
+// A path may stay faintly open between trails, so that no silence marks the next one. A probe
+// that's this much stronger does, which is well beyond what a modem's meter wavers by.
+const new_trail_rise = 30
 
 // These are standard deviations and a mean, in the units of Level and FadeRate.
 const reading_noise = 5.0
@@ -34,22 +43,48 @@ const typical_weight = (reading_noise / fade_spread).powi(2)
 
 pub data Reading { level: Level, at: MonotonicTime }
 
-pub type Tracker { readings: List<Reading> = [] }
+pub type Tracker {
+  readings: List<Reading> = [],
+
+  // The weakest level since the trail began, which the last few readings may no longer include.
+  faintest: Level = 0,
+}
+  claim if @readings.last() is some(reading) { @faintest <= reading.level }
 
 pub fn Tracker.new() -> Tracker { Tracker {} }
 
 pub fn Tracker.latest(self) -> Reading? { @readings.last() }
 
-pub fn Tracker.is_same_trail(self, time: MonotonicTime) -> Bool {
-  @readings.last() is some(last) and time - last.at <= max_silence
+fn Tracker.has_recent_reading(self, time: MonotonicTime) -> Bool {
+  @latest() is some(last) and time - last.at <= max_silence
 }
 
-pub fn Tracker.add(edit self, level: Level, time: MonotonicTime) {
-  claim @latest() == Reading { level, at: time }
+// Whether a probe begins a new trail. No other frame does.
+pub fn Tracker.is_new_trail(self, probe: Reading) -> Bool {
+  claim result
+    == if @latest() is some(reading) {
+      probe.at - reading.at > 300ms or probe.level >= @faintest + 30
+    } else {
+      true
+    }
 
-  if not @is_same_trail(time) { @readings.clear() }
+  not @has_recent_reading(probe.at) or Int(probe.level) - @faintest >= new_trail_rise
+}
+
+// Forgets all that came before the probe, since a faint path's readings would hide the new fade.
+pub fn Tracker.begin_trail(edit self, probe: Reading) {
+  @readings.clear()
+  @faintest = probe.level
+}
+
+pub fn Tracker.add(edit self, reading: Reading) {
+  claim @latest() == reading
+
+  // A stray receipt can follow a silence, and no line should be fitted across that.
+  if not @has_recent_reading(reading.at) { @readings.clear() }
   if @readings.size == max_readings { _ = @readings.remove(0) }
-  @readings.push(Reading { level, at: time })
+  @readings.push(reading)
+  @faintest = min(@faintest, reading.level)
 }
 
 // The level at `time`, if that's between the latest reading and `next`, or else the level of
@@ -69,7 +104,7 @@ pub fn Tracker.forecast(self, at_base: Reading, time: MonotonicTime) -> Forecast
   // However strongly the strip hears a trail, it expects no more than the base heard.
   claim if result is some(forecast) { forecast.level <= at_base.level }
 
-  if not @is_same_trail(time) { return none }
+  if not @has_recent_reading(time) { return none }
 
   var total_age = 0.0, total_level = 0.0
   for reading in @readings {
@@ -97,9 +132,7 @@ pub fn Tracker.forecast(self, at_base: Reading, time: MonotonicTime) -> Forecast
   }
 }
 
-// A handshake's forecast is pulled toward a typical fade, so from 80 dB a second it may be too
-// hopeful.
-pub fn Forecast.is_fast(self) -> Bool { @fade >= 800 }
+pub fn Forecast.is_fast(self) -> Bool { @fade >= fast_fade }
 
 // The forecast for `time` if the trail has faded at 120 dB a second since the base's reading, and
 // goes on so.

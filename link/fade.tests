@@ -3,7 +3,10 @@ import ./helpers { at }
 // Reads a trail that starts at 30 dB and loses `fade` tenths of a decibel a second.
 fn tracked(fade: Int, times_ms: [Int]) -> Tracker {
   var tracker = Tracker.new()
-  for ms in times_ms { tracker.add(Level(300 - fade * ms / 1_000), at(1ms * ms)) }
+  for ms in times_ms {
+    tracker.add(Reading { level: Level(300 - fade * ms / 1_000), at: at(1ms * ms) })
+  }
+
   tracker
 }
 
@@ -43,14 +46,14 @@ test "one reading is taken to be of a trail that's faster than most" {
 test "the last trail has no say in the next" {
   var tracker = tracked(1_000, [0, 20, 100])
   expect tracker.forecast(Reading { level: 300, at: at(1m) }, at(1m)) is none
-  tracker.add(300, at(1m))
+  tracker.add(Reading { level: 300, at: at(1m) })
   expect tracker.at_ms(60_000) == tracked(0, [0]).at_ms(0)
 }
 
 test "a steady trail that starts to drop is followed" {
   var tracker = tracked(0, [0, 100, 200, 300, 400, 500])
   for step in 1..=4 {
-    tracker.add(Level(300 - 50 * step), at(500ms + 100ms * step))
+    tracker.add(Reading { level: Level(300 - 50 * step), at: at(500ms + 100ms * step) })
   }
 
   expect 500 <= tracker.at_ms(900).fade <= 520
@@ -67,6 +70,6 @@ test "any readings give a forecast, even at one instant" (
   at_base: Reading,
 ) {
   var tracker = Tracker.new()
-  for i, level in levels + [last] { tracker.add(level, at(1us * gap * i)) }
+  for i, level in levels + [last] { tracker.add(Reading { level, at: at(1us * gap * i) }) }
   expect tracker.forecast(at_base, at(1us * gap * levels.size)) is not none
 }

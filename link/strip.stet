@@ -30,16 +30,8 @@ pub type Strip {
 
   // How many hellos in a row the base has missed on this trail, or heard too faintly for a piece.
   missed_hellos: Size = 0,
-
-  // The weakest that it has heard the base on this trail.
-  faintest: Level = 0,
   rng: random.Rng,
 }
-  claim if @tracker.latest() is some(reading) { @faintest <= reading.level }
-
-// A path may stay faintly open between trails, so that no silence marks the next one. A probe
-// that's this much stronger does, which is well beyond what a modem's meter wavers by.
-const new_trail_rise = 30
 
 // Each strip that a base can hear needs a number of its own. Those below 128 save a byte a frame.
 pub fn Strip.new(id: StripId) -> Strip {
@@ -136,7 +128,7 @@ pub fn Strip.receive(edit self, heard: Reception) -> Transmission? {
     @outbox.next_slot() is some(slot)
       and frames.read_from_strip(reply.bytes) == :hello(@id, slot, frames.in_hello(heard.level))
       and reply.bytes.size <= 6
-      and if old @missed_hellos > 0 and not (old self).is_new_trail(heard) {
+      and if old @missed_hellos > 0 and not (old @tracker).is_new_trail(reading_of(heard)) {
         reply.rate == :kbps4
       } else {
         plan.is_handshake_rate(heard.level + old @difference, reply.rate)
@@ -146,7 +138,7 @@ pub fn Strip.receive(edit self, heard: Reception) -> Transmission? {
   // A hello counts as missed at least until a receipt comes or the trail ends.
   claim if frames.read_from_base(heard.bytes, @id) is some(:probe)
       and not heard.is_stale((old @tracker).latest()?.at) {
-    before = if (old self).is_new_trail(heard) { 0 } else { old @missed_hellos }
+    before = if (old @tracker).is_new_trail(reading_of(heard)) { 0 } else { old @missed_hellos }
     @missed_hellos == before + if result is none { 0 } else { 1 }
   }
 
@@ -230,19 +222,16 @@ pub fn Strip.receive(edit self, heard: Reception) -> Transmission? {
 
   if heard.is_stale(@tracker.latest()?.at) { return none }
   message = try frames.read_from_base(heard.bytes, @id)
+  own = reading_of(heard)
   if message is :receipt(_, _, level) {
     // The trail has faded since the base took its reading, and that's no difference between them.
-    @difference = Int(level)
-      - @tracker.level_at(@last_sent_at, Reading { level: heard.level, at: heard.ended_at })
-  } else if @is_new_trail(heard) {
-    // A faint path's readings would hide this trail's fade.
-    @tracker = Tracker.new()
-    @faintest = heard.level
+    @difference = Int(level) - @tracker.level_at(@last_sent_at, own)
+  } else if @tracker.is_new_trail(own) {
+    @tracker.begin_trail(own)
     @missed_hellos = 0
   }
 
-  @faintest = min(@faintest, heard.level)
-  @tracker.add(heard.level, heard.ended_at)
+  @tracker.add(own)
 
   // A report that might expire on its way isn't worth the opening either.
   starts_at = heard.ended_at + turnaround
@@ -270,16 +259,7 @@ pub fn Strip.receive(edit self, heard: Reception) -> Transmission? {
   reply
 }
 
-fn Strip.is_new_trail(self, probe: Reception) -> Bool {
-  claim result
-    == if @tracker.latest() is some(reading) {
-      probe.ended_at - reading.at > 300ms or probe.level >= @faintest + 30
-    } else {
-      true
-    }
-
-  not @tracker.is_same_trail(probe.ended_at) or Int(probe.level) - @faintest >= new_trail_rise
-}
+fn reading_of(heard: Reception) -> Reading { Reading { level: heard.level, at: heard.ended_at } }
 
 // `level` is how strongly this strip hears, and `at_base` how strongly the base should.
 fn Strip.hello(edit self, level: Level, at_base: Int, starts_at: MonotonicTime) -> Transmission? {

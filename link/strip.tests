@@ -155,8 +155,8 @@ test "a piece's frame fills the time that the forecast leaves, to the byte" {
   hello = strip.hear_probe(10m, level + drop) else panic("no hello")
   held = if count == 0 { nothing } else { Receipt { tag: 1, count } }
   sent = strip.hear_receipt(held, 10m + 24ms, level, at_base) else panic("no piece")
-  tracker.add(level + drop, at(10m))
-  tracker.add(level, at(10m + 24ms))
+  tracker.add(Reading { level: level + drop, at: at(10m) })
+  tracker.add(Reading { level, at: at(10m + 24ms) })
   forecast = tracker.forecast(Reading { level: at_base, at: hello.ends_at() }, sent.starts_at)
     else panic("no trail")
   time_left = min(1s * (forecast.level - sent.rate.min_level) / forecast.fade, 120ms)
