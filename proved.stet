@@ -17,7 +17,7 @@ import ./link/frames { Piece, Slot, StripId, Subject, Urgency }
 import ./link/inbox { Assembly, Report, is_added, is_wanted }
 import ./link/modem { Level, Rate, Reception, Transmission }
 import ./link/plan
-import ./link/strip { Strip, is_on_time, last_sent_at, outbox_of, tracker_of }
+import ./link/strip { Strip, is_on_time, last_frame_ended_at, outbox_of, tracker_of }
 import ./link/transfer { Entry, Transfer }
 
 // What has happened so far on the subject, which neither station keeps.
@@ -309,7 +309,7 @@ pub fn Link.deliver_receipt(edit self, arrival: Arrival) -> Transmission? {
   spec due = (old self).due(horizon)
   spec at_base = Reading {
     level: frames.in_receipt((old @history).base_level),
-    at: last_sent_at(old @strip),
+    at: last_frame_ended_at(old @strip),
   }
 
   // No report is lost, or given up before its time.

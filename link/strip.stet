@@ -1,8 +1,9 @@
 // The station at a remote strip. It only ever speaks in answer to the base.
 
-import random
-import ./fade { Reading, Tracker }
-import ./frames { Receipt, Slot, StripId, Subject, Urgency }
+import ./backoff { Backoff }
+import ./caution { Caution }
+import ./fade { Forecast, Reading, Tracker }
+import ./frames { FromBase, Receipt, Slot, StripId, Subject, Urgency }
 import ./modem { Level, Rate, Reception, Transmission, max_path_delay, turnaround }
 import ./outbox { Outbox }
 import ./plan { Difference }
@@ -10,33 +11,37 @@ import ./transfer { Entry }
 
 pub type Strip {
   pub readonly id: StripId,
-  outbox: Outbox,
-  tracker: Tracker,
+  outbox: Outbox = Outbox.new(),
+  tracker: Tracker = Tracker.new(),
+  backoff: Backoff,
+  caution: Caution = Caution.new(),
+  last_frame: LastFrame = LastFrame {},
 
   // How much more strongly the base hears than this strip does, as of its last receipt.
   difference: Difference = 0,
+}
 
-  // While the last frame is unanswered, the time by which its receipt has to come.
+// The last hello or piece that the strip sent.
+data LastFrame {
+  // This is when the base took the reading that its receipt gives.
+  ended_at: MonotonicTime = MonotonicTime.distant_past(),
+
+  // While it's unanswered, the time by which its receipt has to come.
   receipt_due: MonotonicTime? = none,
+}
 
-  // When the last frame that it sent ended, which is when the base took the reading in its receipt.
-  last_sent_at: MonotonicTime = MonotonicTime.distant_past(),
+fn LastFrame.of(sent: Transmission) -> LastFrame {
+  longest_receipt = Rate.kbps4.airtime(frames.max_receipt_size)
+  LastFrame { ended_at: sent.ends_at(), receipt_due: sent.answer_due(longest_receipt) }
+}
 
-  // The receipt that its last piece answered. If the next says the same, then that piece was lost.
-  last_answered: (Slot, Receipt)? = none,
-
-  // Whether a piece was lost, and the fade has looked fast for every one since.
-  is_wary: Bool = false,
-
-  // How many hellos in a row the base has missed on this trail, or heard too faintly for a piece.
-  missed_hellos: Size = 0,
-  rng: random.Rng,
+// Only the very next frame from the base can be the receipt. Returns whether that came in time.
+fn LastFrame.stop_waiting(edit self, heard_at: MonotonicTime) -> Bool {
+  @receipt_due.take() is some(due) and heard_at <= due
 }
 
 // Each strip that a base can hear needs a number of its own. Those below 128 save a byte a frame.
-pub fn Strip.new(id: StripId) -> Strip {
-  Strip { id, outbox: Outbox.new(), tracker: Tracker.new(), rng: random.new(id) }
-}
+pub fn Strip.new(id: StripId) -> Strip { Strip { id, backoff: Backoff.new(id) } }
 
 // Queues a report, which is worth sending until `lifetime` has passed. It replaces an older one on
 // the same subject, unless the base already holds part of that. An urgent report goes before every
@@ -119,7 +124,8 @@ pub fn Strip.receive(edit self, heard: Reception) -> Transmission? {
 
   // It waits for the longest receipt, which takes 34 ms at the slowest rate, over the longest path.
   claim if result is some(reply) {
-    @last_sent_at == reply.ends_at() and @receipt_due == reply.ends_at() + 7ms + 2ms + 34ms + 7ms
+    @last_frame.ended_at == reply.ends_at()
+      and @last_frame.receipt_due == reply.ends_at() + 7ms + 2ms + 34ms + 7ms
   }
 
   // A probe gets nothing but a hello with the strip's reading. That goes as fast as the trail
@@ -128,7 +134,7 @@ pub fn Strip.receive(edit self, heard: Reception) -> Transmission? {
     @outbox.next_slot() is some(slot)
       and frames.read_from_strip(reply.bytes) == :hello(@id, slot, frames.in_hello(heard.level))
       and reply.bytes.size <= 6
-      and if old @missed_hellos > 0 and not (old @tracker).is_new_trail(reading_of(heard)) {
+      and if old @backoff.missed_hellos > 0 and not (old @tracker).is_new_trail(reading_of(heard)) {
         reply.rate == :kbps4
       } else {
         plan.is_handshake_rate(heard.level + old @difference, reply.rate)
@@ -138,8 +144,13 @@ pub fn Strip.receive(edit self, heard: Reception) -> Transmission? {
   // A hello counts as missed at least until a receipt comes or the trail ends.
   claim if frames.read_from_base(heard.bytes, @id) is some(:probe)
       and not heard.is_stale((old @tracker).latest()?.at) {
-    before = if (old @tracker).is_new_trail(reading_of(heard)) { 0 } else { old @missed_hellos }
-    @missed_hellos == before + if result is none { 0 } else { 1 }
+    before = if (old @tracker).is_new_trail(reading_of(heard)) {
+      0
+    } else {
+      old @backoff.missed_hellos
+    }
+
+    @backoff.missed_hellos == before + if result is none { 0 } else { 1 }
   }
 
   // A strip that has a report never holds back on a fresh opening, whatever happened on the last.
@@ -160,14 +171,14 @@ pub fn Strip.receive(edit self, heard: Reception) -> Transmission? {
       and frames.read_from_base(heard.bytes, @id) is some(:receipt(slot, _, level)) {
     own = Reading { level: heard.level, at: heard.ended_at }
     @tracker.latest() == own
-      and @difference == Int(level) - (old @tracker).level_at(old @last_sent_at, own)
+      and @difference == Int(level) - (old @tracker).level_at(old @last_frame.ended_at, own)
       and @outbox.next_slot() is some(next)
       and if next == slot {
         frames.read_from_strip(reply.bytes) is some(:piece(id, piece))
           and id == @id
           and @outbox.current(slot) is some(transfer)
           and transfer.is_next(piece, reply.starts_at)
-          and @tracker.forecast(Reading { level, at: old @last_sent_at }, reply.starts_at)
+          and @tracker.forecast(Reading { level, at: old @last_frame.ended_at }, reply.starts_at)
             is some(forecast)
           and plan.is_safe(forecast, reply.rate, reply.bytes.size)
       } else {
@@ -204,7 +215,8 @@ pub fn Strip.receive(edit self, heard: Reception) -> Transmission? {
         and (every subject: Subject {
           if @outbox.on(subject).first(slot) is some(entry) { entry.posted_at <= starts_at }
         })
-        and @tracker.forecast(Reading { level, at: old @last_sent_at }, starts_at) is some(forecast)
+        and @tracker.forecast(Reading { level, at: old @last_frame.ended_at }, starts_at)
+          is some(forecast)
         and any rate: Rate { plan.is_safe(forecast, rate, 33) } {
       result is not none
     }
@@ -222,58 +234,75 @@ pub fn Strip.receive(edit self, heard: Reception) -> Transmission? {
 
   if heard.is_stale(@tracker.latest()?.at) { return none }
   message = try frames.read_from_base(heard.bytes, @id)
-  own = reading_of(heard)
-  if message is :receipt(_, _, level) {
-    // The trail has faded since the base took its reading, and that's no difference between them.
-    @difference = Int(level) - @tracker.level_at(@last_sent_at, own)
-  } else if @tracker.is_new_trail(own) {
-    @tracker.begin_trail(own)
-    @missed_hellos = 0
-  }
-
-  @tracker.add(own)
+  @track(message, reading_of(heard))
 
   // A report that might expire on its way isn't worth the opening either.
   starts_at = heard.ended_at + turnaround
   @outbox.drop_expired(starts_at + plan.max_piece_time + max_path_delay)
 
-  is_answer = @receipt_due.take() is some(due) and heard.ended_at <= due
+  is_awaited = @last_frame.stop_waiting(heard.ended_at)
   reply = try match message {
     :probe => @hello(heard.level, heard.level + @difference, starts_at)
-    :receipt(slot, receipt, level) => {
-      if not is_answer { return none }
-      @outbox.acknowledge(slot, receipt)
-
-      // Every piece answers a receipt for its own slot, so changing slots takes a hello.
-      if @outbox.next_slot() == slot {
-        @next_piece(slot, receipt, Reading { level, at: @last_sent_at }, starts_at)
-      } else {
-        @missed_hellos = 0
-        @hello(heard.level, level, starts_at)
-      }
-    }
+    :receipt(slot, receipt, at_base) if is_awaited =>
+      @answer_receipt(slot, receipt, heard.level, at_base, starts_at)
+    :receipt(_, _, _) => none
   }
 
-  @last_sent_at = reply.ends_at()
-  @receipt_due = reply.answer_due(Rate.kbps4.airtime(frames.max_receipt_size))
+  @last_frame = LastFrame.of(reply)
   reply
 }
 
 fn reading_of(heard: Reception) -> Reading { Reading { level: heard.level, at: heard.ended_at } }
 
+// Takes in what a frame shows of the trail, and of the noise at each end.
+fn Strip.track(edit self, message: FromBase, own: Reading) {
+  match message {
+    :probe => if @tracker.is_new_trail(own) {
+      @tracker.begin_trail(own)
+      @backoff.start_afresh()
+    }
+
+    // The trail has faded since the base took its reading, and that's no difference between them.
+    :receipt(_, _, at_base) =>
+      @difference = Int(at_base) - @tracker.level_at(@last_frame.ended_at, own)
+  }
+
+  @tracker.add(own)
+}
+
 // `level` is how strongly this strip hears, and `at_base` how strongly the base should.
 fn Strip.hello(edit self, level: Level, at_base: Int, starts_at: MonotonicTime) -> Transmission? {
   slot = try @outbox.next_slot()
-
-  // A neighbor may be answering the same probes, so each miss makes this strip likelier to hold
-  // back.
-  if @rng.below(@missed_hellos + 1) > 0 { return none }
-
-  // A miss may also mean that the base is noisier than this strip thinks. The slowest rate reaches
-  // it if any does, and its receipt will say how it hears.
-  rate = if @missed_hellos > 0 { Rate.kbps4 } else { plan.handshake_rate(at_base) }
-  @missed_hellos += 1
+  rate = try @backoff.try_hello(at_base)
   Transmission { bytes: frames.hello(@id, slot, level), rate, starts_at }
+}
+
+fn Strip.answer_receipt(
+  edit self,
+  slot: Slot,
+  receipt: Receipt,
+  level: Level,
+  at_base: Level,
+  starts_at: MonotonicTime,
+) -> Transmission? {
+  @outbox.acknowledge(slot, receipt)
+  var piece: Transmission? = none
+  if @outbox.next_slot() == slot {
+    piece =
+      @next_piece(slot, receipt, Reading { level: at_base, at: @last_frame.ended_at }, starts_at)
+
+    // A handshake that leaves no room for a piece has got the strip nowhere, so it still holds
+    // back.
+    if piece is none {
+      @outbox.postpone(slot)
+      return none
+    }
+  }
+
+  @backoff.start_afresh()
+
+  // Every piece answers a receipt for its own slot, so changing slots takes a hello.
+  piece else @hello(level, at_base, starts_at)
 }
 
 fn Strip.next_piece(
@@ -283,24 +312,23 @@ fn Strip.next_piece(
   at_base: Reading,
   starts_at: MonotonicTime,
 ) -> Transmission? {
-  @is_wary = (@is_wary or @last_answered == (slot, receipt))
-    and @tracker.forecast(at_base, starts_at)?.is_fast() == true
-  piece = @fit_piece(slot, at_base, starts_at)
-  if piece is none {
-    @outbox.postpone(slot)
-  } else {
-    @last_answered = (slot, receipt)
-    @missed_hellos = 0
-  }
-
+  forecast = try @tracker.forecast(at_base, starts_at)
+  @caution.note_receipt(slot, receipt, forecast)
+  piece = try @fit_piece(slot, forecast, at_base, starts_at)
+  @caution.note_answered(slot, receipt)
   piece
 }
 
-fn Strip.fit_piece(self, slot: Slot, at_base: Reading, starts_at: MonotonicTime) -> Transmission? {
+fn Strip.fit_piece(
+  self,
+  slot: Slot,
+  forecast: Forecast,
+  at_base: Reading,
+  starts_at: MonotonicTime,
+) -> Transmission? {
   // No piece's smallest frame is over 33 bytes.
   claim if @outbox.current(slot) is some(transfer)
       and transfer.entry.posted_at <= starts_at
-      and @tracker.forecast(at_base, starts_at) is some(forecast)
       and any rate: Rate { plan.is_safe(forecast, rate, 33) } {
     result is not none
   }
@@ -310,7 +338,6 @@ fn Strip.fit_piece(self, slot: Slot, at_base: Reading, starts_at: MonotonicTime)
       and frames.read_from_strip(sent.bytes) is some(:piece(id, piece))
       and id == @id
       and transfer.is_next(piece, starts_at)
-      and @tracker.forecast(at_base, starts_at) is some(forecast)
       and plan.is_safe(forecast, sent.rate, sent.bytes.size)
       and sent.starts_at == starts_at
   }
@@ -321,17 +348,7 @@ fn Strip.fit_piece(self, slot: Slot, at_base: Reading, starts_at: MonotonicTime)
   if starts_at < transfer.entry.posted_at { return none }
 
   overhead = frames.piece_overhead(@id, transfer.position(starts_at))
-  forecast = try @tracker.forecast(at_base, starts_at)
-  var chosen = try plan.best_piece(forecast, overhead, transfer.bytes_left())
-
-  // The forecast that lost a piece would lose it again on a trail like the last. But if the worst
-  // fade leaves no room for one, then the forecast is the only hope.
-  if @is_wary {
-    worst = forecast.at_worst(at_base, starts_at)
-    chosen = plan.best_piece(worst, overhead, transfer.bytes_left()) else chosen
-    proof plan.safe_if_milder(worst, forecast, chosen.rate, overhead + chosen.size)
-  }
-
+  chosen = try @caution.best_piece(forecast, at_base, starts_at, overhead, transfer.bytes_left())
   bytes = frames.piece(@id, transfer.piece(starts_at, chosen.size))
   Transmission { bytes, rate: chosen.rate, starts_at }
 }
@@ -339,10 +356,10 @@ fn Strip.fit_piece(self, slot: Slot, at_base: Reading, starts_at: MonotonicTime)
 // These show a strip's state to proved.stet. As methods, they'd be part of the package's interface.
 pub spec fn outbox_of(strip: Strip) -> Outbox { strip.outbox }
 pub spec fn tracker_of(strip: Strip) -> Tracker { strip.tracker }
-pub spec fn last_sent_at(strip: Strip) -> MonotonicTime { strip.last_sent_at }
+pub spec fn last_frame_ended_at(strip: Strip) -> MonotonicTime { strip.last_frame.ended_at }
 
 pub spec fn is_on_time(strip: Strip, receipt: Reception) -> Bool {
-  strip.receipt_due is some(due)
+  strip.last_frame.receipt_due is some(due)
     and receipt.ended_at <= due
     and not receipt.is_stale(strip.tracker.latest()?.at)
 }

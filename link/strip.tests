@@ -1,5 +1,6 @@
 // These play the base's part by hand, so that each frame's time and strength are exact.
 
+import random
 import ./frames { Receipt }
 import ./helpers { at }
 import ./modem { Level }
