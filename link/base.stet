@@ -4,14 +4,7 @@ import ./frames { Receipt, Slot, StripId }
 import ./inbox { Assembly, Inbox, Report, is_added, is_labeled, is_wanted }
 import ./modem { Rate, Reception, Transmission, max_path_delay, turnaround }
 import ./plan { Difference }
-import ./turns { Turn, Turns }
-
-// The most by which the slowest hello over the longest path can trail the fastest over the
-// shortest.
-const max_receipt_delay = 25_500us
-
-// A trail can lose this much more in that time, in tenths of a decibel.
-const delay_margin = 30
+import ./turns { Turn, Turns, Wait, no_wait }
 
 pub type Base {
   inboxes: Map<(StripId, Slot), Inbox> = Map(),
@@ -142,31 +135,20 @@ pub fn Base.receive(edit self, heard: Reception) -> Response? {
   @last_heard_at = heard.ended_at
   match message {
     :hello(strip, slot, level) => {
-      delay = match try @turns.admit(strip, heard.ended_at) {
-        :at_once => 0s
-        :after_far_hellos => @wait_for_far_hellos(heard)
-      }
-
+      wait = try @turns.admit(strip, heard.ended_at, quiet_until: @next_probe_at)
       @differences[strip] = Int(level) - heard.level
-      Response { reply: @answer(strip, slot, heard, delay), report: none }
+      Response { reply: @answer(strip, slot, heard, wait), report: none }
     }
     :piece(strip, piece) => {
-      // The path's length is unknown. Taking the longest errs toward a report that looks older.
-      sent_at = heard.started_at() - max_path_delay
+      // This is when the strip began to send it. The path's length is unknown, and taking the
+      // longest errs toward a report that looks older.
+      started_at = heard.started_at() - max_path_delay
       slot = piece.slot()
-      report = @inboxes.get_or_insert((strip, slot), Inbox.new()).add(strip, piece, sent_at)
-      @turns.count_piece(strip, heard.ended_at, ends_report: report is not none)
-      Response { reply: @answer(strip, slot, heard, 0s), report }
+      report = @inboxes.get_or_insert((strip, slot), Inbox.new()).add(strip, piece, started_at)
+      @turns.note_piece(strip, heard.ended_at, ends_report: report is not none)
+      Response { reply: @answer(strip, slot, heard, no_wait), report }
     }
   }
-}
-
-// How much longer than usual a receipt has to wait, until no hello can still be on its way.
-fn Base.wait_for_far_hellos(self, hello: Reception) -> Duration {
-  delay = @next_probe_at - (hello.ended_at + turnaround)
-
-  // Any other hello didn't answer the latest probe.
-  if 0s <= delay <= max_receipt_delay { delay } else { 0s }
 }
 
 // Returns a strip's receipt, and leaves the air free for the piece that may follow it.
@@ -175,7 +157,7 @@ fn Base.answer(
   strip: StripId,
   slot: Slot,
   heard: Reception,
-  delay: Duration,
+  wait: Wait,
 ) -> Transmission {
   held = if @inboxes.get((strip, slot)) is some(inbox) {
     inbox.receipt()
@@ -183,11 +165,10 @@ fn Base.answer(
     Inbox.new().receipt()
   }
 
-  margin = if delay > 0s { delay_margin } else { 0 }
   reply = Transmission {
     bytes: frames.receipt(strip, slot, held, heard.level),
-    rate: plan.handshake_rate(heard.level + (@differences.get(strip) else 0) - margin),
-    starts_at: heard.ended_at + turnaround + delay,
+    rate: plan.handshake_rate(heard.level + (@differences.get(strip) else 0) - wait.margin),
+    starts_at: heard.ended_at + turnaround + wait.delay,
   }
 
   until = reply.answer_due(plan.max_piece_time) + turnaround

@@ -34,9 +34,10 @@ pub fn Inbox.receipt(self) -> Receipt {
   Receipt { tag: held.tag, count: held.bytes.size }
 }
 
-// Adds a piece that left its strip at `sent_at`, and returns the report if this completes it. A
-// piece that doesn't fit is ignored, and the next receipt tells the strip what's needed.
-pub fn Inbox.add(edit self, strip: StripId, piece: Piece, sent_at: MonotonicTime) -> Report? {
+// Adds a piece that its strip began to send at `started_at`, and returns the report if this
+// completes it. A piece that doesn't fit is ignored, and the next receipt tells the strip what's
+// needed.
+pub fn Inbox.add(edit self, strip: StripId, piece: Piece, started_at: MonotonicTime) -> Report? {
   // Whatever pieces come, a report has the size and the checksum that its first piece announced.
   claim if result is some(report) {
     @assembly is some(held)
@@ -54,7 +55,7 @@ pub fn Inbox.add(edit self, strip: StripId, piece: Piece, sent_at: MonotonicTime
 
   if not @fits(piece) { return none }
   if piece.position is :first(heading) {
-    sighting = Sighting { age: Duration.from_ms(heading.age_ms), at: sent_at }
+    sighting = Sighting { age: Duration.from_ms(heading.age_ms), at: started_at }
 
     // Nothing is reserved for the announced size, which may be a lie.
     @assembly = Assembly {

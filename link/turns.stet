@@ -13,15 +13,23 @@
 // random.
 
 import ./frames { StripId }
+import ./modem { turnaround }
 
 const turns_per_wait = 3
+
+// The most by which the slowest hello over the longest path can lag the fastest over the shortest.
+const max_wait = 25_500us
+
+// A trail can lose this much more in that time, in tenths of a decibel.
+const wait_margin = 30
+
 const trails_to_give = 3
 
-// Far strips whose hellos drown each other are never heard behind a near one, so it also gives way
-// once for this many pieces. That's rare, since it costs a lone strip too, until it's known to have
-// a neighbor.
-const pieces_per_trial = 100
-const pieces_per_crowded_trial = 10
+// Far strips whose hellos drown each other are never heard behind a near one, so it also owes a
+// trail for every so many of its pieces. That's rare, since it costs a lone strip too, until it's
+// known to have a neighbor.
+const pieces_to_owe_alone = 100
+const pieces_to_owe_with_neighbor = 10
 
 // A hello that comes this soon after one that gave way is taken to be on the same trail.
 const retry_time = 300ms
@@ -32,14 +40,23 @@ const idle_time = 10m
 // A turn runs from the start of the strip's latest receipt.
 pub data Turn { strip: StripId, from: MonotonicTime, until: MonotonicTime }
 
-pub type Answer = at_once | after_far_hellos
+// What it costs a receipt to wait for far hellos. It starts `delay` later, and its rate keeps
+// `margin` more in hand, in tenths of a decibel, since the trail goes on fading.
+pub data Wait { delay: Duration, margin: u8 }
 
-// `turns` counts toward a strip's next wait, and `pieces` toward its next trial.
+pub const no_wait = Wait { delay: 0s, margin: 0 }
+
+// What the base remembers of a strip. Each count goes round, and has its effect on coming back
+// to 0.
 data Standing {
-  turns: Size = 0,
-  pieces: Size = 0,
+  turns_toward_wait: Size = 0,
+  pieces_toward_owing: Size = 0,
+
+  // On how many more trails it has to give way.
   trails_owed: Size = 0,
   has_neighbor: Bool = false,
+
+  // When its last piece came, if that finished a report.
   finished_at: MonotonicTime? = none,
 }
 
@@ -47,18 +64,44 @@ fn Standing.is_idle(self, time: MonotonicTime) -> Bool {
   @finished_at is some(then) and time - then >= idle_time
 }
 
+fn Standing.count_piece(edit self) {
+  limit = if @has_neighbor { pieces_to_owe_with_neighbor } else { pieces_to_owe_alone }
+  @pieces_toward_owing = (@pieces_toward_owing + 1) % limit
+  if @pieces_toward_owing == 0 { @trails_owed = max(@trails_owed, 1) }
+}
+
+// The contest for the air, as of the last hello that found it free. It stands until the next such
+// hello, so a piece counts against it however long the turn has lasted.
+type Contest {
+  at: MonotonicTime = MonotonicTime.distant_past(),
+
+  // The strips that had given way on that hello's trail, and when.
+  gave_way: Map<StripId, MonotonicTime> = Map(),
+}
+  // So no strip is taken for a neighbor because it gave way on some earlier trail.
+  claim every _, then in @gave_way { @at - then <= 300ms }
+
+fn Contest.reopen(edit self, time: MonotonicTime) {
+  @gave_way.retain((_, then) => time - then <= retry_time)
+  @at = time
+}
+
 pub type Turns {
   pub readonly latest: Turn? = none,
   standings: Map<StripId, Standing> = Map(),
-
-  // The strips that have given way on this trail, and when.
-  gave_way: Map<StripId, MonotonicTime> = Map(),
+  contest: Contest = Contest {},
 }
 
 pub fn Turns.new() -> Turns { Turns {} }
 
-// Says when to answer a hello that ended at `time`, or returns none to leave it unanswered.
-pub fn Turns.admit(edit self, strip: StripId, time: MonotonicTime) -> Answer? {
+// Says how soon to answer a hello that ended at `time`, or returns none to leave it unanswered.
+// Other hellos to the latest probe may be on their way until `quiet_until`.
+pub fn Turns.admit(
+  edit self,
+  strip: StripId,
+  time: MonotonicTime,
+  quiet_until: MonotonicTime,
+) -> Wait? {
   claim (result is none) == (old self).must_wait(strip, time)
   claim @latest == old @latest
 
@@ -76,35 +119,44 @@ pub fn Turns.admit(edit self, strip: StripId, time: MonotonicTime) -> Answer? {
     }
 
     // A receipt that overtook the strip's last would leave that one out of date when it came.
-    return if turn.from <= time { :at_once } else { none }
+    return if turn.from <= time { no_wait } else { none }
   }
 
-  @gave_way.retain((_, then) => time - then <= retry_time)
+  @contest.reopen(time)
   edit own = @standings.get_or_insert(strip, Standing {})
   if own.is_idle(time) { own = Standing {} }
-  if own.trails_owed > 0 and not @gave_way.has(strip) {
+  if own.trails_owed > 0 and not @contest.gave_way.has(strip) {
     own.trails_owed -= 1
-    @gave_way[strip] = time
+    @contest.gave_way[strip] = time
     return none
   }
 
-  own.turns = (own.turns + 1) % turns_per_wait
-  if own.turns == 0 { :after_far_hellos } else { :at_once }
+  own.turns_toward_wait = (own.turns_toward_wait + 1) % turns_per_wait
+  if own.turns_toward_wait == 0 { wait_for_far_hellos(time, quiet_until) } else { no_wait }
 }
 
-pub fn Turns.count_piece(edit self, strip: StripId, time: MonotonicTime, ends_report: Bool) {
-  // If it has made use of a turn that a neighbor gave up, then each is in the other's way.
-  for neighbor in @gave_way.keys() {
+fn wait_for_far_hellos(heard_at: MonotonicTime, quiet_until: MonotonicTime) -> Wait {
+  delay = quiet_until - (heard_at + turnaround)
+
+  // If it would be any longer, then this hello didn't answer the latest probe.
+  if 0s < delay <= max_wait { Wait { delay, margin: wait_margin } } else { no_wait }
+}
+
+// Takes in a piece that ended at `time`, which is answered whoever's turn it is.
+pub fn Turns.note_piece(edit self, strip: StripId, time: MonotonicTime, ends_report: Bool) {
+  @mark_neighbors_of(strip)
+  edit own = @standings.get_or_insert(strip, Standing {})
+  own.count_piece()
+  own.finished_at = if ends_report { some(time) } else { none }
+}
+
+// If a strip makes use of a turn that another gave up, then each is in the other's way.
+fn Turns.mark_neighbors_of(edit self, strip: StripId) {
+  for neighbor in @contest.gave_way.keys() {
     if neighbor == strip { continue }
     @mark_in_way(strip)
     @mark_in_way(neighbor)
   }
-
-  edit own = @standings.get_or_insert(strip, Standing {})
-  own.finished_at = if ends_report { some(time) } else { none }
-  own.pieces = (own.pieces + 1)
-    % if own.has_neighbor { pieces_per_crowded_trial } else { pieces_per_trial }
-  if own.pieces == 0 { own.trails_owed = max(own.trails_owed, 1) }
 }
 
 fn Turns.mark_in_way(edit self, strip: StripId) {
@@ -125,5 +177,5 @@ pub spec fn Turns.must_wait(self, strip: StripId, time: MonotonicTime) -> Bool {
   @standings.get(strip) is some(own)
     and own.trails_owed > 0
     and not own.is_idle(time)
-    and not (@gave_way.get(strip) is some(then) and time - then <= 300ms)
+    and not (@contest.gave_way.get(strip) is some(then) and time - then <= 300ms)
 }

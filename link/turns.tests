@@ -2,7 +2,7 @@ import ./helpers { at }
 
 // Whether a hello is answered. If so, its strip then has the air for 150 ms.
 fn Turns.answers(edit self, strip: StripId, time: Duration) -> Bool {
-  if @admit(strip, at(time)) is none { return false }
+  if @admit(strip, at(time), quiet_until: at(time)) is none { return false }
   @grant(Turn { strip, from: at(time + 2ms), until: at(time + 150ms) })
   true
 }
@@ -33,7 +33,7 @@ test "a strip that was in a neighbor's way gives way on three trails" {
 test "it starts afresh ten minutes after its last piece, if that finished a report" {
   (ends_report, pause) = (each(false, true), each(10m - 1us, 10m))
   var turns = contested()
-  turns.count_piece(1, at(100ms), ends_report)
+  turns.note_piece(1, at(100ms), ends_report)
   expect turns.answers(1, 100ms + pause) == (ends_report and pause == 10m)
 }
 
@@ -41,21 +41,28 @@ test "if a neighbor sends a piece in the turn that it gave up, then both give wa
   var turns = contested()
   expect not turns.answers(1, 1m) and turns.answers(2, 1m + 10ms)
   expect turns.trails_given(1) == 2 and turns.trails_given(2) == 0
-  turns.count_piece(2, at(1m + 100ms), ends_report: false)
+  turns.note_piece(2, at(1m + 100ms), ends_report: false)
+  expect turns.trails_given(1) == 3 and turns.trails_given(2) == 3
+}
+
+test "that holds however late in the turn the piece comes" {
+  var turns = contested()
+  expect not turns.answers(1, 1m) and turns.answers(2, 1m + 300ms)
+  turns.note_piece(2, at(1m + 440ms), ends_report: false)
   expect turns.trails_given(1) == 3 and turns.trails_given(2) == 3
 }
 
 test "a strip under another sky has no part in that" {
   var turns = contested()
   expect not turns.answers(1, 1m) and turns.answers(3, 1m + 301ms)
-  turns.count_piece(3, at(1m + 400ms), ends_report: false)
+  turns.note_piece(3, at(1m + 400ms), ends_report: false)
   expect turns.trails_given(1) == 2 and turns.trails_given(3) == 0
 }
 
 test "a busy lone strip gives way just once for a hundred pieces" {
   var turns = Turns.new()
   for count in 1..=300 {
-    turns.count_piece(1, at(1m * count), ends_report: count % 7 == 0)
+    turns.note_piece(1, at(1m * count), ends_report: count % 7 == 0)
     expect turns.answers(1, 1m * count) == (count % 100 > 0)
   }
 }
@@ -63,7 +70,7 @@ test "a busy lone strip gives way just once for a hundred pieces" {
 test "a busy strip that has had a neighbor gives way once for ten" {
   var turns = contested()
   for count in 1..=30 {
-    turns.count_piece(1, at(1m * count), ends_report: false)
+    turns.note_piece(1, at(1m * count), ends_report: false)
     expect turns.answers(1, 1m * count) == (count > 3 and count % 10 > 0)
   }
 }
