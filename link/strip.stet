@@ -294,7 +294,11 @@ fn Strip.answer_receipt(
     // A handshake that leaves no room for a piece has got the strip nowhere, so it still holds
     // back.
     if piece is none {
+      spec unsent = @outbox.current(slot)?.entry
       @outbox.postpone(slot)
+
+      // The report is still held, so `receive` can tell whether it was posted too late.
+      prove unsent is some(entry) and @outbox.on(entry.subject).first(slot) == entry
       return none
     }
   }

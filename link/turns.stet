@@ -71,7 +71,7 @@ fn Standing.count_piece(edit self) {
 }
 
 // The contest for the air, as of the last hello that found it free. It stands until the next such
-// hello, so a piece counts against it however long the turn has lasted.
+// hello, however long the turn lasts.
 type Contest {
   at: MonotonicTime = MonotonicTime.distant_past(),
 
