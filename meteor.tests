@@ -1,58 +1,5 @@
 import ./link/helpers { at, with_wrong_bits }
-
-const path_delay = 5ms
-
-// A base and a strip that are joined by hand. The strip's clock is 100 days ahead of the base's.
-type Pair {
-  base: Base = Base.new(),
-  strip: Strip = Strip.new(7),
-  time: Duration = 0s,
-  from_strip: List<Transmission> = [],
-  shown: List<Report> = [],
-}
-
-fn Pair.strip_clock(self) -> MonotonicTime { at(@time + 2_400h) }
-
-fn Pair.post(
-  edit self,
-  body: [u8],
-  lifetime: Duration = 1h,
-  subject: Subject = 0,
-  urgency: Urgency = :routine,
-) {
-  @strip.post(body, lifetime, @strip_clock(), subject, urgency)
-}
-
-fn Pair.to_strip(edit self, sent: Transmission, level: Level) -> Transmission? {
-  @time = sent.ends_at() + path_delay - at(0s)
-  heard = Reception { bytes: sent.bytes, rate: sent.rate, level, ended_at: @strip_clock() }
-  reply = try @strip.receive(heard)
-  @from_strip.push(reply)
-  reply
-}
-
-fn Pair.to_base(edit self, sent: Transmission, level: Level) -> Transmission? {
-  @time = sent.ends_at() + path_delay - at(2_400h)
-  heard = Reception { bytes: sent.bytes, rate: sent.rate, level, ended_at: at(@time) }
-  response = try @base.receive(heard)
-  if response.report is some(report) { @shown.push(report) }
-  response.reply
-}
-
-fn Pair.probe(edit self) -> Transmission { @base.probe(at(@time)) else panic("it's too early") }
-
-// After a minute's wait, opens a steady trail that carries at most `count` frames. The first three
-// are the handshake.
-fn Pair.trail(edit self, count: Int, level: Level = 300) {
-  @time += 1m
-  var sent = @probe()
-  for i in 0..count {
-    answer = if i % 2 == 0 { @to_strip(sent, level) } else { @to_base(sent, level) }
-    sent = answer else return
-  }
-}
-
-fn Pair.texts(self) -> List<Text> { @shown.map(report => report.body.utf8_lossy()) }
+import ./tests/helpers/pair as pairs { Hop, Pair, Upset, path_delay, skew }
 
 test "a short report crosses in one trail" {
   text = each("", "Runway 27: 4 in of new snow, packed")
@@ -113,7 +60,7 @@ test "no piece outlasts a trail that fades evenly, at up to 70 dB a second, what
   loop {
     level = peak - fade * (sent.ends_at() + path_delay - at(0s)) / 1s
     answer = pair.to_strip(sent, Level(level + louder_at_strip)) else break
-    level_at_end = peak - fade * (answer.ends_at() - at(2_400h)) / 1s
+    level_at_end = peak - fade * (answer.ends_at() - at(skew)) / 1s
     if frames.read_from_strip(answer.bytes) is some(:piece(_, _)) {
       expect level_at_end >= answer.rate.min_level
       pieces += 1
@@ -233,13 +180,6 @@ test "a report that's posted after a receipt was heard waits for the next one" {
   expect pair.texts() == ["wet"]
 }
 
-// After a minute's wait, shakes hands, and returns the receipt that's on its way to the strip.
-fn Pair.handshake(edit self) -> Transmission {
-  @time += 1m
-  hello = @to_strip(@probe(), 300) else panic("no hello")
-  @to_base(hello, 300) else panic("no receipt")
-}
-
 test "a newer report isn't lost if the strip is handed a receipt twice" {
   newer = each("wet", "closed: moose")
   var pair = Pair {}
@@ -297,39 +237,32 @@ fn Pair.expect_ignored(take self, receipt: Transmission) {
   expect @texts() == ["dry", "ice"]
 }
 
-fn Pair.carry(edit self, sent: Transmission, is_to_strip: Bool) -> Transmission? {
-  if is_to_strip { @to_strip(sent, 130) } else { @to_base(sent, 130) }
-}
-
-// Like `trail`, but after each frame, that station is handed every frame that has been sent to it,
-// even the ones that were lost. Each is timed `lag` later, as a second receiver might time it.
-fn Pair.repeating_trail(edit self, count: Int, lag: Duration, edit aired: List<Aired>) {
+// Like `Pair.trail`, but after each frame, that station is handed every frame that has been sent to
+// it, even the ones that were lost. Each is timed `lag` later, as a second receiver might time it.
+fn Pair.repeating_trail(edit self, count: Int, lag: Duration, edit aired: List<Hop>) {
   @time += 1m
-  var sent = @probe()
-  for i in 0..=count {
-    is_to_strip = i % 2 == 0
-    aired.push(Aired { sent, is_to_strip })
-    if i == count { return }
-    answer = @carry(sent, is_to_strip)
+  @exchange(@probe(), (edit pair, hop) => {
+    aired.push(hop)
+    if hop.number == count { return none }
+    answer = pair.carry(hop, 130)
 
-    time = @time
-    for past in aired.filter(past => past.is_to_strip == is_to_strip) {
+    time = pair.time
+    for past in aired.filter(past => past.is_to_strip() == hop.is_to_strip()) {
       again = Transmission { ..past.sent, starts_at: past.sent.starts_at + lag }
-      expect @carry(again, is_to_strip) is none
+      expect pair.carry(Hop { ..past, sent: again }, 130) is none
     }
 
-    @time = time
-    sent = answer else return
-  }
+    pair.time = time
+    answer
+  })
 }
 
-data Aired { sent: Transmission, is_to_strip: Bool }
 type Step = post(u8) | trail(u8)
 type Steps = List<Step> where it.size <= 12
 
 test "a frame that's handed over again, or after a later one, changes nothing" (steps: Steps) {
   lag = each(0ms, 1ms)
-  var plain = Pair {}, pair = Pair {}, aired = List<Aired>()
+  var plain = Pair {}, pair = Pair {}, aired = List<Hop>()
   for serial, step in steps + [:post(100), :trail(9)] {
     match step {
       :post(size) => {
@@ -352,7 +285,7 @@ test "the base doesn't probe over an answer" {
   var sent = pair.probe()
   for _ in 0..4 {
     answer = pair.to_strip(sent, 130) else panic("no answer")
-    expect pair.base.probe(at(answer.ends_at() + 7ms - at(2_400h))) is none
+    expect pair.base.probe(at(answer.ends_at() + 7ms - at(skew))) is none
     sent = pair.to_base(answer, 130) else panic("no receipt")
   }
 }
@@ -373,18 +306,13 @@ fn Pair.uneven_trail(edit self, at_strip: Int, at_base: Int) -> List<Transmissio
   end = @time + 1s
   var too_fast = List<Transmission>()
   while @time < end {
-    var sent = @probe(), is_to_strip = true
-    while @time + sent.rate.airtime(sent.bytes.size) < end {
-      level = Level(if is_to_strip { at_strip } else { at_base })
-      if level < sent.rate.min_level {
-        too_fast.push(sent)
-        break
-      }
-
-      answer = if is_to_strip { @to_strip(sent, level) } else { @to_base(sent, level) }
-      sent = answer else break
-      is_to_strip = not is_to_strip
-    }
+    @exchange(@probe(), (edit pair, hop) => {
+      if pair.time + hop.sent.rate.airtime(hop.sent.bytes.size) >= end { return none }
+      level = Level(if hop.is_to_strip() { at_strip } else { at_base })
+      if level >= hop.sent.rate.min_level { return pair.carry(hop, level) }
+      too_fast.push(hop.sent)
+      none
+    })
 
     @time = max(@time, @base.next_probe_at - at(0s))
   }
@@ -408,13 +336,6 @@ test "new stations get a report through within three trails, whichever end is no
   (at_strip, at_base) = each((250, 190), (250, 150), (220, 190), (190, 250), (150, 250))
   var pair = Pair {}
   _ = pair.deliver(at_strip, at_base)
-}
-
-type Upset = nothing | base_restarts | strip_restarts
-
-fn Pair.suffer(edit self, upset: Upset) {
-  if upset == :base_restarts { @base = Base.new() }
-  if upset == :strip_restarts { @strip = Strip.new(@strip.id) }
 }
 
 test "so does the next report, after either station restarts or the levels swap" {
@@ -478,18 +399,6 @@ fn settled_rates(at_strip: Int, at_base: Int) -> Rates {
   last_receipt = pair.to_base(piece, Level(at_base)) else panic("no last receipt")
   Rates { hello: hello.rate, piece: piece.rate, receipts: [receipt.rate, last_receipt.rate] }
 }
-
-// The strip's pieces so far, whether or not they arrived.
-fn Pair.pieces(self) -> List<frames.Piece> {
-  var pieces = List<frames.Piece>()
-  for sent in @from_strip {
-    if frames.read_from_strip(sent.bytes) is some(:piece(_, piece)) { pieces.push(piece) }
-  }
-
-  pieces
-}
-
-fn Pair.subjects(self) -> List<Subject> { @shown.map(report => report.subject) }
 
 test "subjects run from 0 to 7" {
   expect [-1, 0, 7, 8].map(number => Subject.of(number) is not none) == [false, true, true, false]
@@ -562,16 +471,6 @@ fn half_sent() -> Pair {
   pair
 }
 
-// Everything that the strip has sent on a subject.
-fn Pair.carried(self, subject: Subject) -> Text {
-  @pieces()
-    .filter(piece => piece.subject == subject)
-    .map(piece => piece.bytes.utf8_lossy())
-    .join("")
-}
-
-fn Pair.superseded(self) -> List<Bool> { @shown.map(report => report.is_superseded) }
-
 fn Pair.expect_closure_then_note(self) {
   expect @pieces()[1].bytes == "CLOSED".bytes
   expect @texts() == ["CLOSED", long_note] and @carried(1) == long_note
@@ -589,13 +488,9 @@ test "an urgent report interrupts a note, which resumes after the piece whose re
 test "it interrupts in the middle of a trail too, between a piece and its receipt" {
   var pair = Pair {}
   pair.post(long_note, 6h, 1)
-  var sent = pair.to_strip(pair.handshake(), 300) else panic("no piece")
+  sent = pair.to_strip(pair.handshake(), 300) else panic("no piece")
   pair.post("CLOSED", 6h, 2, :urgent)
-  loop {
-    receipt = pair.to_base(sent, 300) else panic("no receipt")
-    sent = pair.to_strip(receipt, 300) else break
-  }
-
+  pair.go_on(sent)
   pair.expect_closure_then_note()
 }
 
@@ -672,25 +567,13 @@ test "if the strip restarts, its new notes aren't mixed with the halves that the
   expect pair.texts() == ["fog ".repeat(500), "icy ".repeat(500)]
 }
 
-fn Pair.hurry(edit self, subject: Subject) -> Bool { @strip.hurry(subject, @strip_clock()) }
-fn Pair.urgencies(self) -> List<Urgency> { @shown.map(report => report.urgency) }
-fn Pair.answers_probe(take self) -> Bool { @to_strip(@probe(), 300) is not none }
-
-// Carries a frame from the strip, and all that follow it, on a strong trail.
-fn Pair.go_on(edit self, take sent: Transmission) {
-  loop {
-    receipt = @to_base(sent, 300) else panic("no receipt")
-    sent = @to_strip(receipt, 300) else return
-  }
-}
-
 test "a hurried report goes first, as urgent, and is as old as it really is" {
   var pair = Pair {}
   pair.post(long_note, 6h, 1)
   pair.post("ice", 6h, 2)
   pair.time += 1h
   expect pair.hurry(2)
-  pair.go_on(pair.to_strip(pair.probe(), 300) else panic("no hello"))
+  pair.trail_at(1h)
   expect pair.texts() == ["ice", long_note] and pair.urgencies() == [:urgent, :routine]
   expect pair.superseded() == [false, false]
   expect 0ms <= pair.shown[0].age(at(1h)) - 1h < 8ms
@@ -918,24 +801,11 @@ test "a hurried report doesn't pass one that's heir to an earlier place" {
   expect pair.texts() == if is_lost { ["ice", long_note] } else { ["fog", long_note, "ice"] }
 }
 
-// Opens a strong trail at `time`, which carries every frame.
-fn Pair.trail_at(edit self, time: Duration) {
-  @time = time
-  if @to_strip(@probe(), 300) is some(hello) { @go_on(hello) }
-}
-
-// Opens a trail at once, on which the base gets one piece, whose receipt is lost.
-fn Pair.lose_first_receipt(edit self) {
-  hello = @to_strip(@probe(), 300) else panic("no hello")
-  receipt = @to_base(hello, 300) else panic("no receipt")
-  expect @to_base(@to_strip(receipt, 300) else panic("no piece"), 300) is not none
-}
-
 // At 0 s the base gets one piece of the long note. At 1 s "ice" supersedes it, to last a minute.
 fn briefly_superseded(urgency: Urgency) -> Pair {
   var pair = Pair {}
   pair.post(long_note, 6h, 1, urgency)
-  pair.lose_first_receipt()
+  pair.trail(4, wait: 0s)
   pair.time = 1s
   pair.post("ice", 1m, 1)
   pair
@@ -977,7 +847,7 @@ test "a superseded report outlasts the newer one, unless the base restarts" {
 test "a report whose last receipt was lost is shown again, with its true age, if the base restarts" {
   var pair = Pair {}
   pair.post("ice")
-  pair.lose_first_receipt()
+  pair.trail(4, wait: 0s)
   expect pair.texts() == ["ice"]
   pair.suffer(:base_restarts)
   pair.trail_at(10m)
@@ -992,10 +862,8 @@ test "every third of a lone strip's first receipts waits, unless it's idle betwe
   for trail in 0..6 {
     pair.time = gap * trail
     pair.post("ice")
-    probe = pair.probe()
-    hello = pair.to_strip(probe, 300) else panic("no hello")
-    receipt = pair.to_base(hello, 300) else panic("no receipt")
-    delays.push(receipt.starts_at - probe.starts_at)
+    receipt = pair.handshake(wait: 0s)
+    delays.push(receipt.starts_at - at(gap * trail))
     pair.go_on(pair.to_strip(receipt, 300) else panic("no piece"))
     expect pair.shown.size == trail + 1
   }

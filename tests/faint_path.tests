@@ -2,9 +2,9 @@
 
 import meteor { Base, Reception, Strip, StripId, Transmission }
 import random
-import ../link/helpers as clock { at }
+import ../link/helpers { at }
 import ../sky { Noise, Sky, Trail }
-import ./helpers { Air, site }
+import ./helpers/air { Air, site }
 
 test "a closure is shown on the first good trail, after a minute of a faint path" {
   base_noise = each(30, 60, 100)

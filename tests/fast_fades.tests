@@ -1,7 +1,7 @@
 // Trails that are all alike, and fade as fast as the simulated sky's fastest.
 
 import meteor { StripId }
-import ./helpers { Air, site }
+import ./helpers/air { Air, site }
 
 test "200 bytes get through within 15 trails that fade at up to 120 dB a second" {
   (peak, fade) = (10 * each(22..=26), each(1_000, 1_100, 1_200))

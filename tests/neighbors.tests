@@ -1,6 +1,6 @@
 // Strips at different distances share the same trails.
 
-import ./helpers { Air, site }
+import ./helpers/air { Air, site }
 
 // Strips 1 and up each post a report.
 fn valley(paths: [Duration], size: Size) -> Air {

@@ -4,8 +4,8 @@
 // to.
 
 import meteor { Base, Level, Reception, Strip, StripId, Subject, Transmission }
-import ../link/frames
-import ../link/helpers { at }
+import ../../link/frames
+import ../../link/helpers { at }
 
 // A strip and its path. Levels are in tenths of a decibel, as the strip hears them.
 pub data Site {
