@@ -1,3 +1,4 @@
+import crc
 import ./link/helpers { at, with_wrong_bits }
 import ./tests/helpers/pair as pairs { Hop, Pair, Upset, path_delay, skew }
 
@@ -290,13 +291,36 @@ test "the base doesn't probe over an answer" {
   }
 }
 
+const ccitt = crc.HighCrc.of(0x1021, 16)
+
+// Whether bytes happen to be a hello or a piece. The check is worked out here too, so that a reader
+// that let noise through couldn't excuse itself.
+fn is_sound_from_strip(bytes: [u8]) -> Bool {
+  match frames.read_from_strip(bytes) {
+    some(:hello(_, _, _)) =>
+      bytes.be16(bytes.size - 2) == u16.wrap(ccitt.update_raw(0xffff, bytes[..bytes.size - 2]))
+    some(:piece(_, _)) => bytes.be32(bytes.size - 4) == crc.crc32c(0, bytes[..bytes.size - 4])
+    none => false
+  }
+}
+
+fn expect_answer_only_if_sound(heard: Reception) {
+  for has_report in [false, true] {
+    var pair = Pair {}
+    if has_report { pair.post("ice") }
+    expect (pair.base.receive(heard) is not none) == is_sound_from_strip(heard.bytes)
+    expect (pair.strip.receive(heard) is not none) == (has_report and heard.bytes == frames.probe())
+  }
+}
+
 test "noise gets no answer" (bytes: List<u8>, rate: Rate, level: Level) {
-  var pair = Pair {}
-  has_report = each(false, true)
-  if has_report { pair.post("ice") }
-  heard = Reception { bytes, rate, level, ended_at: at(0s) }
-  expect pair.base.receive(heard) is none
-  expect (pair.strip.receive(heard) is not none) == (has_report and bytes == frames.probe())
+  expect_answer_only_if_sound(Reception { bytes, rate, level, ended_at: at(0s) })
+}
+
+test "the exception is noise that's a sound frame, to the last bit" {
+  bytes: List<u8> = [0x28, 0x6e, 0x1f, each(0x28, 0x29)]
+  expect is_sound_from_strip(bytes) == (bytes[3] == 0x28)
+  expect_answer_only_if_sound(Reception { bytes, rate: :kbps4, level: 300, ended_at: at(0s) })
 }
 
 // After a minute's wait, opens a steady trail for one second. It carries a frame only if the level
