@@ -1,24 +1,27 @@
 // These watch the air and the pilot's screen, and judge what they see by the rules in NOTES.md.
 
-type Place = near | far | farthest
+import ./tests/helpers/skies { started_sky }
+
+// Three strips, whose numbers take one, two and three bytes.
+type Sender = first | second | third
 
 type Step =
-  | post(Place, Topic, Urgency, u8, Lifetime)
-  | hurry(Place, Topic)
+  | post(Sender, Topic, Urgency, u8, Lifetime)
+  | hurry(Sender, Topic)
   | wait(u8)
-  | restart(Place)
-  | noise(Place?, Decibels)
+  | restart(Sender)
+  | noise(Sender?, Decibels)
 
 type Topic = Int where 0 <= it <= 2  // With only three, posts often share a subject.
 type Decibels = Int where 0 <= it <= 10
 type Lifetime = brief | long
 
-fn Place.id(self) -> StripId { [u16(1), 200, 65_535][Int(self)] }
+fn Sender.id(self) -> StripId { [u16(1), 200, 65_535][Int(self)] }
 
 // What an observer knows of one report. `received` counts the bytes that reached the base, and
 // `was_unsent` says that none had when a newer one was posted on its subject. `slot` is the one
 // that its last piece was about.
-data Posted {
+data WatchedReport {
   body: List<u8>,
   subject: Subject,
   urgency: Urgency,
@@ -34,7 +37,7 @@ data Posted {
 
 type Observer {
   simulation: Simulation,
-  posts: Map<StripId, List<Posted>> = Map(),
+  posts: Map<StripId, List<WatchedReport>> = Map(),
 
   // The serial numbers of the reports that each strip ought to send. Each line is in order.
   queues: Map<StripId, List<Int>> = Map(),
@@ -61,18 +64,18 @@ fn Observer.post(
   }
 
   edit queue = @queues.get_or_insert(id, [])
-  place = queue.find_where(serial => {
+  position = queue.find_where(serial => {
     older = posts[serial]
     older.was_unsent and older.urgency == urgency and now < older.expires_at
   })
 
-  queue.insert(place else queue.size, posts.size)
+  queue.insert(position else queue.size, posts.size)
   edit unconfirmed = @unconfirmed.get_or_insert(id, [])
   unconfirmed.retain(serial => posts[serial].subject != subject)
   unconfirmed.push(posts.size)
 
   body = List.filled(size, u8(posts.size))
-  posts.push(Posted { body, subject, urgency, at: now, expires_at: now + lifetime })
+  posts.push(WatchedReport { body, subject, urgency, at: now, expires_at: now + lifetime })
   queue.retain(serial => {
     post = posts[serial]
     is_overruled = post.subject == subject and post.urgency == :routine and urgency == :urgent
@@ -111,27 +114,34 @@ fn Observer.watch(edit self, duration: Duration) {
       :frame(crossing) => if crossing.direction == :to_base {
         @check_frame(crossing)
       } else {
-        @give_up(crossing)
+        @follow_strip(crossing)
       }
       :report(report, time) => @check_report(report, time)
     }
   }
 }
 
-// When a strip is spoken to, it gives up what would expire within 127 ms of its answer. A receipt
-// also confirms a report that was shown from its slot.
-fn Observer.give_up(edit self, crossing: Crossing) {
+// Works out what a frame from the base does to the reports of a strip that can read it.
+fn Observer.follow_strip(edit self, crossing: Crossing) {
   heard = crossing.heard else return
   message = frames.read_from_base(heard.bytes, crossing.strip) else return
-  edit queue = @queues.get(crossing.strip) else return
-  posts = @posts.get(crossing.strip) else return
-  horizon = heard.ended_at + 2ms + 127ms
+  @give_up_expiring(crossing.strip, heard.ended_at)
+  if message is :receipt(slot, _, _) { @confirm_shown(crossing.strip, slot) }
+}
+
+// When a strip is spoken to, it gives up what would expire within 127 ms of its answer.
+fn Observer.give_up_expiring(edit self, id: StripId, heard_at: MonotonicTime) {
+  edit queue = @queues.get(id) else return
+  posts = @posts.get(id) else return
+  horizon = heard_at + 2ms + 127ms
   queue.retain(serial => horizon < posts[serial].expires_at)
-  @unconfirmed[crossing.strip].retain(serial => {
-    post = posts[serial]
-    is_confirmed = message is :receipt(slot, _, _) and post.is_shown and post.slot == slot
-    horizon < post.expires_at and not is_confirmed
-  })
+  @unconfirmed[id].retain(serial => horizon < posts[serial].expires_at)
+}
+
+// A receipt confirms a report that was shown from its slot.
+fn Observer.confirm_shown(edit self, id: StripId, slot: frames.Slot) {
+  posts = @posts.get(id) else return
+  @unconfirmed[id].retain(serial => not (posts[serial].is_shown and posts[serial].slot == slot))
 }
 
 fn Observer.check_frame(edit self, crossing: Crossing) {
@@ -175,31 +185,31 @@ test "the rules hold whatever three strips post or hurry, and however the sky an
   steps: Steps,
 ) {
   var observer = Observer { simulation: Simulation.new(seed) }
-  for place in Place.all {
-    observer.simulation.add_strip(place.id(), Sky.new(Int(seed) + Int(place), 3s))
+  for sender in Sender.all {
+    observer.simulation.add_strip(sender.id(), Sky.new(Int(seed) + Int(sender), 3s))
   }
 
   for step in steps {
     match step {
-      :post(place, subject, urgency, size, lifetime) => observer.post(
-        place.id(),
+      :post(sender, subject, urgency, size, lifetime) => observer.post(
+        sender.id(),
         1 + Int(size) * 8,
         if lifetime == :brief { 4s } else { 1h },
         subject,
         urgency,
       )
-      :hurry(place, subject) => observer.hurry(place.id(), subject)
+      :hurry(sender, subject) => observer.hurry(sender.id(), subject)
       :wait(tenths) => observer.watch(100ms * (tenths % 64))
-      :restart(place) => observer.restart(place.id(), Sky.new(Int(seed) - Int(place), 3s))
-      :noise(some(place), decibels) =>
-        observer.simulation.set_strip_noise(place.id(), F64(decibels))
+      :restart(sender) => observer.restart(sender.id(), Sky.new(Int(seed) - Int(sender), 3s))
+      :noise(some(sender), decibels) =>
+        observer.simulation.set_strip_noise(sender.id(), F64(decibels))
       :noise(none, decibels) => observer.simulation.set_base_noise(F64(decibels))
     }
   }
 
   // Whatever went before, each strip's last word on each subject gets through.
-  for place in Place.all {
-    for subject in 0..3 { observer.post(place.id(), 100, 1h, subject) }
+  for sender in Sender.all {
+    for subject in 0..3 { observer.post(sender.id(), 100, 1h, subject) }
   }
 
   for _ in 0..120 {
@@ -285,8 +295,8 @@ fn Simulation.measured_noise(edit self, sky: Sky) -> List<F64> {
 }
 
 test "each end hears through its own noise, which can change between runs and outlasts a restart" {
-  var simulation = Simulation.new(1), sky = Sky.new(1, 3s)
-  _ = sky.trail_at(simulation.now)
+  var simulation = Simulation.new(1)
+  sky = started_sky(simulation, 1, 3s)
   for id in 1..=2 { simulation.add_strip(u16(id), sky) }
   expect simulation.measured_noise(sky) == [0.0, 0.0, 0.0]
 
@@ -301,19 +311,20 @@ test "each end hears through its own noise, which can change between runs and ou
 }
 
 // A strip is added or restarted, after so many tenths of a second.
-data Arrival { place: Place, wait: u8 }
-type Arrivals = List<Arrival> where it.size <= 8
+data Addition { sender: Sender, wait: u8 }
+type Additions = List<Addition> where it.size <= 8
 
 test "whenever a strip is added, its trails are those of a sky that began with the simulation" (
   seed: u16,
-  arrivals: Arrivals,
+  additions: Additions,
 ) {
   gap = each(0s, 3s, 1m)
-  var simulation = Simulation.new(1), sky = Sky.new(seed, gap), events = List<Event>()
-  _ = sky.trail_at(simulation.now)
-  for arrival in arrivals + [Arrival { place: :near, wait: 100 }] {
-    events.append(simulation.run(100ms * arrival.wait))
-    simulation.add_strip(arrival.place.id(), Sky.new(seed, gap))
+  var simulation = Simulation.new(1)
+  var sky = started_sky(simulation, seed, gap)
+  var events = List<Event>()
+  for addition in additions + [Addition { sender: :first, wait: 100 }] {
+    events.append(simulation.run(100ms * addition.wait))
+    simulation.add_strip(addition.sender.id(), Sky.new(seed, gap))
   }
 
   events.append(simulation.run(10s + gap * 10))
@@ -352,12 +363,11 @@ test "a piece's receipt is listed if the trail is open, and no other strip lists
   seed: u16,
   noises: [Decibels; 3],
 ) {
-  var simulation = Simulation.new(seed), sky = Sky.new(seed, 3s)
-  _ = sky.trail_at(simulation.now)
-  for place in Place.all {
-    simulation.add_strip(place.id(), sky)
-    simulation.set_strip_noise(place.id(), F64(noises[Int(place)]))
-    simulation.post(place.id(), "x".repeat(20_000), 5m)
+  var simulation = Simulation.new(seed), sky = started_sky(simulation, seed, 3s)
+  for sender in Sender.all {
+    simulation.add_strip(sender.id(), sky)
+    simulation.set_strip_noise(sender.id(), F64(noises[Int(sender)]))
+    simulation.post(sender.id(), "x".repeat(20_000), 5m)
   }
 
   listed = crossings_in(simulation.run(6m))

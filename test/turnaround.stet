@@ -3,7 +3,7 @@
 
 import meteor { Base, Level, Reception, Strip, Transmission }
 
-type Pair { base: Base = Base.new(), strip: Strip = Strip.new(7), now: MonotonicTime }
+type Stations { base: Base = Base.new(), strip: Strip = Strip.new(7), now: MonotonicTime }
 
 fn arrival(sent: Transmission, level: Level) -> Reception {
   Reception { bytes: sent.bytes, rate: sent.rate, level, ended_at: sent.ends_at() + 5ms }
@@ -11,7 +11,7 @@ fn arrival(sent: Transmission, level: Level) -> Reception {
 
 // Opens a trail on which the strip hears `count` frames, and its last answer is lost. Returns how
 // long its slowest call took, and whether the last one gave an answer.
-fn Pair.trail(edit self, count: Int, level: Level) -> (Duration, Bool) {
+fn Stations.trail(edit self, count: Int, level: Level) -> (Duration, Bool) {
   @now += 1m
   var sent = @base.probe(@now) else panic("no probe"), slowest = 0s
   for heard in 1..=count {
@@ -27,7 +27,7 @@ fn Pair.trail(edit self, count: Int, level: Level) -> (Duration, Bool) {
 }
 
 // Only the fastest of 20 trails counts, since the machine may be busy.
-fn Pair.is_in_time(edit self, name: Str, count: Int, level: Level, is_answered: Bool) -> Bool {
+fn Stations.is_in_time(edit self, name: Str, count: Int, level: Level, is_answered: Bool) -> Bool {
   var fastest = 1h
   for _ in 0..20 {
     (time, has_answer) = @trail(count, level)
@@ -41,22 +41,25 @@ fn Pair.is_in_time(edit self, name: Str, count: Int, level: Level, is_answered: 
 
 fn main() -> u8 {
   body = List.filled(64_000_000, u8(1))
-  var pair = Pair { now: Clock.monotonic() }, results = List<Bool>()
-  pair.strip.post(body, 24h, pair.now)
-  results.push(pair.is_in_time("a trail that's too weak to begin", 2, 80, false))
-  results.push(pair.is_in_time("a first piece", 2, 300, true))
-  results.push(pair.is_in_time("a later piece", 3, 300, true))
-  results.push(pair.is_in_time("a trail that's too weak to go on", 2, 80, false))
-  pair.strip.post(body, 24h, pair.now)
-  results.push(pair.is_in_time("a superseded piece", 3, 300, true))
-  for subject in 1..8 { pair.strip.post(body, 24h, pair.now, subject, :urgent) }
-  results.push(pair.is_in_time("a trail that's too weak to interrupt", 2, 80, false))
-  results.push(pair.is_in_time("an urgent piece, with a report on every subject", 3, 300, true))
+  var stations = Stations { now: Clock.monotonic() }, results = List<Bool>()
+  stations.strip.post(body, 24h, stations.now)
+  results.push(stations.is_in_time("a trail that's too weak to begin", 2, 80, false))
+  results.push(stations.is_in_time("a first piece", 2, 300, true))
+  results.push(stations.is_in_time("a later piece", 3, 300, true))
+  results.push(stations.is_in_time("a trail that's too weak to go on", 2, 80, false))
+  stations.strip.post(body, 24h, stations.now)
+  results.push(stations.is_in_time("a superseded piece", 3, 300, true))
+  for subject in 1..8 {
+    stations.strip.post(body, 24h, stations.now, subject, :urgent)
+  }
 
-  pair.strip = Strip.new(7)
-  pair.strip.post(body, 24h, pair.now)
-  _ = pair.trail(3, 300)
-  results.push(pair.strip.hurry(0, pair.now))
-  results.push(pair.is_in_time("a piece of a report that was hurried half sent", 3, 300, true))
+  results.push(stations.is_in_time("a trail that's too weak to interrupt", 2, 80, false))
+  results.push(stations.is_in_time("an urgent piece, with a report on every subject", 3, 300, true))
+
+  stations.strip = Strip.new(7)
+  stations.strip.post(body, 24h, stations.now)
+  _ = stations.trail(3, 300)
+  results.push(stations.strip.hurry(0, stations.now))
+  results.push(stations.is_in_time("a piece of a report that was hurried half sent", 3, 300, true))
   if results.all(is_in_time => is_in_time) { 0 } else { 1 }
 }

@@ -4,12 +4,12 @@ import meteor { Base, Reception, Strip, StripId, Transmission }
 import random
 import ../link/helpers { at }
 import ../sky { Noise, Sky, Trail }
-import ./helpers/air { Air, site }
+import ./helpers/air { Air, airstrip }
 
 test "a closure is shown on the first good trail, after a minute of a faint path" {
   base_noise = each(30, 60, 100)
   for id in 0..50 {
-    var air = Air.new([site(id, floor: 90)], base_noise)
+    var air = Air.new([airstrip(id, floor: 90)], base_noise)
     air.post(0, "CLOSED", 2h)
     air.trail(250)
     expect air.has_shown_all()
@@ -19,10 +19,10 @@ test "a closure is shown on the first good trail, after a minute of a faint path
 // With 1 dB of noise the base hears the hellos, but there's no room for a piece.
 test "a strip answers at most one probe in ten while there's only the faint path" {
   base_noise = each(60, 10)
-  var air = Air.new([site(7, floor: 90)], base_noise)
+  var air = Air.new([airstrip(7, floor: 90)], base_noise)
   air.post(0, "CLOSED", 2h)
   air.wait(1h)
-  expect air.sites[0].hellos * 10 <= air.probes
+  expect air.airstrips[0].hellos * 10 <= air.probes
   if base_noise == 60 { expect air.probes == 100_000 }
 }
 
@@ -31,16 +31,18 @@ data Spell { shortfall: Shortfall, seconds: Seconds }
 type Shortfall = Int where 1 <= it <= 100
 type Seconds = Int where 1 <= it <= 60
 type Spells = List<Spell> where it.size <= 4
-type GoodLevel = Int where 110 <= it <= 400
+
+// These are in tenths of a decibel. A usable trail has 3 dB in hand at the slowest rate.
+type UsableLevel = Int where 110 <= it <= 400
 type BaseNoise = Int where 1 <= it <= 100
 
 test "whatever faint path came before, a good trail is used, even if it builds up slowly" (
   id: StripId,
   base_noise: BaseNoise,
   spells: Spells,
-  at_base: GoodLevel,
+  at_base: UsableLevel,
 ) {
-  var air = Air.new([site(id, floor: 80)], base_noise)
+  var air = Air.new([airstrip(id, floor: 80)], base_noise)
   air.post(0, "CLOSED", 2h)
   air.wait(1m)
   for spell in spells {
@@ -56,7 +58,7 @@ test "whatever faint path came before, a good trail is used, even if it builds u
 }
 
 test "a hello that's sent as a trail builds up doesn't hide the rise" {
-  var air = Air.new([site(15, floor: 80)], base_noise: 1)
+  var air = Air.new([airstrip(15, floor: 80)], base_noise: 1)
   air.post(0, "CLOSED", 2h)
   air.wait(1m)
   for level in 80..=110 by 10 { air.open(36ms, level) }
@@ -65,8 +67,8 @@ test "a hello that's sent as a trail builds up doesn't hide the rise" {
 }
 
 test "neighbors that share a faint path still take turns on the trails" {
-  var air = Air.new(List.filled_by(each(2, 6), id => site(id, floor: 90)), each(30, 60, 100))
-  for index in 0..air.sites.size { air.post(index, "CLOSED", 2h) }
+  var air = Air.new(List.filled_by(each(2, 6), id => airstrip(id, floor: 90)), each(30, 60, 100))
+  for index in 0..air.airstrips.size { air.post(index, "CLOSED", 2h) }
   for _ in 0..3 { air.trail(250) }
   expect air.has_shown_all()
 }

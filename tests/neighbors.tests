@@ -1,10 +1,10 @@
 // Strips at different distances share the same trails.
 
-import ./helpers/air { Air, site }
+import ./helpers/air { Air, PathMicros, airstrip }
 
 // Strips 1 and up each post a report.
 fn valley(paths: [Duration], size: Size) -> Air {
-  var air = Air.new(List.filled_by(paths.size, index => site(index + 1, paths[index])))
+  var air = Air.new(List.filled_by(paths.size, index => airstrip(index + 1, paths[index])))
   for index in 0..paths.size { air.post(index, List.filled(size, u8(index))) }
   air
 }
@@ -13,7 +13,7 @@ fn valley(paths: [Duration], size: Size) -> Air {
 const endless_size = 3_000_000
 
 fn Air.waiting(self) -> Int {
-  @sites.sum(place => place.unshown.count(posted => posted.body.size < endless_size))
+  @airstrips.sum(airstrip => airstrip.unshown.count(report => report.body.size < endless_size))
 }
 
 fn Air.expect_shown_within(take self, trails: Int, level: Int, fade: Int = 0) {
@@ -38,19 +38,20 @@ test "so do shorter reports, over paths that are 4 ms apart" {
 test "so do three strips" { valley([1ms, 4ms, 7ms], 200).expect_shown_within(3, 250) }
 
 test "a strip that goes silent after its hello leaves the rest of the trail to its neighbor" {
-  var near = site(1, 2ms)
+  var near = airstrip(1, 2ms)
   near.frames_left = 1
-  var air = Air.new([near, site(2, 7ms)])
+  var air = Air.new([near, airstrip(2, 7ms)])
   for index in 0..2 { air.post(index, "x".repeat(200)) }
   air.trail(250)
-  expect air.sites[0].hellos == 1 and air.sites[1].unshown.is_empty()
+  expect air.airstrips[0].hellos == 1 and air.airstrips[1].unshown.is_empty()
 }
 
-type Micros = Int where 0 <= it <= 7_000
-type Paths = List<Micros> where 2 <= it.size <= 6
-type GoodLevel = Int where 150 <= it <= 400
+type Paths = List<PathMicros> where 2 <= it.size <= 6
 
-test "up to six strips get through, over any paths" (paths: Paths, level: GoodLevel, size: u8) {
+// Strong enough for a one-second trail to carry a short report.
+type StrongLevel = Int where 150 <= it <= 400
+
+test "up to six strips get through, over any paths" (paths: Paths, level: StrongLevel, size: u8) {
   valley(paths.map(micros => 1us * micros), size).expect_shown_within(paths.size + 1, level)
 }
 
@@ -102,7 +103,7 @@ test "nor does a busy far strip shut out five near ones whose hellos drown each 
 
 test "no closure expires behind busy neighbors, over any paths" (
   paths: Paths,
-  level: GoodLevel,
+  level: StrongLevel,
   busy: u8,
 ) {
   set_time_limit(120s)

@@ -106,14 +106,14 @@ test "an older report isn't shown after a newer one if the base is handed its pi
   expect pair.texts() == ["wet", "ice"]
 }
 
-type Step = post(u8) | trail(u8)
-type Steps = List<Step> where it.size <= 12
+type Action = post(u8) | trail(u8)
+type Actions = List<Action> where it.size <= 12
 
-test "a frame that's handed over again, or after a later one, changes nothing" (steps: Steps) {
+test "a frame that's handed over again, or after a later one, changes nothing" (actions: Actions) {
   lag = each(0ms, 1ms)
   var plain = Pair {}, pair = Pair {}, aired = List<Hop>()
-  for serial, step in steps + [:post(100), :trail(9)] {
-    match step {
+  for serial, action in actions + [:post(100), :trail(9)] {
+    match action {
       :post(size) => {
         plain.post(List.filled(size, u8(serial)))
         pair.post(List.filled(size, u8(serial)))

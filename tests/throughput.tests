@@ -4,6 +4,7 @@ import meteor { Rate, Transmission }
 import random
 import ../simulation { Simulation }
 import ../sky { Sky, Trail }
+import ./helpers/skies { started_sky }
 
 const period = 20m
 const mean_gap = 3s
@@ -49,8 +50,8 @@ fn plain_bytes(seed: Int, rate: Rate, size: Size) -> List<Int> {
 data Tally { carried: Map<MonotonicTime, Int> = Map(), pieces: Int = 0, lost: Int = 0 }
 
 fn fitted(seed: Int) -> Tally {
-  var simulation = Simulation.new(seed), sky = Sky.new(seed, mean_gap), tally = Tally {}
-  _ = sky.trail_at(simulation.now)
+  var simulation = Simulation.new(seed), sky = started_sky(simulation, seed, mean_gap)
+  var tally = Tally {}
   simulation.add_strip(1, sky)
   simulation.post(1, List.filled(1_000_000, u8(0)), 1h)
   for event in simulation.run(period) {

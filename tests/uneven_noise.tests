@@ -69,9 +69,9 @@ test "so does the next report, after either station restarts or the levels swap"
 }
 
 // The noisier end hears from 11 to 40 dB, and the other up to 10 dB more.
-data Hour { upset: Upset, weaker: Weaker, difference: Difference, is_base_noisier: Bool }
+data Hour { upset: Upset, weaker: Weaker, imbalance: Imbalance, is_base_noisier: Bool }
 type Weaker = Int where 110 <= it <= 400
-type Difference = Int where 0 <= it <= 100
+type Imbalance = Int where 0 <= it <= 100
 type Hours = List<Hour> where it.size <= 8
 
 test "whatever the noise was before, it costs one hello at most to suit the end that listens" (
@@ -81,7 +81,7 @@ test "whatever the noise was before, it costs one hello at most to suit the end 
   var pair = Pair { strip: Strip.new(id) }
   for hour in hours {
     pair.suffer(hour.upset)
-    stronger = hour.weaker + hour.difference
+    stronger = hour.weaker + hour.imbalance
     (at_strip, at_base) = if hour.is_base_noisier {
       (stronger, hour.weaker)
     } else {

@@ -8,7 +8,7 @@ import ../../link/frames
 import ../../link/helpers { at }
 
 // A strip and its path. Levels are in tenths of a decibel, as the strip hears them.
-pub data Site {
+pub data Airstrip {
   strip: Strip,
   path: Duration = 5ms,
 
@@ -19,15 +19,18 @@ pub data Site {
   frames_left: Int = Int.max_value(),
 
   // The reports that haven't been shown, in order, and how much of the first has reached the base.
-  unshown: List<Posted> = [],
+  unshown: List<UnshownReport> = [],
   received: Int = 0,
   hellos: Int = 0,
 }
 
-pub data Posted { body: List<u8>, at: Duration }
+pub data UnshownReport { body: List<u8>, posted_at: Duration }
 
-pub fn site(id: Int, path: Duration = 5ms, floor: Int = 0) -> Site {
-  Site { strip: Strip.new(StripId(id)), path, floor }
+// Any path that the link allows, in microseconds, for a test to draw.
+pub type PathMicros = Int where 0 <= it <= 7_000
+
+pub fn airstrip(id: Int, path: Duration = 5ms, floor: Int = 0) -> Airstrip {
+  Airstrip { strip: Strip.new(StripId(id)), path, floor }
 }
 
 type Station = base | strip(Size)
@@ -35,12 +38,21 @@ type Station = base | strip(Size)
 // `fade` is in tenths of a decibel a second.
 data Opening { from: Duration, until: Duration, peak: Int, fade: Int }
 
-// A time for which a frame occupies a station. `site` is the one whose path it takes, or none if
-// the frame is drowned or is the station's own.
-data Passage { sent: Transmission, station: Station, from: Duration, until: Duration, site: Size? }
+// A station either sends a frame, or hears it over the path of the airstrip with this index.
+type Role = sends | hears(Size)
+
+// A time for which a frame occupies a station.
+data Passage {
+  sent: Transmission,
+  station: Station,
+  role: Role,
+  from: Duration,
+  until: Duration,
+  is_drowned: Bool = false,
+}
 
 pub type Air {
-  pub readonly sites: List<Site>,
+  pub readonly airstrips: List<Airstrip>,
   pub readonly probes: Int = 0,
   base: Base = Base.new(),
   base_noise: Int,
@@ -49,15 +61,17 @@ pub type Air {
   passages: List<Passage> = [],
 }
 
-pub fn Air.new(sites: [Site], base_noise: Int = 0) -> Air { Air { sites: copy sites, base_noise } }
-
-// Posts an urgent report at one of the sites.
-pub fn Air.post(edit self, index: Size, body: [u8], lifetime: Duration = 6h, subject: Subject = 0) {
-  @sites[index].strip.post(body, lifetime, at(@now), subject, :urgent)
-  @sites[index].unshown.push(Posted { body: copy body, at: @now })
+pub fn Air.new(airstrips: [Airstrip], base_noise: Int = 0) -> Air {
+  Air { airstrips: copy airstrips, base_noise }
 }
 
-pub fn Air.has_shown_all(self) -> Bool { @sites.all(site => site.unshown.is_empty()) }
+// Posts an urgent report at one of the airstrips.
+pub fn Air.post(edit self, index: Size, body: [u8], lifetime: Duration = 6h, subject: Subject = 0) {
+  @airstrips[index].strip.post(body, lifetime, at(@now), subject, :urgent)
+  @airstrips[index].unshown.push(UnshownReport { body: copy body, posted_at: @now })
+}
+
+pub fn Air.has_shown_all(self) -> Bool { @airstrips.all(airstrip => airstrip.unshown.is_empty()) }
 
 // After a minute's wait, opens a trail for a second.
 pub fn Air.trail(edit self, peak: Int, fade: Int = 0) {
@@ -73,7 +87,9 @@ pub fn Air.open(edit self, length: Duration, peak: Int, fade: Int = 0) {
 // Jumps over the probes that nobody could hear.
 pub fn Air.wait(edit self, length: Duration) {
   end = @now + length
-  @run_until(if @sites.any(site => site.floor > 0) { end } else { min(end, @now + 200ms) })
+  @run_until(
+    if @airstrips.any(airstrip => airstrip.floor > 0) { end } else { min(end, @now + 200ms) }
+  )
   @now = end
 }
 
@@ -97,12 +113,12 @@ fn Air.run_until(edit self, end: Duration) {
 
 fn Air.send(edit self, sender: Station, sent: Transmission) {
   (from, until) = (sent.starts_at - at(0s), sent.ends_at() - at(0s))
-  @occupy(Passage { sent, station: sender, from: from - 2ms, until, site: none })
-  for index in 0..@sites.size {
+  @occupy(Passage { sent, station: sender, role: :sends, from: from - 2ms, until })
+  for index in 0..@airstrips.size {
     if sender != :base and sender != :strip(index) { continue }
     station: Station = if sender == :base { :strip(index) } else { :base }
-    path = @sites[index].path
-    @occupy(Passage { sent, station, from: from + path, until: until + path, site: index })
+    path = @airstrips[index].path
+    @occupy(Passage { sent, station, role: :hears(index), from: from + path, until: until + path })
   }
 }
 
@@ -111,8 +127,8 @@ fn Air.occupy(edit self, take passage: Passage) {
     if other.station == passage.station
         and other.from < passage.until
         and passage.from < other.until {
-      other.site = none
-      passage.site = none
+      other.is_drowned = true
+      passage.is_drowned = true
     }
   }
 
@@ -120,7 +136,7 @@ fn Air.occupy(edit self, take passage: Passage) {
 }
 
 fn Air.strength(self, index: Size, time: Duration) -> F64 {
-  floor = F64(@sites[index].floor)
+  floor = F64(@airstrips[index].floor)
   opening = @opening else return floor
   if time < opening.from or time > opening.until { return floor }
   max(floor, F64(opening.peak) - F64(opening.fade * (time - opening.from).micros()) / 1e6)
@@ -128,7 +144,8 @@ fn Air.strength(self, index: Size, time: Duration) -> F64 {
 
 fn Air.land(edit self, passage: Passage) {
   @now = passage.until
-  index = passage.site else return
+  :hears(index) = passage.role else return
+  if passage.is_drowned { return }
   sent = passage.sent
   noise = if passage.station == :base { @base_noise } else { 0 }
   strength = @strength(index, sent.ends_at() - at(0s)) - F64(noise)
@@ -141,14 +158,14 @@ fn Air.land(edit self, passage: Passage) {
 
 // No byte that has reached the base may be sent again.
 fn Air.strip_hears(edit self, index: Size, heard: Reception) {
-  edit site = @sites[index]
-  if site.frames_left == 0 { return }
-  answer = site.strip.receive(heard) else return
-  site.frames_left -= 1
+  edit airstrip = @airstrips[index]
+  if airstrip.frames_left == 0 { return }
+  answer = airstrip.strip.receive(heard) else return
+  airstrip.frames_left -= 1
   if frames.read_from_strip(answer.bytes) is some(:piece(_, piece)) {
-    expect piece.position.offset() == site.received
+    expect piece.position.offset() == airstrip.received
   } else {
-    site.hellos += 1
+    airstrip.hellos += 1
   }
 
   @send(:strip(index), answer)
@@ -157,16 +174,16 @@ fn Air.strip_hears(edit self, index: Size, heard: Reception) {
 // Each report must be shown once, complete and with its true age.
 fn Air.base_hears(edit self, index: Size, heard: Reception) {
   response = @base.receive(heard) else return
-  edit site = @sites[index]
+  edit airstrip = @airstrips[index]
   if frames.read_from_strip(heard.bytes) is some(:piece(_, piece)) {
-    site.received += piece.bytes.size
+    airstrip.received += piece.bytes.size
   }
 
   if response.report is some(report) {
-    posted = site.unshown.remove(0)
-    expect report.strip == site.strip.id and report.body == posted.body
-    expect 0ms <= report.age(at(@now)) - (@now - posted.at) < 8ms
-    site.received = 0
+    expected = airstrip.unshown.remove(0)
+    expect report.strip == airstrip.strip.id and report.body == expected.body
+    expect 0ms <= report.age(at(@now)) - (@now - expected.posted_at) < 8ms
+    airstrip.received = 0
   }
 
   @send(:base, response.reply)
