@@ -27,7 +27,7 @@ These add to what SPEC.md and README.md say.
 - A report joins the back of its line, unless it replaces a live, unsent one in the same line, and then it takes that one's place.
 - If a piece of a report was aired but never confirmed, a strip spends a handshake on learning whether it arrived, even if there's a newer report, unless that's an urgent one that replaces a routine one. The receipt settles whether the newer one takes its place.
 - If the base restarts, a half-sent report that's superseded is given up, and the newer one keeps the place that it had.
-- A strip that finishes a report goes on to the next while the trail lasts. Changing lines costs a hello and a receipt, which are part of the same turn and don't wait for a probe.
+- A strip that finishes a report goes on to the next while the trail lasts. Changing slots, as it does between urgent and routine reports, costs a hello and a receipt, which are part of the same turn and don't wait for a probe.
 
 ### The radio
 - A frame that the base is handed late doesn't make it probe while another answer may be on its way.
