@@ -171,7 +171,7 @@ test "a report survives a restart of the base, and a strip's next survives its o
   expect pair.texts() == ["dry ".repeat(50), "wet ".repeat(50)]
 }
 
-test "a report whose last receipt was lost is shown again, with its true age, if the base restarts" {
+test "a report whose last receipt was lost is shown again if the base restarts" {
   var pair = Pair {}
   pair.post("ice")
   pair.trail(4, wait: 0s)

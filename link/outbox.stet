@@ -74,6 +74,8 @@ pub fn Outbox.next_slot(self) -> Slot? { @front()?.slot }
 data Candidate { subject: Subject, urgency: Urgency, place: Place, slot: Slot }
 
 fn UnderWay.candidate(self) -> Candidate {
+  claim result.urgency == @transfer.entry.urgency and result.place == @place
+
   entry = @transfer.entry
   Candidate {
     subject: entry.subject,
@@ -85,11 +87,27 @@ fn UnderWay.candidate(self) -> Candidate {
 
 // A doubt has to be settled before the report begins, even if the older one has since expired.
 fn Waiting.candidate(self) -> Candidate {
+  claim result.urgency == @entry.urgency and result.place == @place
+  claim result.slot
+    == if @doubt is some(doubt) {
+      doubt.slot
+    } else if @entry.urgency == :urgent {
+      :express
+    } else {
+      :main
+    }
+
   slot = @doubt?.slot else Slot.for_new(@entry.urgency)
   Candidate { subject: @entry.subject, urgency: @entry.urgency, place: @place, slot }
 }
 
 fn Candidate.is_ahead_of(self, rival: Candidate?) -> Bool {
+  // The claims on the order are in terms of this, so it's spelled out.
+  claim result
+    == (rival is none
+      or (@urgency == :urgent and rival?.urgency == :routine)
+      or (rival is some(other) and @urgency == other.urgency and @place < other.place))
+
   other = rival else return true
   if @urgency == other.urgency { @place < other.place } else { @urgency == :urgent }
 }
@@ -257,6 +275,15 @@ pub fn Outbox.drop_expired(edit self, time: MonotonicTime) {
 pub fn Outbox.acknowledge(edit self, slot: Slot, receipt: Receipt) {
   claim if @next_slot() == slot { @current(slot) is not none }
 
+  // A report is begun only from the front of its line.
+  claim if @under_way[Int(slot)] is some(begun) and begun.transfer.confirmed == 0 {
+    every subject: Subject {
+      if @waiting[subject] is some(other) and other.entry.urgency == begun.transfer.entry.urgency {
+        begun.place <= other.place
+      }
+    }
+  }
+
   // A routine report is only next if there's no urgent one.
   claim if @next_slot() == slot and @current(slot)?.entry.urgency == :routine {
     @current(:express) is none
@@ -292,6 +319,7 @@ pub fn Outbox.acknowledge(edit self, slot: Slot, receipt: Receipt) {
     }
   }
 
+  // The slot is now free, so a report at the front that needs it is a waiting one.
   front = @front() else return
   if front.slot != slot { return }
   Waiting { entry, place, .. } = @waiting[front.subject].take() else return
